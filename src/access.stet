@@ -15,6 +15,8 @@ pub const admin_level = 1
 // This keeps a key's holder from sharing a caller's id with an admin of the same name.
 const holder_prefix = "holder:"
 
+pub fn caller_id_of(holder: Str) -> Text { holder_prefix + holder }
+
 pub fn sign_in(admins: config.Tokens, request: http.SignInRequest) -> auth.SignIn<Text> {
   if auth.verify_token(request.bearer(), admins) is some(proof) {
     return auth.by_proof(proof, admin_level)
@@ -22,6 +24,6 @@ pub fn sign_in(admins: config.Tokens, request: http.SignInRequest) -> auth.SignI
 
   auth.by_hash(request.bearer(), hash => {
     (holder, _) = database.state().keys.find(it => it.hash, codec.hex(hash)) else return :unknown
-    :found(holder_prefix + holder, 0)
+    :found(caller_id_of(holder), 0)
   })
 }

@@ -1,4 +1,4 @@
-// An admin issues a key to each person.
+// An admin issues a key to each person, and revokes it.
 import codec
 import error
 import json { Json }
@@ -7,9 +7,14 @@ import server/http { Created, Reply, Request, Response, Staff }
 import server/verbs { Verbs }
 import ./access { Role }
 import ./names { Code }
+import ./paging { Page, Wanted }
 import ./state { database, Key }
 
-pub fn add_routes(edit router: http.Router<Text>) { router.write("POST /keys", issue) }
+pub fn add_routes(edit router: http.Router<Text>) {
+  router.write("POST /keys", issue)
+  router.read("GET /keys", list)
+  router.write("DELETE /keys/:name", revoke)
+}
 
 data Holder is Json { name: Code, role: Role }
 
@@ -22,4 +27,24 @@ fn issue(admin: Staff<Text>, request: Request, holder: Holder) -> Response {
   })
 
   response.with_token("key", token)
+}
+
+fn list(_: Staff<Text>, request: Request, wanted: Wanted) -> Page<Holder> {
+  database.read(request, state => {
+    page = state.keys.all()
+      .page(wanted.cursor, wanted.limit, (name, key) => { Holder { name, role: key.role } })
+
+    Page { items: page.items, next: page.next }
+  })
+}
+
+fn revoke(admin: Staff<Text>, request: Request, name: Code) -> Response {
+  database.write(request, admin, (state, tx) => {
+    _ = error.found(state.keys.get(name))
+    state.keys.remove(name)
+
+    // The name may be given a new key, with another role.
+    tx.withhold_stored_responses(access.caller_id_of(name))
+    http.empty(204)
+  })
 }

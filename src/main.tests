@@ -30,3 +30,16 @@ test "only an admin issues keys, and a key outlasts a crash" with scenarios {
     expect admin().post("/keys", `{"name":"a/b","role":"clerk"}`).status() == 400
   })
 }
+
+test "a revoked key stops working, even once its name has a new one" with scenarios {
+  with_server(() => {
+    first = holder("CHEN", "clerk")
+    expect admin().get("/keys").json_at("items") == `[{"name":"CHEN","role":"clerk"}]`
+    expect admin().delete("/keys/CHEN").status() == 204
+    expect admin().delete("/keys/CHEN").status() == 404
+
+    second = holder("CHEN", "analyst")
+    expect first.get("/keys").status() == 401
+    expect second.get("/keys").status() == 403
+  })
+}
