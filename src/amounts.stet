@@ -1,0 +1,20 @@
+// Money and fuel, and the one place where either is rounded.
+
+pub type Money = Decimal(2)
+
+// Returns `part / whole` of `total`, to the nearest cent. Callers take the difference between two
+// running shares, and never add up rounded pieces, so no cent is gained or lost.
+pub fn share(total: Money, part: Int, whole: Int) -> Money {
+  require 0 <= part <= whole and whole > 0
+  claim is_share(result, total, part, whole)
+
+  total.mul_div(part, whole, :half_up) else panic("a share is no larger than its total")
+}
+
+// Whether `amount` is within half a cent of `part / whole` of `total`.
+pub spec fn is_share(amount: Money, total: Money, part: Int, whole: Int) -> Bool {
+  -whole <= 2 * (amount.units * whole - total.units * part) <= whole
+}
+
+expect share(100.00, 1, 3) == 33.33 and share(100.00, 2, 3) == 66.67
+expect share(0.01, 1, 2) == 0.01 and share(-0.01, 1, 2) == -0.01
