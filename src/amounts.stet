@@ -1,6 +1,16 @@
 // Money and fuel, and the one place where either is rounded.
 
 pub type Money = Decimal(2)
+pub type Tonnes = Decimal(3)
+
+// Fuel that was burned. `short_tonnes` is the part of `tonnes` that no recorded purchase covers,
+// and `short_cost` is the part of `cost` that was estimated for it.
+pub data Fuel {
+  tonnes: Tonnes = 0,
+  cost: Money = 0,
+  short_tonnes: Tonnes = 0,
+  short_cost: Money = 0,
+}
 
 // Returns `part / whole` of `total`, to the nearest cent. Callers take the difference between two
 // running shares, and never add up rounded pieces, so no cent is gained or lost.
