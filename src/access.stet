@@ -1,13 +1,23 @@
 // Who is calling, and what they may do. Handlers don't test the caller themselves.
 import codec
+import error
 import json { Json }
 import server/auth
 import server/config
 import server/http
-import ./state { database }
+import ./names { Code }
+import ./state { database, State }
 
-pub type Role = clerk | controller | analyst
+pub type Role = ship | clerk | controller | analyst
 pub Role is Json
+
+pub type Action = register | see_figures
+
+table may(role: Role, action: Action) -> Bool {
+  :clerk                            | :register    => true
+  :clerk or :controller or :analyst | :see_figures => true
+  _                                 | _            => false
+}
 
 // The library's role for an admin, who signs in by a token in ADMIN_TOKENS and has no Role.
 pub const admin_level = 1
@@ -26,4 +36,21 @@ pub fn sign_in(admins: config.Tokens, request: http.SignInRequest) -> auth.SignI
     (holder, _) = database.state().keys.find(it => it.hash, codec.hex(hash)) else return :unknown
     :found(caller_id_of(holder), 0)
   })
+}
+
+// The holder of a key that hasn't been revoked.
+pub check Holder { pub readonly name: Text, role: Role, ship: Code? }
+
+pub fn holder(state: State, caller_id: Str) -> Holder {
+  name = caller_id.strip_prefix(holder_prefix) else fail not_allowed()
+  key = state.keys.get(name) else fail not_allowed()
+  Holder { name, role: key.role, ship: key.ship }
+}
+
+pub fn Holder.permit(self, action: Action) {
+  if not may(@role, action) { fail not_allowed() }
+}
+
+fn not_allowed() -> error.Error {
+  error.forbidden("your key doesn't allow that", code: "not_allowed")
 }

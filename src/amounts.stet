@@ -3,6 +3,9 @@
 pub type Money = Decimal(2)
 pub type Tonnes = Decimal(3)
 
+// The least is a cent a kilogram. The most keeps an estimate at this price far from overflowing.
+pub type PricePerTonne = Money where 10 <= it <= 100_000
+
 // Fuel that was burned. `short_tonnes` is the part of `tonnes` that no recorded purchase covers,
 // and `short_cost` is the part of `cost` that was estimated for it.
 pub data Fuel {

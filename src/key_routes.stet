@@ -1,4 +1,4 @@
-// An admin issues a key to each person, and revokes it.
+// An admin issues a key to each person and each ship, and revokes it.
 import codec
 import error
 import json { Json }
@@ -8,6 +8,7 @@ import server/verbs { Verbs }
 import ./access { Role }
 import ./names { Code }
 import ./paging { Page, Wanted }
+import ./refusals
 import ./state { database, Key }
 
 pub fn add_routes(edit router: http.Router<Text>) {
@@ -16,13 +17,20 @@ pub fn add_routes(edit router: http.Router<Text>) {
   router.write("DELETE /keys/:name", revoke)
 }
 
-data Holder is Json { name: Code, role: Role }
+data Holder is Json { name: Code, role: Role, ship: Code? }
 
 fn issue(admin: Staff<Text>, request: Request, holder: Holder) -> Response {
+  has_ship = holder.ship is not none
+  error.check(
+    has_ship == (holder.role is :ship),
+    "a ship's key needs `ship`, and no other may have it",
+  )
   token = auth.new_token()
   response = database.write(request, admin, (state, _) => {
-    if state.keys.has(holder.name) { fail error.conflict("that name has a key", code: "taken") }
-    state.keys.insert(holder.name, Key { role: holder.role, hash: codec.hex(token.hash) })
+    if state.keys.has(holder.name) { fail refusals.name_taken() }
+    if holder.ship is some(ship) and not state.ships.has(ship) { fail refusals.unknown_ship() }
+    key = Key { role: holder.role, ship: holder.ship, hash: codec.hex(token.hash) }
+    state.keys.insert(holder.name, key)
     Created(holder).respond()
   })
 
@@ -31,8 +39,9 @@ fn issue(admin: Staff<Text>, request: Request, holder: Holder) -> Response {
 
 fn list(_: Staff<Text>, request: Request, wanted: Wanted) -> Page<Holder> {
   database.read(request, state => {
-    page = state.keys.all()
-      .page(wanted.cursor, wanted.limit, (name, key) => { Holder { name, role: key.role } })
+    page = state.keys.all().page(wanted.cursor, wanted.limit, (name, key) => {
+      Holder { name, role: key.role, ship: key.ship }
+    })
 
     Page { items: page.items, next: page.next }
   })

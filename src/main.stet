@@ -6,11 +6,13 @@ import server/config
 import server/http
 import server/saved_state
 import ./access
+import ./fleet_routes
 import ./key_routes
 import ./state { database }
 
 fn add_routes(edit router: http.Router<Text>) {
   key_routes.add_routes(edit router)
+  fleet_routes.add_routes(edit router)
   router.health("/healthz", () => true)
 }
 

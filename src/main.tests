@@ -1,21 +1,6 @@
 // These tests run the real server on a simulated network, disk and clock.
-import server/scenarios { TestClient, anonymous, as_user, kill, start }
-
-const admin_token = "an-admin-token-for-tests"
-
-fn with_server(scene: fn()) {
-  scenarios.run(main, settings: ["ADMIN_TOKENS=root:{admin_token}"], scene)
-}
-
-fn admin() -> TestClient {
-  as_user("root").with_header("authorization", "Bearer {admin_token}")
-}
-
-fn holder(name: Str, role: Str) -> TestClient {
-  reply = admin()
-    .post("/keys", `{"name":"NAME","role":"ROLE"}`.replace("NAME", name).replace("ROLE", role))
-  as_user(name).with_login(reply, "key")
-}
+import server/scenarios { anonymous, kill, start }
+import ./scene { admin, holder, with_server }
 
 test "only an admin issues keys, and a key outlasts a crash" with scenarios {
   with_server(() => {
@@ -41,5 +26,31 @@ test "a revoked key stops working, even once its name has a new one" with scenar
     second = holder("CHEN", "analyst")
     expect first.get("/keys").status() == 401
     expect second.get("/keys").status() == 403
+  })
+}
+
+test "a clerk registers each ship and each voyage once" with scenarios {
+  with_server(() => {
+    (clerk, analyst) = (holder("CHEN", "clerk"), holder("ANA", "analyst"))
+    ship = `{"ship":"MERLION","fallback_price":700.00}`
+    voyage = `{"voyage":"V1","ship":"MERLION","route":"SIN-RTM"}`
+    expect clerk.post("/voyages", voyage).text_at("error") == "unknown_ship"
+    expect clerk.post("/ships", ship.replace("700", "0")).status() == 400
+    for (path, body) in [("/ships", ship), ("/voyages", voyage)] {
+      expect analyst.post(path, body).status() == 403
+      expect admin().post(path, body).status() == 403
+      expect clerk.post(path, body).status() == 201
+      expect clerk.post(path, body).status() == 409
+    }
+
+    expect analyst.get("/ships").json_at("items.0") == ship
+  })
+}
+
+test "a ship's key names a registered ship, and no other key does" with scenarios {
+  with_server(() => {
+    expect admin().post("/keys", `{"name":"A","role":"ship"}`).status() == 400
+    expect admin().post("/keys", `{"name":"A","role":"clerk","ship":"B"}`).status() == 400
+    expect admin().post("/keys", `{"name":"A","role":"ship","ship":"B"}`).status() == 422
   })
 }

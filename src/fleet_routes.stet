@@ -1,0 +1,51 @@
+// Clerks register the ships and the voyages that facts are about.
+import json { Json }
+import server/http { Created, Reply, Request, Response, SignedIn }
+import server/verbs { Verbs }
+import ./access
+import ./amounts { PricePerTonne }
+import ./names { Code }
+import ./paging { Page, Wanted }
+import ./refusals
+import ./state { database, Ship }
+import ./voyage { Voyage }
+
+pub fn add_routes(edit router: http.Router<Text>) {
+  router.write("POST /ships", add_ship)
+  router.read("GET /ships", list_ships)
+  router.write("POST /voyages", add_voyage)
+}
+
+data NamedShip is Json { ship: Code, fallback_price: PricePerTonne }
+
+fn add_ship(caller: SignedIn<Text>, request: Request, new: NamedShip) -> Response {
+  database.write(request, caller, (state, tx) => {
+    access.holder(state, tx.user_id).permit(:register)
+    if state.ships.has(new.ship) { fail refusals.name_taken() }
+    state.ships.insert(new.ship, Ship { fallback_price: new.fallback_price })
+    Created(new).respond()
+  })
+}
+
+fn list_ships(caller: SignedIn<Text>, request: Request, wanted: Wanted) -> Page<NamedShip> {
+  database.read(request, state => {
+    access.holder(state, caller.id).permit(:see_figures)
+    page = state.ships.all().page(wanted.cursor, wanted.limit, (name, ship) => {
+      NamedShip { ship: name, fallback_price: ship.fallback_price }
+    })
+
+    Page { items: page.items, next: page.next }
+  })
+}
+
+data NewVoyage is Json { voyage: Code, ship: Code, route: Code }
+
+fn add_voyage(caller: SignedIn<Text>, request: Request, new: NewVoyage) -> Response {
+  database.write(request, caller, (state, tx) => {
+    access.holder(state, tx.user_id).permit(:register)
+    if not state.ships.has(new.ship) { fail refusals.unknown_ship() }
+    if state.voyages.has(new.voyage) { fail refusals.name_taken() }
+    state.voyages.insert(new.voyage, Voyage { ship: new.ship, route: new.route })
+    Created(new).respond()
+  })
+}

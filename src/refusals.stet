@@ -1,0 +1,8 @@
+// The errors that several modules give.
+import error { Error }
+
+pub fn name_taken() -> Error { error.conflict("that name is in use", code: "taken") }
+
+pub fn unknown_ship() -> Error {
+  error.new(422, "no ship is registered by that name", code: "unknown_ship")
+}
