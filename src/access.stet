@@ -5,6 +5,7 @@ import json { Json }
 import server/auth
 import server/config
 import server/http
+import ./facts { Event }
 import ./names { Code }
 import ./state { database, State }
 
@@ -49,6 +50,21 @@ pub fn holder(state: State, caller_id: Str) -> Holder {
 
 pub fn Holder.permit(self, action: Action) {
   if not may(@role, action) { fail not_allowed() }
+}
+
+// A ship posts what happens aboard it, and a clerk posts what is charged and bought.
+pub fn Holder.may_post(self, event: Event, ship: Str) -> Bool {
+  claim if result and @role is :ship { @ship == some(ship) }
+  claim if result { @role is :ship | :clerk }
+
+  match event {
+    :departure(_) | :estimate(_) | :arrival(_) => @role is :ship and @ship == some(ship)
+    :freight(_) => @role is :clerk
+  }
+}
+
+pub fn Holder.permit_posting(self, event: Event, ship: Str) {
+  if not @may_post(event, ship) { fail not_allowed() }
 }
 
 fn not_allowed() -> error.Error {

@@ -6,6 +6,7 @@ import server/config
 import server/http
 import server/saved_state
 import ./access
+import ./fact_routes
 import ./fleet_routes
 import ./key_routes
 import ./state { database }
@@ -13,6 +14,7 @@ import ./state { database }
 fn add_routes(edit router: http.Router<Text>) {
   key_routes.add_routes(edit router)
   fleet_routes.add_routes(edit router)
+  fact_routes.add_routes(edit router)
   router.health("/healthz", () => true)
 }
 

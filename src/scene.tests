@@ -1,6 +1,7 @@
 // Helpers for the tests that run the real server.
 import json
 import server/scenarios { TestClient, as_user }
+import ./amounts { Money }
 import ./main
 
 const admin_token = "an-admin-token-for-tests"
@@ -17,4 +18,86 @@ pub fn admin() -> TestClient {
 pub fn holder(name: Str, role: Str) -> TestClient {
   body = json.object().put("name", name).put("role", role).finish()
   as_user(name).with_login(admin().post("/keys", body), "key")
+}
+
+pub fn ship_holder(name: Str, ship: Str) -> TestClient {
+  body = json.object().put("name", name).put("role", "ship").put("ship", ship).finish()
+  as_user(name).with_login(admin().post("/keys", body), "key")
+}
+
+pub data Line {
+  clerk: TestClient,
+  controller: TestClient,
+  analyst: TestClient,
+  merlion: TestClient,
+  orchid: TestClient,
+}
+
+// The ship MERLION has the voyages V1 and V2, and ORCHID has V3.
+pub fn set_up_line() -> Line {
+  clerk = holder("CHEN", "clerk")
+  for ship in ["MERLION", "ORCHID"] {
+    body = json.object().put("ship", ship).put("fallback_price", 700).finish()
+    expect clerk.post("/ships", body).status() == 201
+  }
+
+  voyages = [
+    ("V1", "MERLION", "SIN-RTM"),
+    ("V2", "MERLION", "RTM-SIN"),
+    ("V3", "ORCHID", "SIN-RTM"),
+  ]
+  for (voyage, ship, route) in voyages {
+    body = json.object().put("voyage", voyage).put("ship", ship).put("route", route).finish()
+    expect clerk.post("/voyages", body).status() == 201
+  }
+
+  Line {
+    clerk,
+    controller: holder("CORA", "controller"),
+    analyst: holder("ANA", "analyst"),
+    merlion: ship_holder("MERLION", "MERLION"),
+    orchid: ship_holder("ORCHID", "ORCHID"),
+  }
+}
+
+// Posts a fact that has to be accepted, and returns its id.
+pub fn post(client: TestClient, event: Str) -> Text {
+  reply = client.post("/facts", event)
+  expect reply.status() == 201
+  reply.text_at("id")
+}
+
+// A date stands for the midnight at which it begins in Singapore.
+fn moment(date: Str) -> Text {
+  if date.size == 10 { "{date}T00:00:00+08:00" } else { date }
+}
+
+fn timing(kind: Str, voyage: Str, at: Str, finish: Str) -> Text {
+  json.object()
+    .put("type", kind)
+    .put("voyage", voyage)
+    .put("at", moment(at))
+    .put("expected_finish", moment(finish))
+    .finish()
+}
+
+pub fn departure(voyage: Str, at: Str, finish: Str) -> Text {
+  timing("departure", voyage, at, finish)
+}
+
+pub fn estimate(voyage: Str, at: Str, finish: Str) -> Text {
+  timing("estimate", voyage, at, finish)
+}
+
+pub fn arrival(voyage: Str, at: Str) -> Text {
+  json.object().put("type", "arrival").put("voyage", voyage).put("at", moment(at)).finish()
+}
+
+pub fn freight(voyage: Str, reference: Str, amount: Money) -> Text {
+  json.object()
+    .put("type", "freight")
+    .put("voyage", voyage)
+    .put("reference", reference)
+    .put("amount", amount)
+    .finish()
 }

@@ -4,6 +4,7 @@ import server/saved_state { Tx }
 import server/store
 import ./access { Role }
 import ./amounts { PricePerTonne }
+import ./facts { Fact, FactIndexes }
 import ./names { Code }
 import ./voyage { Voyage }
 
@@ -23,6 +24,7 @@ pub type State {
   pub keys: store.Table<Text, Key, store.InMemory, KeyIndexes> = store.Table(),
   pub ships: store.Table<Text, Ship> = store.Table(),
   pub voyages: store.Table<Text, Voyage> = store.Table(),
+  pub facts: store.Table<Text, Fact, store.InMemory, FactIndexes> = store.Table(),
 }
 
 pub State is store.Tables
@@ -38,7 +40,7 @@ pub State is saved_state.Stored {
 
   fn rules(before: State, after: State, edit tx: Tx) {
     // A new table won't compile until it's listed here.
-    State { keys, ships, voyages } = after
+    State { keys, ships, voyages, facts } = after
 
     by_admin = keys.all_changes(before.keys, (_, _, _) => tx.role == access.admin_level)
     tx.guard_rule("only an admin issues or revokes a key", by_admin)
@@ -52,5 +54,7 @@ pub State is saved_state.Stored {
     })
 
     tx.guard_rule("a voyage keeps its ship and its route", same_voyage)
+
+    tx.guard_rule("a fact is never edited or removed", facts.all_old_rows(before.facts, _ => false))
   }
 }

@@ -1,0 +1,54 @@
+import server/scenarios
+import ./scene { arrival, departure, estimate, freight, set_up_line, with_server }
+
+with scenarios
+
+test "a ship posts only its own movements, and a clerk only money" {
+  with_server(() => {
+    line = set_up_line()
+    leaves = departure("V1", "2027-01-22", "2027-02-11")
+    for client in [line.orchid, line.clerk, line.controller, line.analyst, scene.admin()] {
+      expect client.post("/facts", leaves).status() == 403
+    }
+
+    expect line.merlion.post("/facts", freight("V1", "F1", 100)).status() == 403
+    expect line.clerk.post("/facts", freight("V1", "F1", 100)).text_at("posted_by") == "CHEN"
+    expect line.merlion.post("/facts", leaves).text_at("event.at") == "2027-01-21T16:00:00.000Z"
+  })
+}
+
+test "a fact that is sent again is refused" {
+  with_server(() => {
+    line = set_up_line()
+    posts = [
+      (line.merlion, departure("V1", "2027-01-22", "2027-02-11")),
+      (line.merlion, estimate("V1", "2027-01-25", "2027-02-12")),
+      (line.merlion, arrival("V1", "2027-02-12")),
+      (line.clerk, freight("V1", "F1", 100)),
+    ]
+
+    for (client, event) in posts {
+      _ = scene.post(client, event)
+      expect client.post("/facts", event).text_at("error") == "duplicate"
+    }
+  })
+}
+
+test "impossible times are refused" {
+  with_server(() => {
+    ship = set_up_line().merlion
+    expect ship.post("/facts", departure("V1", "2027-01-22", "2027-01-22")).status() == 400
+    expect ship.post("/facts", estimate("V1", "2027-01-22", "2027-01-21")).status() == 400
+    expect ship.post("/facts", departure("V1", "1999-01-22", "2027-01-22")).status() == 400
+    expect ship.post("/facts", departure("V1", "2027-01-22", "9999-12-31T23:59:59-08:00")).status()
+      == 400
+    expect ship.post("/facts", arrival("V1", "2027-03-01T09:06:00Z")).text_at("error")
+      == "in_the_future"
+    expect ship.post("/facts", arrival("V9", "2027-01-22")).text_at("error") == "unknown_voyage"
+
+    _ = scene.post(ship, arrival("V1", "2027-01-22"))
+    expect ship.post("/facts", departure("V1", "2027-01-22", "2027-02-11")).text_at("error")
+      == "arrives_too_soon"
+    _ = scene.post(ship, departure("V1", "2027-01-21", "2027-02-11"))
+  })
+}

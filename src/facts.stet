@@ -1,0 +1,74 @@
+// What ships and clerks post.
+import json { Json }
+import server/store
+import ./amounts { Money }
+import ./names { Code }
+
+pub type Event = departure(Departure) | estimate(Estimate) | arrival(Arrival) | freight(Freight)
+pub Event is Json { tag = :member("type") }
+
+// From the start of 2000 to the end of 9999, in UTC.
+pub type Instant = Moment
+  where 946_684_800 <= it.seconds() < 253_402_300_800, "must be in the years 2000 to 9999"
+
+// The number of an invoice or a delivery note.
+pub type Reference = Text
+  where 1 <= it.size <= 80 and it == it.trim(), "must be 1 to 80 bytes, with no space at either end"
+
+// A negative charge is a credit note.
+pub type Charge = Money where -1_000_000_000 <= it <= 1_000_000_000
+
+pub data Departure { voyage: Code, at: Instant, expected_finish: Instant }
+  where at < expected_finish, "needs an expected_finish that is after `at`"
+
+// `at` is when the ship made the estimate.
+pub data Estimate { voyage: Code, at: Instant, expected_finish: Instant }
+  where at < expected_finish, "needs an expected_finish that is after `at`"
+
+pub data Arrival { voyage: Code, at: Instant }
+pub data Freight { voyage: Code, reference: Reference, amount: Charge }
+
+// Only one fact at a time may stand in a slot, so one that's sent again isn't counted twice.
+pub type Slot = (Text, Text, Text)
+
+pub fn Event.slot(self) -> Slot {
+  match self {
+    :departure(departure) => ("departure", departure.voyage, "")
+    :estimate(estimate) => ("estimate", estimate.voyage, "{estimate.at.micros()}")
+    :arrival(arrival) => ("arrival", arrival.voyage, "")
+    :freight(freight) => ("freight", freight.voyage, freight.reference)
+  }
+}
+
+pub fn Event.voyage(self) -> Code {
+  match self {
+    :departure(departure) => departure.voyage
+    :estimate(estimate) => estimate.voyage
+    :arrival(arrival) => arrival.voyage
+    :freight(freight) => freight.voyage
+  }
+}
+
+// When it happened. Freight has no time of its own, since it's spread over the voyage.
+pub fn Event.at(self) -> Moment? {
+  match self {
+    :departure(departure) => departure.at
+    :estimate(estimate) => estimate.at
+    :arrival(arrival) => arrival.at
+    :freight(_) => none
+  }
+}
+
+pub data Fact { ship: Code, event: Event, posted_by: Text, posted_at: Moment }
+
+pub data FactIndexes {
+  slot: store.Index<Slot>,
+  terms: store.Index<Text>,  // the facts that a voyage's Terms are made from
+}
+
+pub FactIndexes is store.Indexes<Text, Fact> {
+  fn add_keys(edit self, _id: Text, fact: Fact) {
+    @slot.add_unique(fact.event.slot())
+    @terms.add(fact.event.voyage())
+  }
+}
