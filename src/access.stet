@@ -58,8 +58,8 @@ pub fn Holder.may_post(self, event: Event, ship: Str) -> Bool {
   claim if result { @role is :ship | :clerk }
 
   match event {
-    :departure(_) | :estimate(_) | :arrival(_) => @role is :ship and @ship == some(ship)
-    :freight(_) => @role is :clerk
+    :departure(_) | :estimate(_) | :arrival(_) | :burn(_) => @role is :ship and @ship == some(ship)
+    :freight(_) | :purchase(_) => @role is :clerk
   }
 }
 

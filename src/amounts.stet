@@ -15,6 +15,15 @@ pub data Fuel {
   short_cost: Money = 0,
 }
 
+pub fn Fuel.plus(self, other: Fuel) -> Fuel {
+  Fuel {
+    tonnes: @tonnes + other.tonnes,
+    cost: @cost + other.cost,
+    short_tonnes: @short_tonnes + other.short_tonnes,
+    short_cost: @short_cost + other.short_cost,
+  }
+}
+
 // Returns `part / whole` of `total`, to the nearest cent. Callers take the difference between two
 // running shares, and never add up rounded pieces, so no cent is gained or lost.
 pub fn share(total: Money, part: Int, whole: Int) -> Money {

@@ -1,5 +1,6 @@
 import server/scenarios
-import ./scene { arrival, departure, estimate, freight, set_up_line, with_server }
+import ./amounts { Money, Tonnes }
+import ./scene { arrival, burn, departure, estimate, freight, purchase, set_up_line, with_server }
 
 with scenarios
 
@@ -25,6 +26,8 @@ test "a fact that is sent again is refused" {
       (line.merlion, estimate("V1", "2027-01-25", "2027-02-12")),
       (line.merlion, arrival("V1", "2027-02-12")),
       (line.clerk, freight("V1", "F1", 100)),
+      (line.merlion, burn("V1", "2027-01-23", 30)),
+      (line.clerk, purchase("MERLION", "B1", "2027-01-20", 100, 50_000)),
     ]
 
     for (client, event) in posts {
@@ -50,5 +53,26 @@ test "impossible times are refused" {
     expect ship.post("/facts", departure("V1", "2027-01-22", "2027-02-11")).text_at("error")
       == "arrives_too_soon"
     _ = scene.post(ship, departure("V1", "2027-01-21", "2027-02-11"))
+  })
+}
+
+test "fuel can't be bought for nothing, or burned in amounts that make no sense" {
+  with_server(() => {
+    line = set_up_line()
+    costs: List<Money> = [-500, 0, 9.99, 100_000.01]
+    for cost in costs {
+      expect line.clerk.post("/facts", purchase("MERLION", "B1", "2027-01-20", 1, cost)).status()
+        == 400
+    }
+
+    quantities: List<Tonnes> = [-1, 0, 50_000.001]
+    for tonnes in quantities {
+      expect line.merlion.post("/facts", burn("V1", "2027-01-20", tonnes)).status() == 400
+    }
+
+    expect line.clerk.post("/facts", purchase("NOBODY", "B1", "2027-01-20", 1, 500)).status() == 422
+    expect line.orchid.post("/facts", burn("V1", "2027-01-20", 1)).status() == 403
+    expect line.merlion.post("/facts", purchase("MERLION", "B1", "2027-01-20", 1, 500)).status()
+      == 403
   })
 }

@@ -1,10 +1,17 @@
 // What ships and clerks post.
 import json { Json }
 import server/store
-import ./amounts { Money }
+import ./amounts { Money, Tonnes }
 import ./names { Code }
 
-pub type Event = departure(Departure) | estimate(Estimate) | arrival(Arrival) | freight(Freight)
+pub type Event =
+  | departure(Departure)
+  | estimate(Estimate)
+  | arrival(Arrival)
+  | freight(Freight)
+  | burn(Burn)
+  | purchase(Purchase)
+
 pub Event is Json { tag = :member("type") }
 
 // From the start of 2000 to the end of 9999, in UTC.
@@ -18,6 +25,9 @@ pub type Reference = Text
 // A negative charge is a credit note.
 pub type Charge = Money where -1_000_000_000 <= it <= 1_000_000_000
 
+// The largest ships carry about 16,000 tonnes.
+pub type Quantity = Tonnes where 0.001 <= it <= 50_000
+
 pub data Departure { voyage: Code, at: Instant, expected_finish: Instant }
   where at < expected_finish, "needs an expected_finish that is after `at`"
 
@@ -28,6 +38,13 @@ pub data Estimate { voyage: Code, at: Instant, expected_finish: Instant }
 pub data Arrival { voyage: Code, at: Instant }
 pub data Freight { voyage: Code, reference: Reference, amount: Charge }
 
+// The fuel that was burned since the last report, up to `at`.
+pub data Burn { voyage: Code, at: Instant, tonnes: Quantity }
+
+// `at` is when the fuel came aboard, and `cost` is for all of it.
+pub data Purchase { ship: Code, reference: Reference, at: Instant, tonnes: Quantity, cost: Money }
+  where tonnes.units <= cost.units <= tonnes.units * 10_000, "must cost 10 to 100,000 a tonne"
+
 // Only one fact at a time may stand in a slot, so one that's sent again isn't counted twice.
 pub type Slot = (Text, Text, Text)
 
@@ -37,15 +54,20 @@ pub fn Event.slot(self) -> Slot {
     :estimate(estimate) => ("estimate", estimate.voyage, "{estimate.at.micros()}")
     :arrival(arrival) => ("arrival", arrival.voyage, "")
     :freight(freight) => ("freight", freight.voyage, freight.reference)
+    :burn(burn) => ("burn", burn.voyage, "{burn.at.micros()}")
+    :purchase(purchase) => ("purchase", purchase.ship, purchase.reference)
   }
 }
 
-pub fn Event.voyage(self) -> Code {
+// A purchase is for a ship, and not for a voyage.
+pub fn Event.voyage(self) -> Code? {
   match self {
     :departure(departure) => departure.voyage
     :estimate(estimate) => estimate.voyage
     :arrival(arrival) => arrival.voyage
     :freight(freight) => freight.voyage
+    :burn(burn) => burn.voyage
+    :purchase(_) => none
   }
 }
 
@@ -56,6 +78,8 @@ pub fn Event.at(self) -> Moment? {
     :estimate(estimate) => estimate.at
     :arrival(arrival) => arrival.at
     :freight(_) => none
+    :burn(burn) => burn.at
+    :purchase(purchase) => purchase.at
   }
 }
 
@@ -64,11 +88,22 @@ pub data Fact { ship: Code, event: Event, posted_by: Text, posted_at: Moment }
 pub data FactIndexes {
   slot: store.Index<Slot>,
   terms: store.Index<Text>,  // the facts that a voyage's Terms are made from
+
+  // Each ship's purchases and burns, in the order that they're priced. Purchases go first in a tie,
+  // and nothing depends on the order of posting.
+  fuel: store.Index<(Text, Moment, Int, Text)>,
 }
 
 pub FactIndexes is store.Indexes<Text, Fact> {
   fn add_keys(edit self, _id: Text, fact: Fact) {
     @slot.add_unique(fact.event.slot())
-    @terms.add(fact.event.voyage())
+    match fact.event {
+      :departure(departure) => @terms.add(departure.voyage)
+      :estimate(estimate) => @terms.add(estimate.voyage)
+      :arrival(arrival) => @terms.add(arrival.voyage)
+      :freight(freight) => @terms.add(freight.voyage)
+      :purchase(purchase) => @fuel.add((fact.ship, purchase.at, 0, purchase.reference))
+      :burn(burn) => @fuel.add((fact.ship, burn.at, 1, burn.voyage))
+    }
   }
 }

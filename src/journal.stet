@@ -1,21 +1,31 @@
 // Records facts, and keeps each voyage's row in step with them.
 import error
 import ./facts { Event, Fact }
+import ./fuel
 import ./names { Code }
+import ./refusals
 import ./state { State }
-import ./voyage
+import ./voyage { Voyage }
 
 // How far a ship's clock may be ahead of ours.
 const clock_allowance = 5m
 
-// Each post reads all of these again, so this keeps it quick.
+// Each post reads all of these again, so the quotas keep it quick. The second is over a century of
+// daily reports.
 const max_terms_per_voyage = 5_000
+const max_fuel_facts_per_ship = 50_000
 
 // The id that a new fact gets, who posts it, and when.
 pub data Stamp { id: Text, by: Text, now: Moment }
 
 pub fn ship_of(state: State, event: Event) -> Code {
-  row = state.voyages.get(event.voyage())
+  if event is :purchase(purchase) {
+    if not state.ships.has(purchase.ship) { fail refusals.unknown_ship() }
+    return purchase.ship
+  }
+
+  code = event.voyage() else panic("only a purchase has no voyage")
+  row = state.voyages.get(code)
     else fail error.new(422, "no voyage is registered by that name", code: "unknown_voyage")
   row.ship
 }
@@ -32,8 +42,28 @@ pub fn post(edit state: State, stamp: Stamp, event: Event) -> Fact {
 
   fact = Fact { ship: ship_of(state, event), event, posted_by: stamp.by, posted_at: stamp.now }
   state.facts.insert(stamp.id, fact)
-  refresh_terms(edit state, event.voyage())
+  refresh(edit state, fact)
   fact
+}
+
+// Works out again whatever `fact` has a part in.
+fn refresh(edit state: State, fact: Fact) {
+  if fact.event is :burn(_) | :purchase(_) { return refresh_fuel(edit state, fact.ship) }
+  refresh_terms(edit state, fact.event.voyage() else panic("only a purchase has no voyage"))
+}
+
+// One purchase or burn can change the price of every later burn, on any of the ship's voyages.
+fn refresh_fuel(edit state: State, ship: Str) {
+  history = fuel.history(state, ship)
+  if history.purchases.size + history.burns.size > max_fuel_facts_per_ship {
+    fail error.conflict("the ship has too many purchases and burns", code: "over_quota")
+  }
+
+  by_voyage = history.by_voyage()
+  for (code, row) in state.voyages.all_with_key(it => it.ship, ship).to_list() {
+    burned = by_voyage.get(code) else []
+    if burned != row.burned { state.voyages.put(code, Voyage { ..row, burned }) }
+  }
 }
 
 fn refresh_terms(edit state: State, code: Str) {

@@ -9,12 +9,14 @@ import ./access
 import ./fact_routes
 import ./fleet_routes
 import ./key_routes
+import ./report_routes
 import ./state { database }
 
 fn add_routes(edit router: http.Router<Text>) {
   key_routes.add_routes(edit router)
   fleet_routes.add_routes(edit router)
   fact_routes.add_routes(edit router)
+  report_routes.add_routes(edit router)
   router.health("/healthz", () => true)
 }
 

@@ -1,7 +1,7 @@
 // Helpers for the tests that run the real server.
 import json
 import server/scenarios { TestClient, as_user }
-import ./amounts { Money }
+import ./amounts { Money, Tonnes }
 import ./main
 
 const admin_token = "an-admin-token-for-tests"
@@ -99,5 +99,25 @@ pub fn freight(voyage: Str, reference: Str, amount: Money) -> Text {
     .put("voyage", voyage)
     .put("reference", reference)
     .put("amount", amount)
+    .finish()
+}
+
+pub fn burn(voyage: Str, at: Str, tonnes: Tonnes) -> Text {
+  json.object()
+    .put("type", "burn")
+    .put("voyage", voyage)
+    .put("at", moment(at))
+    .put("tonnes", tonnes)
+    .finish()
+}
+
+pub fn purchase(ship: Str, reference: Str, at: Str, tonnes: Tonnes, cost: Money) -> Text {
+  json.object()
+    .put("type", "purchase")
+    .put("ship", ship)
+    .put("reference", reference)
+    .put("at", moment(at))
+    .put("tonnes", tonnes)
+    .put("cost", cost)
     .finish()
 }

@@ -19,11 +19,17 @@ pub KeyIndexes is store.Indexes<Text, Key> {
 // `fallback_price` prices fuel that the ship burns before its first recorded purchase.
 pub data Ship { fallback_price: PricePerTonne }
 
+pub data VoyageIndexes { ship: store.Index<Text> }
+
+pub VoyageIndexes is store.Indexes<Text, Voyage> {
+  fn add_keys(edit self, _code: Text, voyage: Voyage) { @ship.add(voyage.ship) }
+}
+
 pub type State {
   // By the name of each key's holder.
   pub keys: store.Table<Text, Key, store.InMemory, KeyIndexes> = store.Table(),
   pub ships: store.Table<Text, Ship> = store.Table(),
-  pub voyages: store.Table<Text, Voyage> = store.Table(),
+  pub voyages: store.Table<Text, Voyage, store.InMemory, VoyageIndexes> = store.Table(),
   pub facts: store.Table<Text, Fact, store.InMemory, FactIndexes> = store.Table(),
 }
 

@@ -1,5 +1,6 @@
 // What is known about one voyage.
-import ./amounts { Money }
+import time { YearMonth }
+import ./amounts { Fuel, Money }
 import ./facts { Event }
 import ./names { Code }
 
@@ -24,6 +25,7 @@ pub fn terms_of(events: [Event]) -> Terms {
       :estimate(estimate) => estimates.push((estimate.at, 1, estimate.expected_finish))
       :arrival(arrival) => terms.arrival = arrival.at
       :freight(freight) => terms.freight += freight.amount
+      :burn(_) | :purchase(_) => {}
     }
   }
 
@@ -35,4 +37,7 @@ pub fn Terms.arrives_too_soon(self) -> Bool {
   @departure is some(departure) and @arrival is some(arrival) and arrival <= departure
 }
 
-pub data Voyage { ship: Code, route: Code, terms: Terms = Terms {} }
+pub data MonthFuel { month: YearMonth, fuel: Fuel }
+
+// `terms` and `burned` are worked out from the facts, and `burned` is in order of month.
+pub data Voyage { ship: Code, route: Code, terms: Terms = Terms {}, burned: List<MonthFuel> = [] }
