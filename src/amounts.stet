@@ -24,6 +24,28 @@ pub fn Fuel.plus(self, other: Fuel) -> Fuel {
   }
 }
 
+pub fn Fuel.minus(self, other: Fuel) -> Fuel {
+  Fuel {
+    tonnes: @tonnes - other.tonnes,
+    cost: @cost - other.cost,
+    short_tonnes: @short_tonnes - other.short_tonnes,
+    short_cost: @short_cost - other.short_cost,
+  }
+}
+
+// What the books record of a voyage.
+pub data Figures { revenue: Money = 0, fuel: Fuel = Fuel {} }
+
+pub fn Figures.plus(self, other: Figures) -> Figures {
+  Figures { revenue: @revenue + other.revenue, fuel: @fuel.plus(other.fuel) }
+}
+
+pub fn Figures.minus(self, other: Figures) -> Figures {
+  Figures { revenue: @revenue - other.revenue, fuel: @fuel.minus(other.fuel) }
+}
+
+pub fn Figures.is_zero(self) -> Bool { self == Figures {} }
+
 // Returns `part / whole` of `total`, to the nearest cent. Callers take the difference between two
 // running shares, and never add up rounded pieces, so no cent is gained or lost.
 pub fn share(total: Money, part: Int, whole: Int) -> Money {

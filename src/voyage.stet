@@ -1,8 +1,10 @@
 // What is known about one voyage.
 import time { YearMonth }
-import ./amounts { Fuel, Money }
+import ./amounts { Figures, Fuel, Money }
 import ./facts { Event }
+import ./months
 import ./names { Code }
+import ./revenue
 
 // What a voyage's revenue depends on.
 pub data Terms {
@@ -37,7 +39,49 @@ pub fn Terms.arrives_too_soon(self) -> Bool {
   @departure is some(departure) and @arrival is some(arrival) and arrival <= departure
 }
 
+// A voyage whose departure hasn't been posted earns nothing until it arrives, and then all at once.
+fn Terms.revenue_by(self, cutoff: Moment) -> Money {
+  finish = @arrival else @expected_finish else return 0
+  start = @departure else @arrival else return 0
+  revenue.earned(@freight, start, finish, cutoff)
+}
+
 pub data MonthFuel { month: YearMonth, fuel: Fuel }
 
 // `terms` and `burned` are worked out from the facts, and `burned` is in order of month.
 pub data Voyage { ship: Code, route: Code, terms: Terms = Terms {}, burned: List<MonthFuel> = [] }
+
+// The voyage's totals, by all that has been posted.
+pub fn Voyage.actual(self) -> Figures {
+  claim result.revenue == @terms.freight
+
+  Figures { revenue: @terms.freight, fuel: total(@burned) }
+}
+
+// What the voyage has earned and burned by `cutoff`, which is either the end of a month or later
+// than every burn. A month's amount is the difference between two of these.
+pub fn Voyage.earned(self, cutoff: Moment) -> Figures {
+  claim if @is_over_by(cutoff) { result == @actual() }
+
+  last_month = months.containing(cutoff)
+  Figures {
+    revenue: @terms.revenue_by(cutoff),
+    fuel: total(@burned.filter(part => part.month <= last_month)),
+  }
+}
+
+// Fuel may still be burned in port after the arrival.
+pub spec fn Voyage.is_over_by(self, cutoff: Moment) -> Bool {
+  @terms.arrival is some(arrival)
+    and arrival <= cutoff
+    and every part in @burned { part.month <= months.containing(cutoff) }
+}
+
+fn total(burned: [MonthFuel]) -> Fuel {
+  Fuel {
+    tonnes: burned.sum(part => part.fuel.tonnes),
+    cost: burned.sum(part => part.fuel.cost),
+    short_tonnes: burned.sum(part => part.fuel.short_tonnes),
+    short_cost: burned.sum(part => part.fuel.short_cost),
+  }
+}
