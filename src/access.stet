@@ -12,10 +12,11 @@ import ./state { database, State }
 pub type Role = ship | clerk | controller | analyst
 pub Role is Json
 
-pub type Action = register | see_figures
+pub type Action = register | keep_books | see_figures
 
 table may(role: Role, action: Action) -> Bool {
   :clerk                            | :register    => true
+  :controller                       | :keep_books  => true
   :clerk or :controller or :analyst | :see_figures => true
   _                                 | _            => false
 }
@@ -46,6 +47,10 @@ pub fn holder(state: State, caller_id: Str) -> Holder {
   name = caller_id.strip_prefix(holder_prefix) else fail not_allowed()
   key = state.keys.get(name) else fail not_allowed()
   Holder { name, role: key.role, ship: key.ship }
+}
+
+pub fn is_controller(state: State, caller_id: Str) -> Bool {
+  caller_id.strip_prefix(holder_prefix) is some(name) and state.keys.get(name)?.role == :controller
 }
 
 pub fn Holder.permit(self, action: Action) {

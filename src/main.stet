@@ -6,6 +6,7 @@ import server/config
 import server/http
 import server/saved_state
 import ./access
+import ./book_routes
 import ./fact_routes
 import ./fleet_routes
 import ./key_routes
@@ -16,6 +17,7 @@ fn add_routes(edit router: http.Router<Text>) {
   key_routes.add_routes(edit router)
   fleet_routes.add_routes(edit router)
   fact_routes.add_routes(edit router)
+  book_routes.add_routes(edit router)
   report_routes.add_routes(edit router)
   router.health("/healthz", () => true)
 }

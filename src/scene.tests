@@ -33,9 +33,10 @@ pub data Line {
   orchid: TestClient,
 }
 
-// The ship MERLION has the voyages V1 and V2, and ORCHID has V3.
+// The books begin in January 2027. The ship MERLION has the voyages V1 and V2, and ORCHID has V3.
 pub fn set_up_line() -> Line {
-  clerk = holder("CHEN", "clerk")
+  (clerk, controller) = (holder("CHEN", "clerk"), holder("CORA", "controller"))
+  expect controller.post("/books", `{"first_month":"2027-01"}`).status() == 201
   for ship in ["MERLION", "ORCHID"] {
     body = json.object().put("ship", ship).put("fallback_price", 700).finish()
     expect clerk.post("/ships", body).status() == 201
@@ -53,11 +54,15 @@ pub fn set_up_line() -> Line {
 
   Line {
     clerk,
-    controller: holder("CORA", "controller"),
+    controller,
     analyst: holder("ANA", "analyst"),
     merlion: ship_holder("MERLION", "MERLION"),
     orchid: ship_holder("ORCHID", "ORCHID"),
   }
+}
+
+pub fn Line.close(self, month: Str) {
+  expect @controller.post("/months/{month}/close", "").status() == 200
 }
 
 // Posts a fact that has to be accepted, and returns its id.

@@ -1,9 +1,10 @@
 // The stored data, and the rules that every change to it has to pass.
 import error
+import time { YearMonth }
 import server/saved_state { Tx }
 import server/store
 import ./access { Role }
-import ./amounts { PricePerTonne }
+import ./amounts { Figures, PricePerTonne }
 import ./facts { Fact, FactIndexes }
 import ./names { Code }
 import ./voyage { Voyage }
@@ -19,11 +20,21 @@ pub KeyIndexes is store.Indexes<Text, Key> {
 // `fallback_price` prices fuel that the ship burns before its first recorded purchase.
 pub data Ship { fallback_price: PricePerTonne }
 
-pub data VoyageIndexes { ship: store.Index<Text> }
+pub data VoyageIndexes { ship: store.Index<Text>, unsettled: store.Index<Text> }
 
 pub VoyageIndexes is store.Indexes<Text, Voyage> {
-  fn add_keys(edit self, _code: Text, voyage: Voyage) { @ship.add(voyage.ship) }
+  fn add_keys(edit self, code: Text, voyage: Voyage) {
+    @ship.add(voyage.ship)
+    if not voyage.is_settled() { @unsettled.add(code) }
+  }
 }
+
+// Every month before `open_month` is closed.
+pub data Books { first_month: YearMonth, open_month: YearMonth }
+pub data Closing { by: Text, at: Moment }
+
+// One line of the books. A month's figures are the sums of its entries.
+pub data Entry { voyage: Code, figures: Figures }
 
 pub type State {
   // By the name of each key's holder.
@@ -31,6 +42,11 @@ pub type State {
   pub ships: store.Table<Text, Ship> = store.Table(),
   pub voyages: store.Table<Text, Voyage, store.InMemory, VoyageIndexes> = store.Table(),
   pub facts: store.Table<Text, Fact, store.InMemory, FactIndexes> = store.Table(),
+  pub books: Books? = none,  // none until a controller opens them
+  pub closings: store.Table<YearMonth, Closing> = store.Table(),
+
+  // By month, and then in the order that they were entered.
+  pub entries: store.Table<(YearMonth, Int), Entry> = store.Table(),
 }
 
 pub State is store.Tables
@@ -46,21 +62,60 @@ pub State is saved_state.Stored {
 
   fn rules(before: State, after: State, edit tx: Tx) {
     // A new table won't compile until it's listed here.
-    State { keys, ships, voyages, facts } = after
+    State { keys, ships, voyages, facts, books, closings, entries } = after
 
     by_admin = keys.all_changes(before.keys, (_, _, _) => tx.role == access.admin_level)
     tx.guard_rule("only an admin issues or revokes a key", by_admin)
 
-    tx.guard_rule("a ship is never edited or removed", ships.all_old_rows(before.ships, _ => false))
+    by_controller =
+      books?.open_month == before.books?.open_month or access.is_controller(before, tx.user_id)
+    tx.guard_rule("only a controller opens the books or closes a month", by_controller)
 
-    // A closed month's report groups its voyages by these.
-    same_voyage = voyages.all_changes(before.voyages, (_, was, now) => {
+    tx.guard_rule("a ship is never edited or removed", ships.all_old_rows(before.ships, _ => false))
+    tx.guard_rule("a fact is never edited or removed", facts.all_old_rows(before.facts, _ => false))
+
+    // The next four keep a closed month's report as it was.
+    only_open_month = entries.all_changes(before.entries, ((month, _), was, _) => {
+      was is none and before.books?.open_month == month
+    })
+
+    tx.guard_rule("entries are only added, and only to the first open month", only_open_month)
+
+    stays_closed = match (before.books, books) {
+      (some(was), some(now)) =>
+        now.first_month == was.first_month and now.open_month >= was.open_month
+      (was, _) => was is none
+    }
+
+    tx.guard_rule("a closed month is never reopened", stays_closed)
+
+    same_closings = closings.all_old_rows(before.closings, _ => false)
+    tx.guard_rule("a closing is never edited or removed", same_closings)
+
+    same_voyages = voyages.all_changes(before.voyages, (_, was, now) => {
       earlier = was else return true
       now is some(later) and later.ship == earlier.ship and later.route == earlier.route
     })
 
-    tx.guard_rule("a voyage keeps its ship and its route", same_voyage)
+    tx.guard_rule("a voyage keeps its ship and its route", same_voyages)
 
-    tx.guard_rule("a fact is never edited or removed", facts.all_old_rows(before.facts, _ => false))
+    adds_up = entries_add_up(before, after, figures => figures.revenue.units)
+      and entries_add_up(before, after, figures => figures.fuel.cost.units)
+      and entries_add_up(before, after, figures => figures.fuel.tonnes.units)
+      and entries_add_up(before, after, figures => figures.fuel.short_cost.units)
+      and entries_add_up(before, after, figures => figures.fuel.short_tonnes.units)
+
+    tx.guard_rule("a voyage's entries add up to what it has booked", adds_up)
   }
+}
+
+inline fn entries_add_up(before: State, after: State, amount: pure fn(Figures) -> Int) -> Bool {
+  after.entries.totals_match(
+    before.entries,
+    key: entry => entry.voyage,
+    amount: entry => amount(entry.figures),
+    totals: after.voyages,
+    totals_before: before.voyages,
+    total: voyage => amount(voyage.booked),
+  )
 }

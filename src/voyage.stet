@@ -49,7 +49,14 @@ fn Terms.revenue_by(self, cutoff: Moment) -> Money {
 pub data MonthFuel { month: YearMonth, fuel: Fuel }
 
 // `terms` and `burned` are worked out from the facts, and `burned` is in order of month.
-pub data Voyage { ship: Code, route: Code, terms: Terms = Terms {}, burned: List<MonthFuel> = [] }
+// `booked` is the sum of the voyage's entries in the books.
+pub data Voyage {
+  ship: Code,
+  route: Code,
+  terms: Terms = Terms {},
+  burned: List<MonthFuel> = [],
+  booked: Figures = Figures {},
+}
 
 // The voyage's totals, by all that has been posted.
 pub fn Voyage.actual(self) -> Figures {
@@ -69,6 +76,24 @@ pub fn Voyage.earned(self, cutoff: Moment) -> Figures {
     fuel: total(@burned.filter(part => part.month <= last_month)),
   }
 }
+
+// Brings what's booked up to `cutoff`, and returns the amount to enter in the books for that.
+pub fn Voyage.book(edit self, cutoff: Moment) -> Figures {
+  claim @booked == (old @booked).plus(result)
+  claim @booked == @earned(cutoff)
+  claim self == Voyage { ..old self, booked: @booked }
+
+  // Whatever was booked before, a finished voyage ends at its actual totals.
+  claim if @is_over_by(cutoff) { @booked == @actual() }
+
+  earned = @earned(cutoff)
+  change = earned.minus(@booked)
+  @booked = earned
+  change
+}
+
+// A settled voyage has nothing to add to a later month, unless another fact is posted.
+pub fn Voyage.is_settled(self) -> Bool { @booked == @actual() }
 
 // Fuel may still be burned in port after the arrival.
 pub spec fn Voyage.is_over_by(self, cutoff: Moment) -> Bool {

@@ -1,0 +1,56 @@
+// Opens the books, and closes their months.
+import error
+import time { YearMonth }
+import ./months
+import ./state { Books, Closing, Entry, State }
+
+// No fact can be dated before this.
+const earliest_month = YearMonth { year: 2000, month: 1 }
+
+pub fn of(state: State) -> Books {
+  state.books
+    else fail error.conflict("a controller has to open the books first", code: "books_not_open")
+}
+
+pub fn open(edit state: State, first_month: YearMonth, now: Moment) {
+  if state.books is not none {
+    fail error.conflict("the books are already open", code: "already_open")
+  }
+
+  if not (earliest_month <= first_month <= months.containing(now)) {
+    fail error.new(422, "the first month has to be between 2000-01 and this one", code: "bad_month")
+  }
+
+  state.books = Books { first_month, open_month: first_month }
+}
+
+pub fn close(edit state: State, month: YearMonth, closing: Closing) {
+  books = of(state)
+  if month < books.open_month {
+    fail error.conflict("that month is closed", code: "already_closed")
+  }
+
+  if month > books.open_month {
+    fail error.conflict("an earlier month is still open", code: "out_of_order")
+  }
+
+  if closing.at <= months.end(month) {
+    fail error.conflict("that month hasn't ended", code: "not_ended")
+  }
+
+  for code in state.voyages.all_by(it => it.unsettled).keys() {
+    enter(edit state, month, code, months.end(month))
+  }
+
+  state.closings.insert(month, closing)
+  state.books = Books { ..books, open_month: months.next(month) }
+}
+
+// Enters in `month` whatever it takes to bring a voyage's books up to `cutoff`.
+fn enter(edit state: State, month: YearMonth, code: Str, cutoff: Moment) {
+  var row = state.voyages.get(code) else panic("the voyage is registered")
+  figures = row.book(cutoff)
+  if figures.is_zero() { return }
+  state.voyages.put(code, row)
+  state.entries.insert((month, state.entries.size()), Entry { voyage: code, figures })
+}

@@ -1,0 +1,72 @@
+// These tests break each rule in `State.rules` on purpose. The routes never do, so nothing else
+// would notice if a rule were weakened or removed.
+import ./books
+import ./facts { Departure, Freight }
+import ./journal { Stamp }
+import ./months
+
+const january = YearMonth { year: 2027, month: 1 }
+const february = YearMonth { year: 2027, month: 2 }
+
+// January is closed, with half of the voyage V in it.
+fn sample() -> State {
+  var state = State {}
+  now = months.end(february) + 1h
+  state.keys.put("CORA", Key { role: :controller, ship: none, hash: "a" })
+  state.keys.put("CHEN", Key { role: :clerk, ship: none, hash: "b" })
+  state.ships.put("S", Ship { fallback_price: 700 })
+  state.voyages.put("V", Voyage { ship: "S", route: "R" })
+  books.open(edit state, january, now)
+
+  turn = months.end(january)
+  departure = Departure { voyage: "V", at: turn - 24h, expected_finish: turn + 24h }
+  _ = journal.post(edit state, Stamp { id: "1", by: "S", now }, :departure(departure))
+  freight = Freight { voyage: "V", reference: "F", amount: 100 }
+  _ = journal.post(edit state, Stamp { id: "2", by: "CHEN", now }, :freight(freight))
+  books.close(edit state, january, Closing { by: "CORA", at: now })
+  state
+}
+
+// Returns the name of the first rule that `holder` would break by this edit, or "".
+fn broken_rule(holder: Str, make_edit: fn(edit State)) -> Text {
+  before = sample()
+  var after = copy before, tx = saved_state.fake_tx(access.caller_id_of(holder), Moment.epoch())
+  make_edit(edit after)
+  saved_state.run_rules(before, after, edit tx)
+  if tx.broken_rule is some(rule) { "{rule.text()}" } else { "" }
+}
+
+fn close_february(edit state: State) {
+  books.close(edit state, february, Closing { by: "X", at: months.end(february) + 1h })
+}
+
+test "only a controller closes a month, and only an admin changes keys" {
+  expect broken_rule("CORA", state => close_february(edit state)) == ""
+  expect broken_rule("CHEN", state => close_february(edit state)).contains("only a controller")
+  expect broken_rule("CORA", state => state.keys.remove("CHEN")).contains("only an admin")
+}
+
+test "nothing that a closed month's report reads can change" {
+  entry = Entry { voyage: "V", figures: Figures {} }
+  expect broken_rule("CORA", state => state.entries.put((january, 9), entry)).contains("only added")
+  expect broken_rule("CORA", state => state.entries.remove((january, 0))).contains("only added")
+  expect broken_rule("CORA", state => state.closings.remove(january)).contains("a closing")
+  expect broken_rule("CORA", state => { state.books = none }).contains("reopened")
+  expect broken_rule("CORA", state => {
+    if edit state.books is some(now) { now.open_month = january }
+  }).contains("reopened")
+
+  expect broken_rule("CORA", state => {
+    _ = state.voyages.update("V", row => { row.route = "X" })
+  }).contains("its route")
+}
+
+test "an entry has to be matched by what its voyage has booked" {
+  entry = Entry { voyage: "V", figures: Figures { revenue: 0.01 } }
+  expect broken_rule("CORA", state => state.entries.put((february, 9), entry)).contains("add up")
+}
+
+test "ships and facts stay as they are" {
+  expect broken_rule("CHEN", state => state.ships.remove("S")).contains("a ship")
+  expect broken_rule("CHEN", state => state.facts.remove("1")).contains("a fact")
+}
