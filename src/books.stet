@@ -1,4 +1,4 @@
-// Opens the books, and closes their months.
+// Opens the books, closes their months, and enters corrections.
 import error
 import time { YearMonth }
 import ./months
@@ -39,18 +39,25 @@ pub fn close(edit state: State, month: YearMonth, closing: Closing) {
   }
 
   for code in state.voyages.all_by(it => it.unsettled).keys() {
-    enter(edit state, month, code, months.end(month))
+    enter(edit state, month, code, months.end(month), none)
   }
 
   state.closings.insert(month, closing)
   state.books = Books { ..books, open_month: months.next(month) }
 }
 
+// Call this once the fact `cause` has changed a voyage. If the closed months would now have come
+// out differently, the difference goes in the first open month.
+pub fn correct(edit state: State, code: Str, cause: Str) {
+  month = of(state).open_month
+  enter(edit state, month, code, months.start(month), some(cause))
+}
+
 // Enters in `month` whatever it takes to bring a voyage's books up to `cutoff`.
-fn enter(edit state: State, month: YearMonth, code: Str, cutoff: Moment) {
+fn enter(edit state: State, month: YearMonth, code: Str, cutoff: Moment, cause: Text?) {
   var row = state.voyages.get(code) else panic("the voyage is registered")
   figures = row.book(cutoff)
   if figures.is_zero() { return }
   state.voyages.put(code, row)
-  state.entries.insert((month, state.entries.size()), Entry { voyage: code, figures })
+  state.entries.insert((month, state.entries.size()), Entry { voyage: code, figures, cause })
 }

@@ -1,5 +1,6 @@
-// Records facts, and keeps each voyage's row in step with them.
+// Records facts, and keeps each voyage's row and the books in step with them.
 import error
+import ./books
 import ./facts { Event, Fact }
 import ./fuel
 import ./names { Code }
@@ -32,6 +33,7 @@ pub fn ship_of(state: State, event: Event) -> Code {
 
 // If this fails, the caller has to discard the State, as a change to the store does.
 pub fn post(edit state: State, stamp: Stamp, event: Event) -> Fact {
+  _ = books.of(state)
   if event.at() is some(at) and at > stamp.now + clock_allowance {
     fail error.new(422, "that time hasn't come yet", code: "in_the_future")
   }
@@ -42,28 +44,35 @@ pub fn post(edit state: State, stamp: Stamp, event: Event) -> Fact {
 
   fact = Fact { ship: ship_of(state, event), event, posted_by: stamp.by, posted_at: stamp.now }
   state.facts.insert(stamp.id, fact)
-  refresh(edit state, fact)
+  for code in refresh(edit state, fact) { books.correct(edit state, code, stamp.id) }
   fact
 }
 
-// Works out again whatever `fact` has a part in.
-fn refresh(edit state: State, fact: Fact) {
+// Works out again whatever `fact` has a part in, and returns the voyages that may have changed.
+fn refresh(edit state: State, fact: Fact) -> List<Text> {
   if fact.event is :burn(_) | :purchase(_) { return refresh_fuel(edit state, fact.ship) }
-  refresh_terms(edit state, fact.event.voyage() else panic("only a purchase has no voyage"))
+  code = fact.event.voyage() else panic("only a purchase has no voyage")
+  refresh_terms(edit state, code)
+  [code]
 }
 
 // One purchase or burn can change the price of every later burn, on any of the ship's voyages.
-fn refresh_fuel(edit state: State, ship: Str) {
+fn refresh_fuel(edit state: State, ship: Str) -> List<Text> {
   history = fuel.history(state, ship)
   if history.purchases.size + history.burns.size > max_fuel_facts_per_ship {
     fail error.conflict("the ship has too many purchases and burns", code: "over_quota")
   }
 
   by_voyage = history.by_voyage()
+  var changed = List<Text>()
   for (code, row) in state.voyages.all_with_key(it => it.ship, ship).to_list() {
     burned = by_voyage.get(code) else []
-    if burned != row.burned { state.voyages.put(code, Voyage { ..row, burned }) }
+    if burned == row.burned { continue }
+    state.voyages.put(code, Voyage { ..row, burned })
+    changed.push(code)
   }
+
+  changed
 }
 
 fn refresh_terms(edit state: State, code: Str) {

@@ -1,5 +1,5 @@
 import server/scenarios
-import ./scene { burn, post, purchase, set_up_line, with_server }
+import ./scene { burn, departure, estimate, freight, post, purchase, set_up_line, with_server }
 
 with scenarios
 
@@ -23,5 +23,44 @@ test "a shortfall is flagged until a purchase that was aboard in time is posted"
     expect covered.text_at("aboard.0.fact") == missing
     expect covered.json_at("aboard.0.value") == "12000.00"
     expect line.merlion.get("/ships/MERLION/fuel").status() == 403
+  })
+}
+
+test "each late fact is corrected in the first open month, and named as the cause" {
+  with_server(() => {
+    line = set_up_line()
+    _ = post(line.merlion, departure("V1", "2027-01-22", "2027-02-11"))
+    _ = post(line.clerk, freight("V1", "F1", 1000))
+    line.close("2027-01")
+
+    charge = post(line.clerk, freight("V1", "F2", 200))
+    delay = post(line.merlion, estimate("V1", "2027-02-05", "2027-02-21"))
+    _ = post(line.merlion, burn("V1", "2027-02-06", 10))  // This one isn't late.
+
+    expect line.analyst.get("/months/2027-01/corrections").int_at("items.size") == 0
+    found = line.analyst.get("/months/2027-02/corrections")
+    expect found.int_at("items.size") == 2
+    expect found.text_at("items.0.cause.id") == charge
+    expect found.json_at("items.0.change.revenue") == "100.00"
+    expect found.text_at("items.1.cause.id") == delay
+    expect found.json_at("items.1.change.revenue") == "-200.00"
+    expect line.analyst.get("/voyages/V1/corrections").json_at("items") == found.json_at("items")
+  })
+}
+
+test "a late burn on one voyage reprices the next voyage's fuel" {
+  with_server(() => {
+    line = set_up_line()
+    _ = post(line.clerk, purchase("MERLION", "B1", "2027-01-02", 10, 5000))
+    _ = post(line.clerk, purchase("MERLION", "B2", "2027-01-03", 10, 6000))
+    _ = post(line.merlion, burn("V2", "2027-01-20", 10))
+    line.close("2027-01")
+
+    late = post(line.merlion, burn("V1", "2027-01-10", 4))
+    for (voyage, cost) in [("V1", "2000.00"), ("V2", "400.00")] {
+      found = line.analyst.get("/voyages/{voyage}/corrections")
+      expect found.int_at("items.size") == 1 and found.text_at("items.0.cause.id") == late
+      expect found.json_at("items.0.change.fuel_cost") == cost
+    }
   })
 }

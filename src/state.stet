@@ -6,6 +6,7 @@ import server/store
 import ./access { Role }
 import ./amounts { Figures, PricePerTonne }
 import ./facts { Fact, FactIndexes }
+import ./months
 import ./names { Code }
 import ./voyage { Voyage }
 
@@ -33,8 +34,16 @@ pub VoyageIndexes is store.Indexes<Text, Voyage> {
 pub data Books { first_month: YearMonth, open_month: YearMonth }
 pub data Closing { by: Text, at: Moment }
 
-// One line of the books. A month's figures are the sums of its entries.
-pub data Entry { voyage: Code, figures: Figures }
+// One line of the books. A month's figures are the sums of its entries. A correction has the id of
+// the fact that caused it, and the entry that a close makes for a voyage's own month has no
+// `cause`.
+pub data Entry { voyage: Code, figures: Figures, cause: Text? = none }
+
+pub data EntryIndexes { voyage: store.Index<Text> }
+
+pub EntryIndexes is store.Indexes<(YearMonth, Int), Entry> {
+  fn add_keys(edit self, _key: (YearMonth, Int), entry: Entry) { @voyage.add(entry.voyage) }
+}
 
 pub type State {
   // By the name of each key's holder.
@@ -46,7 +55,7 @@ pub type State {
   pub closings: store.Table<YearMonth, Closing> = store.Table(),
 
   // By month, and then in the order that they were entered.
-  pub entries: store.Table<(YearMonth, Int), Entry> = store.Table(),
+  pub entries: store.Table<(YearMonth, Int), Entry, store.InMemory, EntryIndexes> = store.Table(),
 }
 
 pub State is store.Tables
@@ -106,7 +115,28 @@ pub State is saved_state.Stored {
       and entries_add_up(before, after, figures => figures.fuel.short_tonnes.units)
 
     tx.guard_rule("a voyage's entries add up to what it has booked", adds_up)
+    tx.guard_rule("each voyage is booked up to the last close", is_booked_to_date(before, after))
+
+    has_cause = entries.all_changes(before.entries, (_, _, now) => {
+      cause = now?.cause else return books?.open_month != before.books?.open_month
+      facts.has(cause) and not before.facts.has(cause)
+    })
+
+    tx.guard_rule("an entry comes from a close, or names the fact that was just posted", has_cause)
   }
+}
+
+// With `entries_add_up`, this is what makes a finished voyage's entries equal its actual totals.
+fn is_booked_to_date(before: State, after: State) -> Bool {
+  books = after.books else return true
+  cutoff = months.start(books.open_month)
+  edited_are = after.voyages.all_changes(before.voyages, (_, _, now) => {
+    now is some(voyage) and voyage.booked == voyage.earned(cutoff)
+  })
+
+  if before.books?.open_month == books.open_month { return edited_are }
+  unsettled = after.voyages.all_by(it => it.unsettled).values()
+  edited_are and unsettled.all(voyage => voyage.booked == voyage.earned(cutoff))
 }
 
 inline fn entries_add_up(before: State, after: State, amount: pure fn(Figures) -> Int) -> Bool {

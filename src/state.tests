@@ -70,3 +70,22 @@ test "ships and facts stay as they are" {
   expect broken_rule("CHEN", state => state.ships.remove("S")).contains("a ship")
   expect broken_rule("CHEN", state => state.facts.remove("1")).contains("a fact")
 }
+
+test "a late fact and a close both have to bring the books up to date" {
+  late = broken_rule("CHEN", state => {
+    _ = state.voyages.update("V", row => { row.terms.freight = 200 })
+  })
+
+  expect late.contains("up to the last close")
+  skipped = broken_rule("CORA", state => {
+    state.books = Books { first_month: january, open_month: months.next(february) }
+  })
+
+  expect skipped.contains("up to the last close")
+}
+
+test "a correction has to name a new fact" {
+  entry = Entry { voyage: "V", figures: Figures {}, cause: each<Text?>(none, "1", "unknown") }
+  expect broken_rule("CHEN", state => state.entries.put((february, 9), entry))
+    .contains("names the fact")
+}

@@ -1,0 +1,48 @@
+// How facts and figures are sent, in every reply that has them.
+import json { Json }
+import time { YearMonth }
+import ./amounts { Figures, Money, Tonnes }
+import ./facts { Event, Fact }
+import ./state { Entry, State }
+
+// This is part of a closed month's corrections, so it has only what can never change.
+pub data FactView is Json { id: Text, ship: Text, event: Event, posted_by: Text, posted_at: Moment }
+
+pub fn fact(id: Str, row: Fact) -> FactView {
+  FactView {
+    id,
+    ship: row.ship,
+    event: row.event,
+    posted_by: row.posted_by,
+    posted_at: row.posted_at,
+  }
+}
+
+pub data FiguresView is Json {
+  revenue: Money,
+  fuel_cost: Money,
+  profit: Money,
+  fuel_tonnes: Tonnes,
+  short_tonnes: Tonnes,
+  short_cost: Money,
+}
+
+pub fn figures(of: Figures) -> FiguresView {
+  FiguresView {
+    revenue: of.revenue,
+    fuel_cost: of.fuel.cost,
+    profit: of.revenue - of.fuel.cost,
+    fuel_tonnes: of.fuel.tonnes,
+    short_tonnes: of.fuel.short_tonnes,
+    short_cost: of.fuel.short_cost,
+  }
+}
+
+pub data Correction is Json { month: YearMonth, voyage: Text, change: FiguresView, cause: FactView }
+
+// Returns none if the entry isn't a correction.
+pub fn correction(state: State, month: YearMonth, entry: Entry) -> Correction? {
+  id = try entry.cause
+  cause = state.facts.get(id) else panic("a fact is never removed")
+  Correction { month, voyage: entry.voyage, change: figures(entry.figures), cause: fact(id, cause) }
+}
