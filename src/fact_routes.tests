@@ -76,3 +76,34 @@ test "fuel can't be bought for nothing, or burned in amounts that make no sense"
       == 403
   })
 }
+
+test "a fact is amended once, by someone who could have posted it" {
+  with_server(() => {
+    line = set_up_line()
+    id = scene.post(line.merlion, burn("V1", "2027-01-20", 300))
+    expect scene.withdraw(line.orchid, id).status() == 403
+    expect scene.withdraw(line.clerk, id).status() == 403
+    expect scene.replace(line.orchid, id, burn("V3", "2027-01-20", 30)).status() == 403
+    expect scene.replace(line.merlion, id, burn("V3", "2027-01-20", 30)).status() == 403
+    expect scene.withdraw(line.merlion, "unknown").status() == 404
+
+    mended = scene.replace(line.merlion, id, burn("V1", "2027-01-20", 30))
+    expect mended.text_at("replaces") == id
+    expect scene.withdraw(line.merlion, id).text_at("error") == "not_standing"
+
+    withdrawal = scene.withdraw(line.merlion, mended.text_at("id"))
+    expect withdrawal.text_at("withdraws") == mended.text_at("id")
+    expect scene.withdraw(line.merlion, withdrawal.text_at("id")).text_at("error") == "not_standing"
+    _ = scene.post(line.merlion, burn("V1", "2027-01-20", 31))
+  })
+}
+
+test "a replacement that is refused leaves the old fact standing" {
+  with_server(() => {
+    ship = set_up_line().merlion
+    _ = scene.post(ship, departure("V1", "2027-01-22", "2027-02-11"))
+    id = scene.post(ship, arrival("V1", "2027-02-12"))
+    expect scene.replace(ship, id, arrival("V1", "2027-01-12")).status() == 409
+    expect scene.withdraw(ship, id).status() == 201
+  })
+}

@@ -83,7 +83,23 @@ pub fn Event.at(self) -> Moment? {
   }
 }
 
-pub data Fact { ship: Code, event: Event, posted_by: Text, posted_at: Moment }
+pub type Reason = Text where it.size <= 500 and not it.is_blank(), "must be 1 to 500 bytes"
+
+pub data Amendment { fact: Text, reason: Reason, is_withdrawal: Bool }
+
+// A mistake is mended by a new fact that `amends` the old one, which is kept and gets `amended_by`.
+// A withdrawal's `event` is the one that it takes back.
+pub data Fact {
+  ship: Code,
+  event: Event,
+  posted_by: Text,
+  posted_at: Moment,
+  amends: Amendment? = none,
+  amended_by: Text? = none,
+}
+
+// Only the facts that stand count toward the figures.
+pub fn Fact.stands(self) -> Bool { @amended_by is none and @amends?.is_withdrawal != true }
 
 pub data FactIndexes {
   slot: store.Index<Slot>,
@@ -96,6 +112,7 @@ pub data FactIndexes {
 
 pub FactIndexes is store.Indexes<Text, Fact> {
   fn add_keys(edit self, _id: Text, fact: Fact) {
+    if not fact.stands() { return }
     @slot.add_unique(fact.event.slot())
     match fact.event {
       :departure(departure) => @terms.add(departure.voyage)

@@ -1,7 +1,7 @@
 // Records facts, and keeps each voyage's row and the books in step with them.
 import error
 import ./books
-import ./facts { Event, Fact }
+import ./facts { Amendment, Event, Fact, Reason }
 import ./fuel
 import ./names { Code }
 import ./refusals
@@ -31,20 +31,58 @@ pub fn ship_of(state: State, event: Event) -> Code {
   row.ship
 }
 
-// If this fails, the caller has to discard the State, as a change to the store does.
 pub fn post(edit state: State, stamp: Stamp, event: Event) -> Fact {
+  record(edit state, stamp, event, none)
+}
+
+pub fn replace(edit state: State, stamp: Stamp, id: Str, reason: Reason, event: Event) -> Fact {
+  record(edit state, stamp, event, Amendment { fact: id, reason, is_withdrawal: false })
+}
+
+pub fn withdraw(edit state: State, stamp: Stamp, id: Str, reason: Reason) -> Fact {
+  event = error.found(state.facts.get(id)).event
+  record(edit state, stamp, event, Amendment { fact: id, reason, is_withdrawal: true })
+}
+
+// If this fails, the caller has to discard the State, as a change to the store does.
+fn record(edit state: State, stamp: Stamp, event: Event, amends: Amendment?) -> Fact {
   _ = books.of(state)
-  if event.at() is some(at) and at > stamp.now + clock_allowance {
+  ship = ship_of(state, event)
+  fact = Fact { ship, event, posted_by: stamp.by, posted_at: stamp.now, amends }
+  amended = if amends is some(amendment) {
+    some(retire(edit state, amendment.fact, stamp.id))
+  } else {
+    none
+  }
+
+  if fact.stands() { check_new(state, event, stamp.now) }
+  state.facts.insert(stamp.id, fact)
+
+  // A replacement may be for another voyage or another ship, so both sides are worked out again.
+  var changed = Set.of(refresh(edit state, fact))
+  if amended is some(earlier) { changed.extend(refresh(edit state, earlier)) }
+  for code in changed { books.correct(edit state, code, stamp.id) }
+  fact
+}
+
+fn check_new(state: State, event: Event, now: Moment) {
+  if event.at() is some(at) and at > now + clock_allowance {
     fail error.new(422, "that time hasn't come yet", code: "in_the_future")
   }
 
   if state.facts.find(it => it.slot, event.slot()) is not none {
     fail error.conflict("that has already been posted", code: "duplicate")
   }
+}
 
-  fact = Fact { ship: ship_of(state, event), event, posted_by: stamp.by, posted_at: stamp.now }
-  state.facts.insert(stamp.id, fact)
-  for code in refresh(edit state, fact) { books.correct(edit state, code, stamp.id) }
+// Stops the fact `id` from counting, and returns it.
+fn retire(edit state: State, id: Str, amended_by: Str) -> Fact {
+  fact = error.found(state.facts.get(id))
+  if not fact.stands() {
+    fail error.conflict("that fact no longer stands", code: "not_standing")
+  }
+
+  state.facts.put(id, Fact { ..fact, amended_by })
   fact
 }
 

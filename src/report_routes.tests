@@ -64,3 +64,25 @@ test "a late burn on one voyage reprices the next voyage's fuel" {
     }
   })
 }
+
+test "moving a purchase to another ship corrects both, and withdrawing it flags the fuel again" {
+  with_server(() => {
+    line = set_up_line()
+    id = post(line.clerk, purchase("MERLION", "B1", "2027-01-02", 10, 5000))
+    _ = post(line.merlion, burn("V1", "2027-01-20", 10))
+    _ = post(line.orchid, burn("V3", "2027-01-20", 10))
+    line.close("2027-01")
+
+    moved = scene.replace(line.clerk, id, purchase("ORCHID", "B1", "2027-01-02", 10, 5000))
+    lost = line.analyst.get("/voyages/V1/corrections")
+    expect lost.json_at("items.0.change.fuel_cost") == "2000.00"
+    expect lost.json_at("items.0.change.short_tonnes") == "10.000"
+    expect lost.text_at("items.0.cause.replaces") == id
+
+    withdrawal = scene.withdraw(line.clerk, moved.text_at("id"))
+    gained = line.analyst.get("/voyages/V3/corrections")
+    expect gained.json_at("items.0.change.short_tonnes") == "-10.000"
+    expect gained.json_at("items.1.change.short_tonnes") == "10.000"
+    expect gained.text_at("items.1.cause.id") == withdrawal.text_at("id")
+  })
+}

@@ -1,6 +1,6 @@
 // Helpers for the tests that run the real server.
 import json
-import server/scenarios { TestClient, as_user }
+import server/scenarios { Reply, TestClient, as_user }
 import ./amounts { Money, Tonnes }
 import ./main
 
@@ -70,6 +70,14 @@ pub fn post(client: TestClient, event: Str) -> Text {
   reply = client.post("/facts", event)
   expect reply.status() == 201
   reply.text_at("id")
+}
+
+pub fn replace(client: TestClient, id: Str, event: Str) -> Reply {
+  client.post("/facts/{id}/replace", `{"reason":"mistyped","event":EVENT}`.replace("EVENT", event))
+}
+
+pub fn withdraw(client: TestClient, id: Str) -> Reply {
+  client.post("/facts/{id}/withdraw", `{"reason":"sent by mistake"}`)
 }
 
 // A date stands for the midnight at which it begins in Singapore.

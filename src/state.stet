@@ -81,7 +81,12 @@ pub State is saved_state.Stored {
     tx.guard_rule("only a controller opens the books or closes a month", by_controller)
 
     tx.guard_rule("a ship is never edited or removed", ships.all_old_rows(before.ships, _ => false))
-    tx.guard_rule("a fact is never edited or removed", facts.all_old_rows(before.facts, _ => false))
+    same_facts = facts.all_changes(before.facts, (_, was, now) => {
+      earlier = was else return true
+      now is some(later) and Fact { ..later, amended_by: none } == earlier
+    })
+
+    tx.guard_rule("a fact is kept as it was posted, and is amended at most once", same_facts)
 
     // The next four keep a closed month's report as it was.
     only_open_month = entries.all_changes(before.entries, ((month, _), was, _) => {

@@ -69,6 +69,11 @@ test "an entry has to be matched by what its voyage has booked" {
 test "ships and facts stay as they are" {
   expect broken_rule("CHEN", state => state.ships.remove("S")).contains("a ship")
   expect broken_rule("CHEN", state => state.facts.remove("1")).contains("a fact")
+  edited = broken_rule("CHEN", state => {
+    _ = state.facts.update("1", fact => { fact.posted_by = "X" })
+  })
+
+  expect edited.contains("a fact")
 }
 
 test "a late fact and a close both have to bring the books up to date" {

@@ -2,20 +2,27 @@
 import json { Json }
 import time { YearMonth }
 import ./amounts { Figures, Money, Tonnes }
-import ./facts { Event, Fact }
+import ./facts { Amendment, Event, Fact }
 import ./state { Entry, State }
 
 // This is part of a closed month's corrections, so it has only what can never change.
-pub data FactView is Json { id: Text, ship: Text, event: Event, posted_by: Text, posted_at: Moment }
+pub data FactView is Json {
+  id: Text,
+  ship: Text,
+  event: Event,
+  posted_by: Text,
+  posted_at: Moment,
+  replaces: Text? = none,
+  withdraws: Text? = none,
+  reason: Text? = none,
+}
 
 pub fn fact(id: Str, row: Fact) -> FactView {
-  FactView {
-    id,
-    ship: row.ship,
-    event: row.event,
-    posted_by: row.posted_by,
-    posted_at: row.posted_at,
-  }
+  Fact { ship, event, posted_by, posted_at, .. } = row
+  view = FactView { id, ship, event, posted_by, posted_at }
+  Amendment { fact: amended, reason, is_withdrawal } = row.amends else return view
+  if is_withdrawal { return FactView { ..view, withdraws: amended, reason } }
+  FactView { ..view, replaces: amended, reason }
 }
 
 pub data FiguresView is Json {
