@@ -1,5 +1,7 @@
-import server/scenarios
-import ./scene { burn, departure, estimate, freight, post, purchase, set_up_line, with_server }
+import server/scenarios { move_clock, wait }
+import ./scene {
+  Company, arrival, burn, departure, estimate, freight, post, purchase, set_up_line, with_server,
+}
 
 with scenarios
 
@@ -84,5 +86,81 @@ test "moving a purchase to another ship corrects both, and withdrawing it flags 
     expect gained.json_at("items.0.change.short_tonnes") == "-10.000"
     expect gained.json_at("items.1.change.short_tonnes") == "10.000"
     expect gained.text_at("items.1.cause.id") == withdrawal.text_at("id")
+  })
+}
+
+// Half of V1 lies in January, and all of V3, which is on the same route.
+fn sail(line: Company) {
+  _ = post(line.clerk, purchase("MERLION", "B1", "2027-01-20", 100, 50_000))
+  _ = post(line.merlion, departure("V1", "2027-01-22", "2027-02-11"))
+  _ = post(line.clerk, freight("V1", "F1", 100_000))
+  _ = post(line.merlion, burn("V1", "2027-02-01", 40))
+  _ = post(line.merlion, burn("V1", "2027-02-02", 10))
+  _ = post(line.orchid, departure("V3", "2027-01-05", "2027-01-09"))
+  _ = post(line.orchid, arrival("V3", "2027-01-10"))
+  _ = post(line.orchid, burn("V3", "2027-01-10", 1))
+  _ = post(line.clerk, freight("V3", "F1", 1000))
+}
+
+test "a month shows profit by voyage and route, and closing it fixes what it showed" {
+  with_server(() => {
+    line = set_up_line()
+    sail(line)
+    preview = line.analyst.get("/months/2027-01")
+    expect preview.json_at("is_closed") == "false"
+    expect preview.json_at("voyages.0.total.profit") == "30000.00"
+    expect preview.json_at("voyages.0.has_shortfall") == "false"
+    expect preview.json_at("voyages.1.total.profit") == "300.00"
+    expect preview.json_at("voyages.1.has_shortfall") == "true"
+    expect preview.json_at("routes.0.total.profit") == "30300.00"
+
+    line.close("2027-01")
+    closed = line.analyst.get("/months/2027-01")
+    expect closed.text_at("closed_by") == "CORA"
+    expect closed.json_at("voyages") == preview.json_at("voyages")
+
+    _ = post(line.merlion, arrival("V1", "2027-02-16"))
+    _ = post(line.clerk, purchase("ORCHID", "B1", "2027-01-01", 10, 4000))
+    february = line.analyst.get("/months/2027-02")
+    expect february.json_at("voyages.0.own.revenue") == "60000.00"
+    expect february.json_at("voyages.0.corrections.revenue") == "-10000.00"
+    expect february.json_at("voyages.1.corrections.profit") == "300.00"
+    expect line.analyst.get("/months/2027-01").body == closed.body
+
+    both = line.analyst.get("/routes?from=2027-01&to=2027-03")
+    expect both.json_at("routes.0.total.profit") == "75600.00"
+    expect both.json_at("fleet.total.short_tonnes") == "0.000"
+  })
+}
+
+test "the current month has only the revenue that has been earned so far" {
+  with_server(() => {
+    line = set_up_line()
+    _ = post(line.merlion, departure("V1", "2027-03-01T09:00:00Z", "2027-03-11T09:00:00Z"))
+    _ = post(line.clerk, freight("V1", "F1", 100))
+    wait(24h * 3)
+    expect line.analyst.get("/months/2027-03").json_at("fleet.total.revenue") == "30.00"
+  })
+}
+
+test "months outside the books aren't reported" {
+  with_server(() => {
+    analyst = set_up_line().analyst
+    for month in ["2026-12", "2027-04", "0000-01", "9999-12", "2027-13"] {
+      expect analyst.get("/months/{month}").status() == 404
+    }
+
+    expect analyst.get("/routes?from=2027-02&to=2027-01").status() == 400
+  })
+}
+
+test "a closed month is still there after the clock is set back" {
+  with_server(() => {
+    line = set_up_line()
+    sail(line)
+    for month in ["2027-01", "2027-02"] { line.close(month) }
+    before = line.analyst.get("/months/2027-02").body
+    move_clock(24h * -40)
+    expect line.analyst.get("/months/2027-02").body == before
   })
 }

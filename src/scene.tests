@@ -25,7 +25,7 @@ pub fn ship_holder(name: Str, ship: Str) -> TestClient {
   as_user(name).with_login(admin().post("/keys", body), "key")
 }
 
-pub data Line {
+pub data Company {
   clerk: TestClient,
   controller: TestClient,
   analyst: TestClient,
@@ -34,7 +34,7 @@ pub data Line {
 }
 
 // The books begin in January 2027. The ship MERLION has the voyages V1 and V2, and ORCHID has V3.
-pub fn set_up_line() -> Line {
+pub fn set_up_line() -> Company {
   (clerk, controller) = (holder("CHEN", "clerk"), holder("CORA", "controller"))
   expect controller.post("/books", `{"first_month":"2027-01"}`).status() == 201
   for ship in ["MERLION", "ORCHID"] {
@@ -52,7 +52,7 @@ pub fn set_up_line() -> Line {
     expect clerk.post("/voyages", body).status() == 201
   }
 
-  Line {
+  Company {
     clerk,
     controller,
     analyst: holder("ANA", "analyst"),
@@ -61,7 +61,7 @@ pub fn set_up_line() -> Line {
   }
 }
 
-pub fn Line.close(self, month: Str) {
+pub fn Company.close(self, month: Str) {
   expect @controller.post("/months/{month}/close", "").status() == 200
 }
 

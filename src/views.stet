@@ -3,6 +3,7 @@ import json { Json }
 import time { YearMonth }
 import ./amounts { Figures, Money, Tonnes }
 import ./facts { Amendment, Event, Fact }
+import ./reports { Line }
 import ./state { Entry, State }
 
 // This is part of a closed month's corrections, so it has only what can never change.
@@ -42,6 +43,22 @@ pub fn figures(of: Figures) -> FiguresView {
     fuel_tonnes: of.fuel.tonnes,
     short_tonnes: of.fuel.short_tonnes,
     short_cost: of.fuel.short_cost,
+  }
+}
+
+pub data LineView is Json {
+  own: FiguresView,
+  corrections: FiguresView,
+  total: FiguresView,
+  has_shortfall: Bool,
+}
+
+pub fn line(of: Line) -> LineView {
+  LineView {
+    own: figures(of.own),
+    corrections: figures(of.corrections),
+    total: figures(of.total()),
+    has_shortfall: of.has_shortfall,
   }
 }
 
