@@ -12,6 +12,7 @@ import ./fleet_routes
 import ./key_routes
 import ./report_routes
 import ./state { database }
+import ./voyage_routes
 
 fn add_routes(edit router: http.Router<Text>) {
   key_routes.add_routes(edit router)
@@ -19,6 +20,7 @@ fn add_routes(edit router: http.Router<Text>) {
   fact_routes.add_routes(edit router)
   book_routes.add_routes(edit router)
   report_routes.add_routes(edit router)
+  voyage_routes.add_routes(edit router)
   router.health("/healthz", () => true)
 }
 

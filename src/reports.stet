@@ -72,6 +72,23 @@ pub fn by_voyage(
   in_order(lines)
 }
 
+// Returns a line for each month in which the voyage has an amount, in order.
+pub fn by_month(state: State, code: Str, now: Moment) -> List<(YearMonth, Line)> {
+  current = state.books else return []
+  var lines = Map<YearMonth, Line>()
+  for row in state.entries.all_with_key(it => it.voyage, code) {
+    lines.get_or_insert(row.key().0, Line {}).add(line_of(row.value()))
+  }
+
+  (row, until) = (voyage_of(state, code), as_of(current, now))
+  for month in current.open_month.through(months.containing(until)) {
+    entry = pending(code, row, month, month, until) else continue
+    lines.get_or_insert(month, Line {}).add(line_of(entry))
+  }
+
+  lines.map((month, line) => (month, line))
+}
+
 pub fn by_route(state: State, voyage_lines: [(Text, Line)]) -> List<(Text, Line)> {
   var lines = Map<Text, Line>()
   for (code, line) in voyage_lines {

@@ -65,8 +65,8 @@ pub fn Voyage.actual(self) -> Figures {
   Figures { revenue: @terms.freight, fuel: total(@burned) }
 }
 
-// What the voyage has earned and burned by `cutoff`, which is either the end of a month or later
-// than every burn. A month's amount is the difference between two of these.
+// What the voyage has earned by `cutoff`, and what it burned up to the end of that month. A month's
+// amount is the difference between two of these.
 pub fn Voyage.earned(self, cutoff: Moment) -> Figures {
   claim if @is_over_by(cutoff) { result == @actual() }
 
@@ -96,10 +96,29 @@ pub fn Voyage.book(edit self, cutoff: Moment) -> Figures {
 pub fn Voyage.is_settled(self) -> Bool { @booked == @actual() }
 
 // Fuel may still be burned in port after the arrival.
-pub spec fn Voyage.is_over_by(self, cutoff: Moment) -> Bool {
+pub fn Voyage.is_over_by(self, cutoff: Moment) -> Bool {
   @terms.arrival is some(arrival)
     and arrival <= cutoff
-    and every part in @burned { part.month <= months.containing(cutoff) }
+    and @burned.all(part => part.month <= months.containing(cutoff))
+}
+
+pub type Status = not_departed | in_progress | finished
+
+pub fn Voyage.status(self, now: Moment) -> Status {
+  if @is_over_by(now) { return :finished }
+  if @terms.departure is none and @terms.arrival is none { :not_departed } else { :in_progress }
+}
+
+// What somebody should look into.
+pub type Flag = fuel_shortfall | overdue | departure_missing
+
+pub fn Voyage.has_flag(self, flag: Flag, now: Moment) -> Bool {
+  match flag {
+    :fuel_shortfall => @burned.any(part => part.fuel.short_tonnes > 0)
+    :overdue => @terms.arrival is none and @terms.expected_finish is some(finish) and finish < now
+    :departure_missing => @terms.departure is none
+      and (@terms.arrival is not none or @terms.expected_finish is not none)
+  }
 }
 
 fn total(burned: [MonthFuel]) -> Fuel {
