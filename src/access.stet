@@ -5,7 +5,7 @@ import json { Json }
 import server/auth
 import server/config
 import server/http
-import ./facts { Event }
+import ./facts { Event, Fact }
 import ./names { Code }
 import ./state { database, State }
 
@@ -70,6 +70,19 @@ pub fn Holder.may_post(self, event: Event, ship: Str) -> Bool {
 
 pub fn Holder.permit_posting(self, event: Event, ship: Str) {
   if not @may_post(event, ship) { fail not_allowed() }
+}
+
+// A ship sees what it has posted, so that it can amend it, and never sees money.
+pub fn Holder.may_see(self, fact: Fact) -> Bool {
+  claim if result and @role is :ship {
+    @ship == some(fact.ship) and fact.event is not :freight(_) | :purchase(_)
+  }
+
+  may(@role, :see_figures) or @may_post(fact.event, fact.ship)
+}
+
+pub fn Holder.permit_listing(self, ship: Str) {
+  if @ship != some(ship) { @permit(:see_figures) }
 }
 
 fn not_allowed() -> error.Error {

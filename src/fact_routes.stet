@@ -1,18 +1,24 @@
-// Ships and clerks post facts, and amend the ones that were wrong.
+// Ships and clerks post facts, look them up, and amend the ones that were wrong.
 import error
+import format { Flat }
 import json { Json }
 import server/http { Created, Reply, Request, Response, SignedIn }
 import server/verbs { Verbs }
-import ./access
-import ./facts { Event, Reason }
+import ./access { Holder }
+import ./facts { Event, Fact, Reason }
 import ./journal { Stamp }
+import ./names { Code }
+import ./paging { Page, Wanted }
 import ./state { database }
-import ./views
+import ./views { FactView }
 
 pub fn add_routes(edit router: http.Router<Text>) {
   router.write("POST /facts", post)
   router.write("POST /facts/:id/replace", replace)
   router.write("POST /facts/:id/withdraw", withdraw)
+  router.read("GET /facts/:id", show)
+  router.read("GET /ships/:ship/facts", list_for_ship)
+  router.read("GET /voyages/:voyage/facts", list_for_voyage)
 }
 
 fn post(caller: SignedIn<Text>, request: Request, event: Event) -> Response {
@@ -47,5 +53,51 @@ fn withdraw(caller: SignedIn<Text>, request: Request, id: Str, new: Withdrawal) 
     holder.permit_posting(earlier.event, earlier.ship)
     stamp = Stamp { id: tx.new_id(), by: holder.name, now: tx.now }
     Created(views.fact(stamp.id, journal.withdraw(edit state, stamp, id, new.reason))).respond()
+  })
+}
+
+data FactNow is Json { fact: Flat<FactView>, stands: Bool, amended_by: Text? }
+
+// Returns none if the holder may not see the fact.
+fn seen_by(holder: Holder, id: Str, fact: Fact) -> FactNow? {
+  if not holder.may_see(fact) { return none }
+  FactNow { fact: Flat(views.fact(id, fact)), stands: fact.stands(), amended_by: fact.amended_by }
+}
+
+fn show(caller: SignedIn<Text>, request: Request, id: Str) -> FactNow {
+  database.read(request, state => {
+    holder = access.holder(state, caller.id)
+    error.found(seen_by(holder, id, error.found(state.facts.get(id))))
+  })
+}
+
+fn list_for_ship(
+  caller: SignedIn<Text>,
+  request: Request,
+  ship: Code,
+  wanted: Wanted,
+) -> Page<FactNow> {
+  database.read(request, state => {
+    holder = access.holder(state, caller.id)
+    holder.permit_listing(ship)
+    _ = error.found(state.ships.get(ship))
+    newest_first = state.facts.all_with_key(it => it.ship, ship).reversed()
+    page = newest_first.page(wanted.cursor, wanted.limit, (id, fact) => seen_by(holder, id, fact))
+    Page { items: page.items, next: page.next }
+  })
+}
+
+fn list_for_voyage(
+  caller: SignedIn<Text>,
+  request: Request,
+  voyage: Code,
+  wanted: Wanted,
+) -> Page<FactNow> {
+  database.read(request, state => {
+    holder = access.holder(state, caller.id)
+    holder.permit_listing(error.found(state.voyages.get(voyage)).ship)
+    newest_first = state.facts.all_with_key(it => it.voyage, voyage).reversed()
+    page = newest_first.page(wanted.cursor, wanted.limit, (id, fact) => seen_by(holder, id, fact))
+    Page { items: page.items, next: page.next }
   })
 }

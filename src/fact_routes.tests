@@ -107,3 +107,28 @@ test "a replacement that is refused leaves the old fact standing" {
     expect scene.withdraw(ship, id).status() == 201
   })
 }
+
+test "the office sees every fact, and a ship sees only its own reports" {
+  with_server(() => {
+    line = set_up_line()
+    bought = scene.post(line.clerk, purchase("MERLION", "B1", "2027-01-20", 100, 50_000))
+    charged = scene.post(line.clerk, freight("V1", "F1", 100))
+    burned = scene.post(line.merlion, burn("V1", "2027-01-20", 300))
+    mended = scene.replace(line.merlion, burned, burn("V1", "2027-01-20", 30)).text_at("id")
+
+    expect line.analyst.get("/ships/MERLION/facts").int_at("items.size") == 4
+    expect line.analyst.get("/voyages/V1/facts").int_at("items.size") == 3
+    for path in ["/ships/MERLION/facts", "/voyages/V1/facts"] {
+      own = line.merlion.get(path)
+      expect own.int_at("items.size") == 2 and own.text_at("items.0.id") == mended
+      expect line.orchid.get(path).status() == 403
+    }
+
+    expect line.merlion.get("/facts/{burned}").text_at("amended_by") == mended
+    expect line.orchid.get("/facts/{burned}").status() == 404
+    for id in [bought, charged] {
+      expect line.merlion.get("/facts/{id}").status() == 404
+      expect line.analyst.get("/facts/{id}").json_at("stands") == "true"
+    }
+  })
+}

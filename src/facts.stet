@@ -102,6 +102,10 @@ pub data Fact {
 pub fn Fact.stands(self) -> Bool { @amended_by is none and @amends?.is_withdrawal != true }
 
 pub data FactIndexes {
+  ship: store.Index<Text>,
+  voyage: store.Index<Text>,
+
+  // The rest have only the facts that stand.
   slot: store.Index<Slot>,
   terms: store.Index<Text>,  // the facts that a voyage's Terms are made from
 
@@ -112,6 +116,8 @@ pub data FactIndexes {
 
 pub FactIndexes is store.Indexes<Text, Fact> {
   fn add_keys(edit self, _id: Text, fact: Fact) {
+    @ship.add(fact.ship)
+    if fact.event.voyage() is some(voyage) { @voyage.add(voyage) }
     if not fact.stands() { return }
     @slot.add_unique(fact.event.slot())
     match fact.event {
