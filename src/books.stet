@@ -25,6 +25,9 @@ pub fn open(edit state: State, first_month: YearMonth, now: Moment) {
 }
 
 pub fn close(edit state: State, month: YearMonth, closing: Closing) {
+  claim only_adds_to(month, old state, state)
+  claim if succeeds { (old state).books?.open_month == month }
+
   books = of(state)
   if month < books.open_month {
     fail error.conflict("that month is closed", code: "already_closed")
@@ -39,6 +42,8 @@ pub fn close(edit state: State, month: YearMonth, closing: Closing) {
   }
 
   for code in state.voyages.all_by(it => it.unsettled).keys() {
+    invariant only_adds_to(month, old state, state)
+
     enter(edit state, month, code, months.end(month), none)
   }
 
@@ -46,18 +51,34 @@ pub fn close(edit state: State, month: YearMonth, closing: Closing) {
   state.books = Books { ..books, open_month: months.next(month) }
 }
 
-// Call this once the fact `cause` has changed a voyage. If the closed months would now have come
-// out differently, the difference goes in the first open month.
-pub fn correct(edit state: State, code: Str, cause: Str) {
+// Call this once the fact `cause` has changed some voyages. If the closed months would now have
+// come out differently, the difference goes in the first open month.
+pub fn correct(edit state: State, voyages: [Text], cause: Str) {
+  claim if (old state).books is some(books) { only_adds_to(books.open_month, old state, state) }
+
   month = of(state).open_month
-  enter(edit state, month, code, months.start(month), some(cause))
+  for code in voyages {
+    invariant only_adds_to(month, old state, state)
+
+    enter(edit state, month, code, months.start(month), some(cause))
+  }
 }
 
 // Enters in `month` whatever it takes to bring a voyage's books up to `cutoff`.
 fn enter(edit state: State, month: YearMonth, code: Str, cutoff: Moment, cause: Text?) {
+  claim only_adds_to(month, old state, state)
+
   var row = state.voyages.get(code) else panic("the voyage is registered")
   figures = row.book(cutoff)
   if figures.is_zero() { return }
   state.voyages.put(code, row)
   state.entries.insert((month, state.entries.size()), Entry { voyage: code, figures, cause })
+}
+
+// Whether the entries are as they were, apart from new ones in `month`.
+pub spec fn only_adds_to(month: YearMonth, before: State, after: State) -> Bool {
+  every key: (YearMonth, Int) {
+    was = before.entries.row(key)
+    after.entries.row(key) == was or (was is none and key.0 == month)
+  }
 }

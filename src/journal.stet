@@ -1,5 +1,6 @@
 // Records facts, and keeps each voyage's row and the books in step with them.
 import error
+import ./amounts { Figures }
 import ./books
 import ./facts { Amendment, Event, Fact, Reason }
 import ./fuel
@@ -61,7 +62,7 @@ fn record(edit state: State, stamp: Stamp, event: Event, amends: Amendment?) -> 
   // A replacement may be for another voyage or another ship, so both sides are worked out again.
   var changed = Set.of(refresh(edit state, fact))
   if amended is some(earlier) { changed.extend(refresh(edit state, earlier)) }
-  for code in changed { books.correct(edit state, code, stamp.id) }
+  books.correct(edit state, changed.keys(), stamp.id)
   fact
 }
 
@@ -88,6 +89,9 @@ fn retire(edit state: State, id: Str, amended_by: Str) -> Fact {
 
 // Works out again whatever `fact` has a part in, and returns the voyages that may have changed.
 fn refresh(edit state: State, fact: Fact) -> List<Text> {
+  claim identical(state, State { ..old state, voyages: state.voyages })
+  claim every code: Text { kept_in(state, code) == kept_in(old state, code) }
+
   if fact.event is :burn(_) | :purchase(_) { return refresh_fuel(edit state, fact.ship) }
   code = fact.event.voyage() else panic("only a purchase has no voyage")
   refresh_terms(edit state, code)
@@ -103,7 +107,8 @@ fn refresh_fuel(edit state: State, ship: Str) -> List<Text> {
 
   by_voyage = history.by_voyage()
   var changed = List<Text>()
-  for (code, row) in state.voyages.all_with_key(it => it.ship, ship).to_list() {
+  for code in state.voyages.all_with_key(it => it.ship, ship).keys() {
+    row = state.voyages.get(code) else panic("the index has only registered voyages")
     burned = by_voyage.get(code) else []
     if burned == row.burned { continue }
     state.voyages.put(code, Voyage { ..row, burned })
@@ -127,4 +132,10 @@ fn refresh_terms(edit state: State, code: Str) {
   if not state.voyages.update(code, row => { row.terms = terms }) {
     panic("a fact's voyage is registered")
   }
+}
+
+// What no fact changes in a voyage's row, until its correction is entered.
+spec fn kept_in(state: State, code: Text) -> (Text, Text, Figures)? {
+  row = try state.voyages.row(code)
+  (row.ship, row.route, row.booked)
 }

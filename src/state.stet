@@ -80,20 +80,27 @@ pub State is saved_state.Stored {
       books?.open_month == before.books?.open_month or access.is_controller(before, tx.user_id)
     tx.guard_rule("only a controller opens the books or closes a month", by_controller)
 
-    tx.guard_rule("a ship is never edited or removed", ships.all_old_rows(before.ships, _ => false))
+    same_ships = ships.all_old_rows(before.ships, _ => false)
+    kept_same_ships = tx.keeps_rule("a ship is never edited or removed", same_ships)
+    proved require kept_same_ships
+
     same_facts = facts.all_changes(before.facts, (_, was, now) => {
       earlier = was else return true
       now is some(later) and Fact { ..later, amended_by: none } == earlier
     })
 
-    tx.guard_rule("a fact is kept as it was posted, and is amended at most once", same_facts)
+    kept_same_facts =
+      tx.keeps_rule("a fact is kept as it was posted, and is amended at most once", same_facts)
+    proved require kept_same_facts
 
     // The next four keep a closed month's report as it was.
     only_open_month = entries.all_changes(before.entries, ((month, _), was, _) => {
       was is none and before.books?.open_month == month
     })
 
-    tx.guard_rule("entries are only added, and only to the first open month", only_open_month)
+    kept_only_open_month =
+      tx.keeps_rule("entries are only added, and only to the first open month", only_open_month)
+    proved require kept_only_open_month
 
     stays_closed = match (before.books, books) {
       (some(was), some(now)) =>
@@ -101,17 +108,20 @@ pub State is saved_state.Stored {
       (was, _) => was is none
     }
 
-    tx.guard_rule("a closed month is never reopened", stays_closed)
+    kept_stays_closed = tx.keeps_rule("a closed month is never reopened", stays_closed)
+    proved require kept_stays_closed
 
     same_closings = closings.all_old_rows(before.closings, _ => false)
-    tx.guard_rule("a closing is never edited or removed", same_closings)
+    kept_same_closings = tx.keeps_rule("a closing is never edited or removed", same_closings)
+    proved require kept_same_closings
 
     same_voyages = voyages.all_changes(before.voyages, (_, was, now) => {
       earlier = was else return true
       now is some(later) and later.ship == earlier.ship and later.route == earlier.route
     })
 
-    tx.guard_rule("a voyage keeps its ship and its route", same_voyages)
+    kept_same_voyages = tx.keeps_rule("a voyage keeps its ship and its route", same_voyages)
+    proved require kept_same_voyages
 
     adds_up = entries_add_up(before, after, figures => figures.revenue.units)
       and entries_add_up(before, after, figures => figures.fuel.cost.units)
@@ -119,7 +129,9 @@ pub State is saved_state.Stored {
       and entries_add_up(before, after, figures => figures.fuel.short_cost.units)
       and entries_add_up(before, after, figures => figures.fuel.short_tonnes.units)
 
-    tx.guard_rule("a voyage's entries add up to what it has booked", adds_up)
+    kept_adds_up = tx.keeps_rule("a voyage's entries add up to what it has booked", adds_up)
+    proved require kept_adds_up
+
     tx.guard_rule("each voyage is booked up to the last close", is_booked_to_date(before, after))
 
     has_cause = entries.all_changes(before.entries, (_, _, now) => {

@@ -51,6 +51,8 @@ pub fn Tank.fill(edit self, bought: Delivery) {
   @lots.push(Lot { bought })
 }
 
+fn Tank.price_guide(self) -> Delivery { @lots.last()?.bought else @fallback }
+
 pub fn Tank.burn(edit self, tonnes: Tonnes) -> Fuel {
   require tonnes > 0
   claim result.tonnes == tonnes
@@ -61,6 +63,14 @@ pub fn Tank.burn(edit self, tonnes: Tonnes) -> Fuel {
   claim result.cost.units - result.short_cost.units == charged(@lots) - charged(old @lots)
   claim @lots.size == (old @lots).size
   claim every at in 0..@lots.size { @lots[at].bought == (old @lots)[at].bought }
+
+  // A shortfall is priced like the latest purchase.
+  claim amounts.is_share(
+    result.short_cost,
+    @price_guide().cost,
+    result.short_tonnes.units,
+    @price_guide().tonnes.units,
+  )
 
   // Nothing is free.
   claim result.cost > 0
@@ -76,7 +86,7 @@ pub fn Tank.burn(edit self, tonnes: Tonnes) -> Fuel {
     if @lots[@oldest_aboard].left() == 0 { @oldest_aboard += 1 }
   }
 
-  short_cost = estimate(@lots.last()?.bought else @fallback, short)
+  short_cost = estimate(@price_guide(), short)
   Fuel { tonnes, cost: cost + short_cost, short_tonnes: short, short_cost }
 }
 
