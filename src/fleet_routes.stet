@@ -6,6 +6,7 @@ import ./access
 import ./amounts { PricePerTonne }
 import ./names { Code }
 import ./paging { Page, Wanted }
+import ./quotas
 import ./refusals
 import ./state { database, Ship }
 import ./voyage { Voyage }
@@ -45,6 +46,8 @@ fn add_voyage(caller: SignedIn<Text>, request: Request, new: NewVoyage) -> Respo
     access.holder(state, tx.user_id).permit(:register)
     if not state.ships.has(new.ship) { fail refusals.unknown_ship() }
     if state.voyages.has(new.voyage) { fail refusals.name_taken() }
+    count = state.voyages.count_by(it => it.ship, new.ship)
+    quotas.check(count < quotas.voyages_per_ship, "the ship has too many voyages")
     state.voyages.insert(new.voyage, Voyage { ship: new.ship, route: new.route })
     Created(new).respond()
   })

@@ -5,17 +5,13 @@ import ./books
 import ./facts { Amendment, Event, Fact, Reason }
 import ./fuel
 import ./names { Code }
+import ./quotas
 import ./refusals
 import ./state { State }
 import ./voyage { Voyage }
 
 // How far a ship's clock may be ahead of ours.
 const clock_allowance = 5m
-
-// Each post reads all of these again, so the quotas keep it quick. The second is over a century of
-// daily reports.
-const max_terms_per_voyage = 5_000
-const max_fuel_facts_per_ship = 50_000
 
 // The id that a new fact gets, who posts it, and when.
 pub data Stamp { id: Text, by: Text, now: Moment }
@@ -63,6 +59,9 @@ fn record(edit state: State, stamp: Stamp, event: Event, amends: Amendment?) -> 
   var changed = Set.of(refresh(edit state, fact))
   if amended is some(earlier) { changed.extend(refresh(edit state, earlier)) }
   books.correct(edit state, changed.keys(), stamp.id)
+
+  unsettled = state.voyages.all_by(it => it.unsettled).count()
+  quotas.check(unsettled <= quotas.unsettled_voyages, "too many voyages are waiting for a close")
   fact
 }
 
@@ -101,9 +100,8 @@ fn refresh(edit state: State, fact: Fact) -> List<Text> {
 // One purchase or burn can change the price of every later burn, on any of the ship's voyages.
 fn refresh_fuel(edit state: State, ship: Str) -> List<Text> {
   history = fuel.history(state, ship)
-  if history.purchases.size + history.burns.size > max_fuel_facts_per_ship {
-    fail error.conflict("the ship has too many purchases and burns", code: "over_quota")
-  }
+  count = history.purchases.size + history.burns.size
+  quotas.check(count <= quotas.fuel_facts_per_ship, "the ship has too many purchases and burns")
 
   by_voyage = history.by_voyage()
   var changed = List<Text>()
@@ -120,9 +118,10 @@ fn refresh_fuel(edit state: State, ship: Str) -> List<Text> {
 
 fn refresh_terms(edit state: State, code: Str) {
   events = state.facts.all_with_key(it => it.terms, code).values().map(fact => fact.event)
-  if events.size > max_terms_per_voyage {
-    fail error.conflict("the voyage has too many charges and estimates", code: "over_quota")
-  }
+  quotas.check(
+    events.size <= quotas.terms_per_voyage,
+    "the voyage has too many charges and estimates",
+  )
 
   terms = voyage.terms_of(events)
   if terms.arrives_too_soon() {

@@ -1,0 +1,73 @@
+// Each test fills the tables to one short of a quota directly, since posting that much is slow.
+import time { YearMonth }
+import ./books
+import ./facts { Burn, Event, Fact, Freight }
+import ./journal { Stamp }
+import ./state { Ship, State }
+import ./voyage { Terms, Voyage }
+
+fn now() -> Moment { Moment.from_seconds(1_800_000_000) }
+
+fn one_voyage() -> State {
+  var state = State {}
+  state.ships.put("S", Ship { fallback_price: 100_000 })
+  state.voyages.put("V", Voyage { ship: "S", route: "R" })
+  books.open(edit state, YearMonth { year: 2027, month: 1 }, now())
+  state
+}
+
+fn charge(voyage: Str, number: Int) -> Event {
+  :freight(Freight { voyage, reference: "{number}", amount: 1_000_000_000 })
+}
+
+fn burn(number: Int) -> Event {
+  :burn(Burn { voyage: "V", at: now() - 1h * number, tonnes: 50_000 })
+}
+
+fn fill(edit state: State, count: Int, event: fn(Int) -> Event) {
+  for number in 2..=count {
+    state.facts.put("{number}", Fact {
+      ship: "S",
+      event: event(number),
+      posted_by: "X",
+      posted_at: now(),
+    })
+  }
+}
+
+// The first event is the last that fits, and it can still be withdrawn.
+fn expect_full_after(edit state: State, last: Event, extra: Event) {
+  _ = journal.post(edit state, Stamp { id: "last", by: "X", now: now() }, last)
+  var draft = copy state
+  expect journal.post(
+    edit draft,
+    Stamp { id: "extra", by: "X", now: now() },
+    extra,
+  ) fails error.Error { code: "over_quota", .. }
+  _ = journal.withdraw(edit state, Stamp { id: "undo", by: "X", now: now() }, "last", "why")
+}
+
+test "a voyage's charges are limited, and the largest add up" {
+  var state = one_voyage()
+  fill(edit state, terms_per_voyage, number => charge("V", number))
+  expect_full_after(edit state, charge("V", 1), charge("V", 0))
+  expect state.voyages.get("V")?.terms.freight == 4_999_000_000_000.00
+}
+
+test "a ship's burns are limited, and the largest add up" {
+  set_time_limit(120s)
+  var state = one_voyage()
+  fill(edit state, fuel_facts_per_ship, burn)
+  expect_full_after(edit state, burn(1), burn(0))
+  expect state.voyages.get("V")?.actual().fuel.cost == 249_995_000_000_000.00
+}
+
+test "the voyages that a close has to enter are limited" {
+  var state = one_voyage()
+  state.voyages.put("W", Voyage { ship: "S", route: "R" })
+  for number in 2..=unsettled_voyages {
+    state.voyages.put("{number}", Voyage { ship: "S", route: "R", terms: Terms { freight: 1 } })
+  }
+
+  expect_full_after(edit state, charge("V", 1), charge("W", 1))
+}
