@@ -37,7 +37,7 @@ pub data Closing { by: Text, at: Moment }
 // One line of the books. A month's figures are the sums of its entries. A correction has the id of
 // the fact that caused it, and the entry that a close makes for a voyage's own month has no
 // `cause`.
-pub data Entry { voyage: Code, figures: Figures, cause: Text? = none }
+pub data Entry { voyage: Text, figures: Figures, cause: Text? = none }
 
 pub data EntryIndexes { voyage: store.Index<Text> }
 
