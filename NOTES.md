@@ -23,3 +23,42 @@ SPEC.md is a short brief. These are the choices that the owner is likeliest to w
 5. A late fact lands in the first open month, and each correction names the fact that caused it.
 6. No fact is lost, rewritten or counted twice.
 7. Only a controller closes a month, and a ship speaks only for itself.
+
+## Other rules
+Months
+- Months run by Singapore time (UTC+8). The midnight that ends a month belongs to it.
+- The books are opened once. Whatever was earned or burned before their first month is a correction
+  in the first open month.
+- Months close in order, and no close can be undone. Flags don't hold up a close.
+- The current month's report has revenue up to now. Later months, and those before the books, are 404.
+- A line's `has_shortfall` is true if any of its entries added short fuel, even if another cleared it.
+
+Revenue
+- All of a voyage's freight is spread over the whole voyage, whenever it was charged. The running
+  total is rounded to the nearest cent, with halves away from zero.
+- The estimate with the latest `at` counts, and an arrival overrides every estimate.
+- A voyage that's past its expected finish has earned all of its freight, and is flagged `overdue`.
+- A voyage with no departure earns nothing until it arrives, and then all of its freight at once.
+- An arrival has to be after the departure. One ship's voyages may overlap.
+
+Fuel
+- A burn counts wholly in the month of its `at`, which may be before the departure or after the arrival.
+- A purchase at the same instant as a burn is aboard for it. Other ties go by reference or by voyage.
+- A ship's opening stock is posted as a purchase.
+
+Facts
+- A duplicate is refused with 409. That's a voyage's second departure or arrival, its second burn or
+  estimate at one instant, its second charge with one reference, or a ship's second purchase with one
+  reference. References are compared exactly. A fact that was replaced or withdrawn doesn't count.
+- `at` can't be before 2000, or more than five minutes ahead of the server's clock.
+- A charge is at most 1,000,000,000 either way. A purchase or a burn is 0.001 to 50,000 tonnes, and a
+  price is 10 to 100,000 a tonne, so even one kilogram costs a cent.
+- Names are 1 to 40 capital letters, digits, `-` or `_`.
+- A ship's fallback price and a voyage's ship and route are fixed. To mend a voyage's, register another
+  voyage and move the facts to it by replacing them.
+- An admin only manages keys, and can't read or post figures without one.
+
+Quotas, past which a write gets 409 `over_quota`
+- A ship has at most 10,000 voyages, and 50,000 standing purchases and burns.
+- A voyage has at most 5,000 other standing facts.
+- At most 10,000 voyages have amounts that are waiting for a close.
