@@ -61,6 +61,8 @@ pub data Voyage {
 // The voyage's totals, by all that has been posted.
 pub fn Voyage.actual(self) -> Figures {
   claim result.revenue == @terms.freight
+  claim result.fuel.cost.units == @burned.sum(part => part.fuel.cost.units)
+  claim result.fuel.tonnes.units == @burned.sum(part => part.fuel.tonnes.units)
 
   Figures { revenue: @terms.freight, fuel: total(@burned) }
 }
