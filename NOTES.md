@@ -13,6 +13,9 @@ SPEC.md is a short brief. These are the choices that the owner is likeliest to w
    the voyage that lay in closed months, and that difference is a correction traced to that fact.
 4. **Are there several currencies, fuel grades or legs?** No. All money is in one currency, each ship
    has one stock of fuel, and a voyage has one departure and one arrival.
+5. **May a ship learn that a quota is full?** It may. Its reports share their quotas with charges and
+   purchases, so a ship that posts thousands of them until it's refused can work out how many there
+   are, though no amount. Separate quotas for ships and clerks would mostly stop that.
 
 ## Rules that must always hold
 1. A closed month's figures never change.
@@ -23,6 +26,7 @@ SPEC.md is a short brief. These are the choices that the owner is likeliest to w
 5. A late fact lands in the first open month, and each correction names the fact that caused it.
 6. No fact is lost, rewritten or counted twice.
 7. Only a controller closes a month, and a ship speaks only for itself.
+8. A ship learns nothing of charges and purchases, except by reaching a quota (question 5).
 
 ## Other rules
 Months
@@ -56,6 +60,7 @@ Facts
 - Names are 1 to 40 capital letters, digits, `-` or `_`.
 - A ship's fallback price and a voyage's ship and route are fixed. To mend a voyage's, register another
   voyage and move the facts to it by replacing them.
+- A fact that the caller may not see is 404, whether they read, replace or withdraw it.
 - An admin only manages keys, and can't read or post figures without one.
 
 Quotas, past which a write gets 409 `over_quota`

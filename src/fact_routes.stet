@@ -9,7 +9,7 @@ import ./facts { Event, Fact, Reason }
 import ./journal { Stamp }
 import ./names { Code }
 import ./paging { Page, Wanted }
-import ./state { database }
+import ./state { database, State }
 import ./views { FactView }
 
 pub fn add_routes(edit router: http.Router<Text>) {
@@ -30,12 +30,18 @@ fn post(caller: SignedIn<Text>, request: Request, event: Event) -> Response {
   })
 }
 
+// A fact that the holder may not see gets the same refusal as one that doesn't exist.
+fn look_up(state: State, holder: Holder, id: Str) -> Fact {
+  if state.facts.get(id) is some(fact) and holder.may_see(fact) { return fact }
+  fail error.not_found()
+}
+
 data Replacement is Json { reason: Reason, event: Event }
 
 fn replace(caller: SignedIn<Text>, request: Request, id: Str, new: Replacement) -> Response {
   database.write(request, caller, (state, tx) => {
     holder = access.holder(state, tx.user_id)
-    earlier = error.found(state.facts.get(id))
+    earlier = look_up(state, holder, id)
     holder.permit_posting(earlier.event, earlier.ship)
     holder.permit_posting(new.event, journal.ship_of(state, new.event))
     stamp = Stamp { id: tx.new_id(), by: holder.name, now: tx.now }
@@ -49,7 +55,7 @@ data Withdrawal is Json { reason: Reason }
 fn withdraw(caller: SignedIn<Text>, request: Request, id: Str, new: Withdrawal) -> Response {
   database.write(request, caller, (state, tx) => {
     holder = access.holder(state, tx.user_id)
-    earlier = error.found(state.facts.get(id))
+    earlier = look_up(state, holder, id)
     holder.permit_posting(earlier.event, earlier.ship)
     stamp = Stamp { id: tx.new_id(), by: holder.name, now: tx.now }
     Created(views.fact(stamp.id, journal.withdraw(edit state, stamp, id, new.reason))).respond()
@@ -58,16 +64,19 @@ fn withdraw(caller: SignedIn<Text>, request: Request, id: Str, new: Withdrawal) 
 
 data FactNow is Json { fact: Flat<FactView>, stands: Bool, amended_by: Text? }
 
+fn fact_now(id: Str, fact: Fact) -> FactNow {
+  FactNow { fact: Flat(views.fact(id, fact)), stands: fact.stands(), amended_by: fact.amended_by }
+}
+
 // Returns none if the holder may not see the fact.
 fn seen_by(holder: Holder, id: Str, fact: Fact) -> FactNow? {
-  if not holder.may_see(fact) { return none }
-  FactNow { fact: Flat(views.fact(id, fact)), stands: fact.stands(), amended_by: fact.amended_by }
+  if holder.may_see(fact) { fact_now(id, fact) } else { none }
 }
 
 fn show(caller: SignedIn<Text>, request: Request, id: Str) -> FactNow {
   database.read(request, state => {
     holder = access.holder(state, caller.id)
-    error.found(seen_by(holder, id, error.found(state.facts.get(id))))
+    fact_now(id, look_up(state, holder, id))
   })
 }
 

@@ -1,4 +1,5 @@
 import server/scenarios
+import server/two_worlds
 import ./amounts { Money, Tonnes }
 import ./scene { arrival, burn, departure, estimate, freight, purchase, set_up_line, with_server }
 
@@ -81,9 +82,9 @@ test "a fact is amended once, by someone who could have posted it" {
   with_server(() => {
     line = set_up_line()
     id = scene.post(line.merlion, burn("V1", "2027-01-20", 300))
-    expect scene.withdraw(line.orchid, id).status() == 403
+    expect scene.withdraw(line.orchid, id).status() == 404
     expect scene.withdraw(line.clerk, id).status() == 403
-    expect scene.replace(line.orchid, id, burn("V3", "2027-01-20", 30)).status() == 403
+    expect scene.replace(line.orchid, id, burn("V3", "2027-01-20", 30)).status() == 404
     expect scene.replace(line.merlion, id, burn("V3", "2027-01-20", 30)).status() == 403
     expect scene.withdraw(line.merlion, "unknown").status() == 404
 
@@ -129,6 +130,34 @@ test "the office sees every fact, and a ship sees only its own reports" {
     for id in [bought, charged] {
       expect line.merlion.get("/facts/{id}").status() == 404
       expect line.analyst.get("/facts/{id}").json_at("stands") == "true"
+    }
+  })
+}
+
+// The ship has reports on both sides of the secret, so a list, a cursor or an id could give it
+// away.
+test "a ship can't tell that a charge or a purchase was posted" {
+  set_time_limit(5m)
+  secret = each(freight("V1", "F1", 100), purchase("MERLION", "B1", "2027-01-20", 100, 50_000))
+  two_worlds.run(with_server, worlds => {
+    line = set_up_line()
+    _ = scene.post(line.merlion, departure("V1", "2027-01-22", "2027-02-11"))
+    line.close("2027-01")
+    posted = worlds.secretly(
+      owner: line.clerk,
+      outsiders: [line.merlion],
+      () => line.clerk.post("/facts", secret),
+    )
+
+    burned = burn("V1", "2027-01-25", 30)
+    _ = scene.post(line.merlion, burned)
+    _ = line.merlion.post("/facts", secret)
+    _ = scene.withdraw(line.merlion, posted.text_at("id"))
+    _ = scene.replace(line.merlion, posted.text_at("id"), burned)
+
+    for list in ["/ships/MERLION/facts", "/voyages/V1/facts"] {
+      cursor = line.merlion.get("{list}?limit=1").text_at("next")
+      worlds.also_get(["{list}?limit=2", "{list}?limit=1&cursor={cursor}"])
     }
   })
 }
