@@ -136,7 +136,13 @@ fn set_up_people(name: Str) -> Customer {
   _ = scene.replace(clerk, charge, freight(voyage, "F1", 120))
   _ = scene.withdraw(ship, post(ship, burn(voyage, "2026-11-24", 1)))
   _ = post(ship, burn(voyage, "2026-11-25", 3))
-  _ = post(ship, scene.arrival(voyage, "2027-01-25"))
+
+  // A voyage arrives only once. So the first one is left with no arrival, for the tests to post,
+  // and a second has one for them to replace.
+  _ = scene.withdraw(ship, post(ship, scene.arrival(voyage, "2027-01-25")))
+  _ = clerk.post("/voyages", `{"voyage":"W-X","ship":"S-X","route":"R-X"}`.replace("X", code))
+  _ = post(ship, scene.arrival("W-{code}", "2027-02-20"))
+
   _ = analyst.get("/routes?from=2026-11&to=2027-03")
   _ = analyst.get("/months/{month}")
   _ = analyst.get("/months/2026-12/corrections")
