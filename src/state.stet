@@ -93,7 +93,7 @@ pub State is saved_state.Stored {
       tx.keeps_rule("a fact is kept as it was posted, and is amended at most once", same_facts)
     proved require kept_same_facts
 
-    // The next four keep a closed month's report as it was.
+    // The next five keep a closed month's report as it was.
     only_open_month = entries.all_changes(before.entries, ((month, _), was, _) => {
       was is none and before.books?.open_month == month
     })
@@ -114,6 +114,13 @@ pub State is saved_state.Stored {
     same_closings = closings.all_old_rows(before.closings, _ => false)
     kept_same_closings = tx.keeps_rule("a closing is never edited or removed", same_closings)
     proved require kept_same_closings
+
+    kept_closings_in_step = tx.keeps_rule(
+      "months close one at a time, each with its own closing",
+      closes_one_month(before, after),
+    )
+
+    proved require kept_closings_in_step
 
     same_voyages = voyages.all_changes(before.voyages, (_, was, now) => {
       earlier = was else return true
@@ -141,6 +148,21 @@ pub State is saved_state.Stored {
 
     tx.guard_rule("an entry comes from a close, or names the fact that was just posted", has_cause)
   }
+}
+
+// A report says that a month is closed if it has a closing, and reads only its entries if it's
+// before the open month. This makes those the same months.
+inline fn closes_one_month(before: State, after: State) -> Bool {
+  no_closings = after.closings.all_changes(before.closings, (_, _, _) => false)
+  now = after.books else return no_closings
+  was = before.books else return no_closings and now.open_month == now.first_month
+  if now.open_month == was.open_month { return no_closings }
+
+  month = was.open_month
+  month.months_until(now.open_month) == 1
+    and after.closings.all_changes(before.closings, (closed, _, _) => closed == month)
+    and after.closings.get(month) is some(closing)
+    and closing.at > months.end(month)
 }
 
 // With `entries_add_up`, this is what makes a finished voyage's entries equal its actual totals.

@@ -61,6 +61,39 @@ test "nothing that a closed month's report reads can change" {
   }).contains("its route")
 }
 
+test "the open month moves on by one, once it has ended, and only it gets a closing" {
+  (march, rule) = (months.next(february), "one at a time")
+  closing = Closing { by: "CORA", at: months.end(march) + 1h }
+  expect broken_rule("CORA", state => state.closings.put(february, closing)).contains(rule)
+  expect broken_rule("CORA", state => {
+    state.books = Books { first_month: january, open_month: march }
+  }).contains(rule)
+
+  expect broken_rule("CORA", state => {
+    close_february(edit state)
+    state.closings.put(march, closing)
+  }).contains(rule)
+
+  expect broken_rule("CORA", state => {
+    close_february(edit state)
+    state.books = Books { first_month: january, open_month: months.next(march) }
+  }).contains(rule)
+
+  expect broken_rule("CORA", state => {
+    close_february(edit state)
+    state.closings.put(february, Closing { by: "CORA", at: months.end(february) })
+  }).contains(rule)
+}
+
+test "the books are opened with no month closed" {
+  var tx = saved_state.fake_tx(access.caller_id_of("CORA"), Moment.epoch()), before = State {}
+  before.keys.put("CORA", Key { role: :controller, ship: none, hash: "a" })
+  var after = copy before
+  after.books = Books { first_month: january, open_month: february }
+  saved_state.run_rules(before, after, edit tx)
+  expect tx.broken_rule is some(rule) and "{rule.text()}".contains("one at a time")
+}
+
 test "an entry has to be matched by what its voyage has booked" {
   entry = Entry { voyage: "V", figures: Figures { revenue: 0.01 } }
   expect broken_rule("CORA", state => state.entries.put((february, 9), entry)).contains("add up")
@@ -83,6 +116,7 @@ test "a late fact and a close both have to bring the books up to date" {
 
   expect late.contains("up to the last close")
   skipped = broken_rule("CORA", state => {
+    state.closings.put(february, Closing { by: "CORA", at: months.end(february) + 1h })
     state.books = Books { first_month: january, open_month: months.next(february) }
   })
 
