@@ -57,6 +57,22 @@ pub fn Holder.permit(self, action: Action) {
   if not may(@role, action) { fail not_allowed() }
 }
 
+// Every read of the figures goes through here. package.stet keeps the modules that report them from
+// reading the store in any other way.
+pub fn read_as_office<T: Copy + Owned>(
+  caller: http.SignedIn<Text>,
+  request: http.Request,
+  reply: pure fn(State) -> T fails error.Error,
+) -> T {
+  database.read(request, state => {
+    // A ship gets the same refusal, whatever is stored.
+    claim if is_ship(state, caller.id) { fails refusal and identical(refusal, not_allowed()) }
+
+    holder(state, caller.id).permit(:see_figures)
+    reply(state)
+  })
+}
+
 // A ship posts what happens aboard it, and a clerk posts what is charged and bought.
 pub fn Holder.may_post(self, event: Event, ship: Str) -> Bool {
   claim if result and @role is :ship { @ship == some(ship) }
@@ -88,3 +104,11 @@ pub fn Holder.permit_listing(self, ship: Str) {
 fn not_allowed() -> error.Error {
   error.forbidden("your key doesn't allow that", code: "not_allowed")
 }
+
+// The next two say what is secret from whom. They don't call the checks above, so that a mistake in
+// one of those can't change the claims too.
+pub spec fn is_ship(state: State, caller_id: Str) -> Bool {
+  caller_id.strip_prefix(holder_prefix) is some(name) and state.keys.row(name)?.role == :ship
+}
+
+pub spec fn is_money(event: Event) -> Bool { event is :freight(_) | :purchase(_) }

@@ -30,10 +30,7 @@ fn open(caller: SignedIn<Text>, request: Request, new: NewBooks) -> Response {
 }
 
 fn show(caller: SignedIn<Text>, request: Request) -> BooksView {
-  database.read(request, state => {
-    access.holder(state, caller.id).permit(:see_figures)
-    view(state)
-  })
+  access.read_as_office(caller, request, view)
 }
 
 fn close(caller: SignedIn<Text>, request: Request, month: YearMonth) -> Response {

@@ -40,6 +40,10 @@ data Replacement is Json { reason: Reason, event: Event }
 
 fn replace(caller: SignedIn<Text>, request: Request, id: Str, new: Replacement) -> Response {
   database.write(request, caller, (state, tx) => {
+    claim if is_secret_or_unknown(old state, old tx.user_id, id) {
+      fails refusal and identical(refusal, error.not_found())
+    }
+
     holder = access.holder(state, tx.user_id)
     earlier = look_up(state, holder, id)
     holder.permit_posting(earlier.event, earlier.ship)
@@ -54,6 +58,10 @@ data Withdrawal is Json { reason: Reason }
 
 fn withdraw(caller: SignedIn<Text>, request: Request, id: Str, new: Withdrawal) -> Response {
   database.write(request, caller, (state, tx) => {
+    claim if is_secret_or_unknown(old state, old tx.user_id, id) {
+      fails refusal and identical(refusal, error.not_found())
+    }
+
     holder = access.holder(state, tx.user_id)
     earlier = look_up(state, holder, id)
     holder.permit_posting(earlier.event, earlier.ship)
@@ -75,6 +83,10 @@ fn seen_by(holder: Holder, id: Str, fact: Fact) -> FactNow? {
 
 fn show(caller: SignedIn<Text>, request: Request, id: Str) -> FactNow {
   database.read(request, state => {
+    claim if is_secret_or_unknown(state, caller.id, id) {
+      fails refusal and identical(refusal, error.not_found())
+    }
+
     holder = access.holder(state, caller.id)
     fact_now(id, look_up(state, holder, id))
   })
@@ -87,6 +99,8 @@ fn list_for_ship(
   wanted: Wanted,
 ) -> Page<FactNow> {
   database.read(request, state => {
+    claim if succeeds and access.is_ship(state, caller.id) { has_no_money(result) }
+
     holder = access.holder(state, caller.id)
     holder.permit_listing(ship)
     _ = error.found(state.ships.get(ship))
@@ -103,10 +117,23 @@ fn list_for_voyage(
   wanted: Wanted,
 ) -> Page<FactNow> {
   database.read(request, state => {
+    claim if succeeds and access.is_ship(state, caller.id) { has_no_money(result) }
+
     holder = access.holder(state, caller.id)
     holder.permit_listing(error.found(state.voyages.get(voyage)).ship)
     newest_first = state.facts.all_with_key(it => it.voyage, voyage).reversed()
     page = newest_first.page(wanted.cursor, wanted.limit, (id, fact) => seen_by(holder, id, fact))
     Page { items: page.items, next: page.next }
   })
+}
+
+// Whether a ship is asking for a charge, a purchase or an id that doesn't exist, which it mustn't
+// be able to tell apart.
+spec fn is_secret_or_unknown(state: State, caller_id: Str, id: Str) -> Bool {
+  access.is_ship(state, caller_id)
+    and if state.facts.row(id) is some(fact) { access.is_money(fact.event) } else { true }
+}
+
+spec fn has_no_money(page: Page<FactNow>) -> Bool {
+  every item in page.items { not access.is_money(item.fact.value.event) }
 }

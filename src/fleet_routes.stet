@@ -29,8 +29,7 @@ fn add_ship(caller: SignedIn<Text>, request: Request, new: NamedShip) -> Respons
 }
 
 fn list_ships(caller: SignedIn<Text>, request: Request, wanted: Wanted) -> Page<NamedShip> {
-  database.read(request, state => {
-    access.holder(state, caller.id).permit(:see_figures)
+  access.read_as_office(caller, request, state => {
     page = state.ships.all().page(wanted.cursor, wanted.limit, (name, ship) => {
       NamedShip { ship: name, fallback_price: ship.fallback_price }
     })

@@ -12,7 +12,6 @@ import ./fuel
 import ./names { Code }
 import ./paging { Page, Wanted }
 import ./reports { Line }
-import ./state { database }
 import ./views { Correction, LineView }
 
 pub fn add_routes(edit router: http.Router<Text>) {
@@ -43,8 +42,7 @@ data MonthReport is Json {
 
 fn show_month(caller: SignedIn<Text>, request: Request, month: YearMonth) -> MonthReport {
   now = Clock.now()
-  database.read(request, state => {
-    access.holder(state, caller.id).permit(:see_figures)
+  access.read_as_office(caller, request, state => {
     lines = reports.by_voyage(state, month, month, now)
     voyages = lines.map(((code, line)) => {
       row = reports.voyage_of(state, code)
@@ -76,8 +74,7 @@ data RoutesReport is Json {
 
 fn show_routes(caller: SignedIn<Text>, request: Request, period: Period) -> RoutesReport {
   now = Clock.now()
-  database.read(request, state => {
-    access.holder(state, caller.id).permit(:see_figures)
+  access.read_as_office(caller, request, state => {
     error.check(period.from <= period.to, "`from` can't be after `to`")
     lines = reports.by_voyage(state, period.from, period.to, now)
     RoutesReport {
@@ -96,8 +93,7 @@ fn list_month_corrections(
   month: YearMonth,
   wanted: Wanted,
 ) -> Page<Correction> {
-  database.read(request, state => {
-    access.holder(state, caller.id).permit(:see_figures)
+  access.read_as_office(caller, request, state => {
     entries = state.entries.all().under(month)
     page =
       entries.page(wanted.cursor, wanted.limit, (_, entry) => views.correction(state, month, entry))
@@ -111,8 +107,7 @@ fn list_voyage_corrections(
   voyage: Code,
   wanted: Wanted,
 ) -> Page<Correction> {
-  database.read(request, state => {
-    access.holder(state, caller.id).permit(:see_figures)
+  access.read_as_office(caller, request, state => {
     _ = error.found(state.voyages.get(voyage))
     entries = state.entries.all_with_key(it => it.voyage, voyage)
     page = entries.page(
@@ -129,8 +124,7 @@ data Shortfall { fact: Text, voyage: Text, at: Moment, short_tonnes: Tonnes, sho
 data FuelReport is Json { ship: Text, aboard: List<Aboard>, shortfalls: List<Shortfall> }
 
 fn show_fuel(caller: SignedIn<Text>, request: Request, ship: Code) -> FuelReport {
-  database.read(request, state => {
-    access.holder(state, caller.id).permit(:see_figures)
+  access.read_as_office(caller, request, state => {
     _ = error.found(state.ships.get(ship))
     history = fuel.history(state, ship)
 

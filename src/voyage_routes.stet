@@ -9,7 +9,6 @@ import ./access
 import ./names { Code }
 import ./paging { Page, PageSize }
 import ./reports
-import ./state { database }
 import ./views { FiguresView, LineView }
 import ./voyage { Flag, Status, Voyage }
 
@@ -60,8 +59,7 @@ fn Search.finds(self, row: Voyage, now: Moment) -> Bool {
 
 fn list(caller: SignedIn<Text>, request: Request, search: Search) -> Page<Summary> {
   now = Clock.now()
-  database.read(request, state => {
-    access.holder(state, caller.id).permit(:see_figures)
+  access.read_as_office(caller, request, state => {
     page = state.voyages.all().page(search.cursor, search.limit, (code, row) => {
       if search.finds(row, now) { some(summary(code, row, now)) } else { none }
     })
@@ -77,8 +75,7 @@ data VoyageReport is Json { summary: Flat<Summary>, months: List<MonthLine>, to_
 
 fn show(caller: SignedIn<Text>, request: Request, voyage: Code) -> VoyageReport {
   now = Clock.now()
-  database.read(request, state => {
-    access.holder(state, caller.id).permit(:see_figures)
+  access.read_as_office(caller, request, state => {
     row = error.found(state.voyages.get(voyage))
     lines = reports.by_month(state, voyage, now)
     VoyageReport {
