@@ -130,3 +130,24 @@ pub FactIndexes is store.Indexes<Text, Fact> {
     }
   }
 }
+
+pub type Facts = store.Table<Text, Fact, store.InMemory, FactIndexes>
+
+// Returns the events that a voyage's Terms are made from.
+pub fn term_events(facts: Facts, voyage: Str) -> List<Event> {
+  claim every id: Text {
+    if facts.row(id) is some(fact) and sets_terms(fact, voyage) { result.has(fact.event) }
+  }
+
+  claim every event in result {
+    any id: Text {
+      facts.row(id) is some(fact) and sets_terms(fact, voyage) and fact.event == event
+    }
+  }
+
+  facts.all_with_key(it => it.terms, voyage).values().map(fact => fact.event)
+}
+
+spec fn sets_terms(fact: Fact, voyage: Str) -> Bool {
+  fact.stands() and fact.event.voyage() == some(voyage) and fact.event is not :burn(_)
+}

@@ -117,7 +117,7 @@ fn refresh_fuel(edit state: State, ship: Str) -> List<Text> {
 }
 
 fn refresh_terms(edit state: State, code: Str) {
-  events = state.facts.all_with_key(it => it.terms, code).values().map(fact => fact.event)
+  events = facts.term_events(state.facts, code)
   quotas.check(
     events.size <= quotas.terms_per_voyage,
     "the voyage has too many charges and estimates",

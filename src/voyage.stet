@@ -17,8 +17,24 @@ pub data Terms {
 // Facts arrive in any order, so the estimate that counts is the last one made, and not the last one
 // posted. A departure has the first estimate, which loses a tie.
 pub fn terms_of(events: [Event]) -> Terms {
+  claim result.freight.units == events.sum(event => charge_in(event))
+  claim is_one_of(result.departure, events, event => departure_in(event))
+  claim is_one_of(result.arrival, events, event => arrival_in(event))
+  claim (result.expected_finish is none) == events.all(event => guess_in(event) is none)
+  claim if result.expected_finish is some(finish) {
+    any event in events { is_last_guess(finish, event, events) }
+  }
+
   var terms = Terms {}, estimates = List<(Moment, Int, Moment)>()
-  for event in events {
+  for at, event in events {
+    invariant every guess in estimates {
+      any done in events[..at] { guess_in(done) == guess }
+    }
+
+    invariant every done in events[..at] {
+      if guess_in(done) is some(guess) { estimates.has(guess) }
+    }
+
     match event {
       :departure(departure) => {
         terms.departure = departure.at
@@ -33,6 +49,40 @@ pub fn terms_of(events: [Event]) -> Terms {
 
   terms.expected_finish = estimates.max().map(((_, _, finish)) => finish)
   terms
+}
+
+spec fn charge_in(event: Event) -> Int {
+  if event is :freight(freight) { freight.amount.units } else { 0 }
+}
+
+spec fn departure_in(event: Event) -> Moment? {
+  if event is :departure(departure) { departure.at } else { none }
+}
+
+spec fn arrival_in(event: Event) -> Moment? {
+  if event is :arrival(arrival) { arrival.at } else { none }
+}
+
+// Whether `time` is from one of the events, or is none because none of them has one.
+spec fn is_one_of(time: Moment?, events: [Event], time_in: fn(Event) -> Moment?) -> Bool {
+  if time is none { return events.all(event => time_in(event) is none) }
+  events.any(event => time_in(event) == time)
+}
+
+// When a finish was expected, its rank among those of that instant, and the finish.
+spec fn guess_in(event: Event) -> (Moment, Int, Moment)? {
+  match event {
+    :departure(departure) => (departure.at, 0, departure.expected_finish)
+    :estimate(estimate) => (estimate.at, 1, estimate.expected_finish)
+    else => none
+  }
+}
+
+spec fn is_last_guess(finish: Moment, event: Event, events: [Event]) -> Bool {
+  guess = guess_in(event) else return false
+  guess.2 == finish and every other in events {
+    if guess_in(other) is some(rival) { rival <= guess }
+  }
 }
 
 pub fn Terms.arrives_too_soon(self) -> Bool {
