@@ -33,6 +33,15 @@ pub fn Fuel.minus(self, other: Fuel) -> Fuel {
   }
 }
 
+// Whether some fuel was burned, and neither it nor its short part was free.
+pub spec fn Fuel.is_paid_for(self) -> Bool {
+  0 <= @short_tonnes <= @tonnes
+    and @tonnes > 0
+    and 0 <= @short_cost <= @cost
+    and @cost > 0
+    and (@short_cost > 0) == (@short_tonnes > 0)
+}
+
 // What the books record of a voyage.
 pub data Figures { revenue: Money = 0, fuel: Fuel = Fuel {} }
 

@@ -151,3 +151,36 @@ pub fn term_events(facts: Facts, voyage: Str) -> List<Event> {
 spec fn sets_terms(fact: Fact, voyage: Str) -> Bool {
   fact.stands() and fact.event.voyage() == some(voyage) and fact.event is not :burn(_)
 }
+
+// Returns a ship's standing purchases and burns with their ids, in the order that they're priced.
+pub fn fuel_facts(facts: Facts, ship: Str) -> List<(Text, Fact)> {
+  claim every (id, fact) in result { facts.row(id) == fact and moves_fuel(fact, ship) }
+  claim every id: Text {
+    if facts.row(id) is some(fact) and moves_fuel(fact, ship) {
+      any row in result { row.0 == id }
+    }
+  }
+
+  claim is_in_time_order(result)
+
+  facts.all_by(it => it.fuel).under(ship).to_list()
+}
+
+spec fn moves_fuel(fact: Fact, ship: Str) -> Bool {
+  fact.stands() and fact.ship == ship and fact.event is :burn(_) | :purchase(_)
+}
+
+// Whether the times never go back, and a purchase comes before a burn at the same instant.
+pub spec fn is_in_time_order(rows: [(Text, Fact)]) -> Bool {
+  every later in 0..rows.size {
+    every earlier in 0..later { turn(rows[earlier].1.event) <= turn(rows[later].1.event) }
+  }
+}
+
+spec fn turn(event: Event) -> (Moment, Int) {
+  match event {
+    :purchase(purchase) => (purchase.at, 0)
+    :burn(burn) => (burn.at, 1)
+    else => (Moment.epoch(), 0)
+  }
+}

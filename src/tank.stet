@@ -75,6 +75,7 @@ pub fn Tank.burn(edit self, tonnes: Tonnes) -> Fuel {
   // Nothing is free.
   claim result.cost > 0
   claim (result.short_cost > 0) == (result.short_tonnes > 0)
+  claim result.is_paid_for()
 
   var short = tonnes, cost: Money = 0
   while short > 0 and @oldest_aboard < @lots.size {
@@ -100,5 +101,6 @@ fn estimate(like: Delivery, tonnes: Tonnes) -> Money {
     else panic("prices and burns are limited")
 }
 
-spec fn aboard(lots: [Lot]) -> Int { lots.sum(lot => lot.bought.tonnes.units - lot.used.units) }
-spec fn charged(lots: [Lot]) -> Int { lots.sum(lot => lot.charged.units) }
+pub spec fn aboard(lots: [Lot]) -> Int { lots.sum(lot => lot.bought.tonnes.units - lot.used.units) }
+pub spec fn paid(lots: [Lot]) -> Int { lots.sum(lot => lot.bought.cost.units) }
+pub spec fn charged(lots: [Lot]) -> Int { lots.sum(lot => lot.charged.units) }
