@@ -42,6 +42,22 @@ pub spec fn Fuel.is_paid_for(self) -> Bool {
     and (@short_cost > 0) == (@short_tonnes > 0)
 }
 
+// The part that came from recorded purchases.
+pub spec fn Fuel.covered_kilograms(self) -> Int { @tonnes.units - @short_tonnes.units }
+pub spec fn Fuel.covered_cents(self) -> Int { @cost.units - @short_cost.units }
+
+// Lets one claim speak of each of a Fuel's four amounts.
+pub type Measure = tonnes | cost | short_tonnes | short_cost
+
+pub spec fn Fuel.units(self, measure: Measure) -> Int {
+  match measure {
+    :tonnes => @tonnes.units
+    :cost => @cost.units
+    :short_tonnes => @short_tonnes.units
+    :short_cost => @short_cost.units
+  }
+}
+
 // What the books record of a voyage.
 pub data Figures { revenue: Money = 0, fuel: Fuel = Fuel {} }
 

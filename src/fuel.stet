@@ -1,6 +1,7 @@
 // Prices a ship's burns, by running all of its purchases and burns through a Tank. Starting from
 // the beginning each time means that a late fact needs no special case.
-import ./amounts { Fuel, PricePerTonne }
+import time { YearMonth }
+import ./amounts { Fuel, Measure, Money, PricePerTonne, Tonnes }
 import ./facts { Burn, Event, Fact, Purchase }
 import ./months
 import ./state { State }
@@ -107,13 +108,9 @@ spec fn bought_by(rows: [(Text, Fact)], time: Moment) -> Int {
 }
 
 // The kilograms that the burns took from purchases, and the cents that they were charged for those.
-spec fn drawn(burns: [PricedBurn]) -> Int {
-  burns.sum(priced => priced.fuel.tonnes.units - priced.fuel.short_tonnes.units)
-}
+spec fn drawn(burns: [PricedBurn]) -> Int { burns.sum(priced => priced.fuel.covered_kilograms()) }
 
-spec fn charged(burns: [PricedBurn]) -> Int {
-  burns.sum(priced => priced.fuel.cost.units - priced.fuel.short_cost.units)
-}
+spec fn charged(burns: [PricedBurn]) -> Int { burns.sum(priced => priced.fuel.covered_cents()) }
 
 spec fn is_covered_as_far_as_bought(rows: [(Text, Fact)], burns: [PricedBurn], at: Int) -> Bool {
   priced = burns.get(at) else return false
@@ -130,14 +127,152 @@ proof fn bought_before_burn(rows: [(Text, Fact)], at: Size, burn: Burn) {
 }
 
 pub fn History.by_voyage(self) -> Map<Text, List<MonthFuel>> {
+  // Each burn is counted once, for its own voyage and in its own month.
+  claim every code: Text {
+    every month: YearMonth {
+      every measure: Measure {
+        in_month(result.get(code) else [], month, measure)
+          == burned_in(@burns, code, month, measure)
+      }
+    }
+  }
+
+  claim charged_to(result) == charged(@burns) and drawn_by(result) == drawn(@burns)
+  claim if every priced in @burns { priced.fuel.is_paid_for() } { are_paid_for(result) }
+
   var voyages = Map<Text, List<MonthFuel>>()
-  for PricedBurn { burn, fuel, .. } in @burns {
-    month = months.containing(burn.at)
-    edit burned = voyages.get_or_insert(burn.voyage, [])
-    if burned.last()?.month != month { burned.push(MonthFuel { month, fuel: Fuel {} }) }
-    edit latest = burned[burned.size - 1]
-    latest.fuel = latest.fuel.plus(fuel)
+  for done, priced in @burns {
+    invariant every code: Text {
+      every month: YearMonth {
+        every measure: Measure {
+          in_month(voyages.get(code) else [], month, measure)
+            == burned_in(@burns[..done], code, month, measure)
+        }
+      }
+    }
+
+    invariant charged_to(voyages) == charged(@burns[..done])
+      and drawn_by(voyages) == drawn(@burns[..done])
+    invariant if every each in @burns { each.fuel.is_paid_for() } { are_paid_for(voyages) }
+
+    add(
+      edit voyages.get_or_insert(priced.burn.voyage, []),
+      months.containing(priced.burn.at),
+      priced.fuel,
+    )
   }
 
   voyages
+}
+
+// Burns come in order of time, so only the last month can be this one.
+fn add(edit burned: List<MonthFuel>, month: YearMonth, fuel: Fuel) {
+  claim every other: YearMonth {
+    every measure: Measure {
+      in_month(burned, other, measure)
+        == in_month(old burned, other, measure)
+          + if other == month { fuel.units(measure) } else { 0 }
+    }
+  }
+
+  claim burned.sum(part => part.fuel.covered_cents())
+    == (old burned).sum(part => part.fuel.covered_cents()) + fuel.covered_cents()
+  claim burned.sum(part => part.fuel.covered_kilograms())
+    == (old burned).sum(part => part.fuel.covered_kilograms()) + fuel.covered_kilograms()
+  claim if fuel.is_paid_for() and (old burned).all(part => part.fuel.is_paid_for()) {
+    burned.all(part => part.fuel.is_paid_for())
+  }
+
+  if burned.last()?.month != month { return burned.push(MonthFuel { month, fuel }) }
+  edit latest = burned[burned.size - 1]
+  latest.fuel = latest.fuel.plus(fuel)
+}
+
+spec fn in_month(burned: [MonthFuel], month: YearMonth, measure: Measure) -> Int {
+  burned.sum(part => if part.month == month { part.fuel.units(measure) } else { 0 })
+}
+
+spec fn burned_in(burns: [PricedBurn], code: Text, month: YearMonth, measure: Measure) -> Int {
+  burns.sum(priced => if priced.burn.voyage == code and months.containing(priced.burn.at) == month {
+    priced.fuel.units(measure)
+  } else {
+    0
+  })
+}
+
+spec fn charged_to(voyages: Map<Text, List<MonthFuel>>) -> Int {
+  voyages.values().sum(burned => burned.sum(part => part.fuel.covered_cents()))
+}
+
+spec fn drawn_by(voyages: Map<Text, List<MonthFuel>>) -> Int {
+  voyages.values().sum(burned => burned.sum(part => part.fuel.covered_kilograms()))
+}
+
+spec fn are_paid_for(voyages: Map<Text, List<MonthFuel>>) -> Bool {
+  every _, burned in voyages { burned.all(part => part.fuel.is_paid_for()) }
+}
+
+pub data Aboard { fact: Text, tonnes: Tonnes, value: Money }
+
+// What is left of each purchase that hasn't been used up.
+pub fn History.aboard(self) -> List<Aboard> {
+  claim result.sum(left => left.tonnes.units) == tank.aboard(@tank.lots)
+  claim result.sum(left => left.value.units) == tank.paid(@tank.lots) - tank.charged(@tank.lots)
+
+  var aboard = List<Aboard>()
+  for at, lot in @tank.lots {
+    if lot.left() == 0 { continue }
+    aboard.push(Aboard {
+      fact: @purchases[at],
+      tonnes: lot.left(),
+      value: lot.bought.cost - lot.charged,
+    })
+  }
+
+  aboard
+}
+
+pub data Shortfall { fact: Text, voyage: Text, at: Moment, short_tonnes: Tonnes, short_cost: Money }
+
+pub fn History.shortfalls(self) -> List<Shortfall> {
+  claim every priced in @burns {
+    if priced.fuel.short_tonnes > 0 {
+      any listed in result { listed.is_of(priced) }
+    }
+  }
+
+  claim every listed in result {
+    listed.short_tonnes > 0 and any priced in @burns { listed.is_of(priced) }
+  }
+
+  claim result.size == @burns.count(priced => priced.fuel.short_tonnes > 0)
+
+  @burns.filter(priced => priced.fuel.short_tonnes > 0).map(priced => Shortfall {
+    fact: priced.fact,
+    voyage: priced.burn.voyage,
+    at: priced.burn.at,
+    short_tonnes: priced.fuel.short_tonnes,
+    short_cost: priced.fuel.short_cost,
+  })
+}
+
+spec fn Shortfall.is_of(self, priced: PricedBurn) -> Bool {
+  @fact == priced.fact
+    and @voyage == priced.burn.voyage
+    and @at == priced.burn.at
+    and @short_tonnes == priced.fuel.short_tonnes
+    and @short_cost == priced.fuel.short_cost
+}
+
+// A ship's purchases equal what its voyages were charged from them plus what is still aboard.
+pub proof fn purchases_add_up(state: State, ship: Str) {
+  claim if history(state, ship) returns past
+      and past.by_voyage() returns voyages
+      and past.aboard() returns aboard
+      and facts.fuel_facts(state.facts, ship) returns rows {
+    rows.sum(row => cost_bought(row.1.event))
+        == charged_to(voyages) + aboard.sum(left => left.value.units)
+      and rows.sum(row => tonnes_bought(row.1.event))
+        == drawn_by(voyages) + aboard.sum(left => left.tonnes.units)
+  }
 }

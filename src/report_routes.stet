@@ -6,9 +6,8 @@ import time { YearMonth }
 import server/http { Request, SignedIn }
 import server/verbs { Verbs }
 import ./access
-import ./amounts { Money, Tonnes }
 import ./books
-import ./fuel
+import ./fuel { Aboard, Shortfall }
 import ./names { Code }
 import ./paging { Page, Wanted }
 import ./reports { Line }
@@ -119,35 +118,12 @@ fn list_voyage_corrections(
   })
 }
 
-data Aboard { fact: Text, tonnes: Tonnes, value: Money }
-data Shortfall { fact: Text, voyage: Text, at: Moment, short_tonnes: Tonnes, short_cost: Money }
 data FuelReport is Json { ship: Text, aboard: List<Aboard>, shortfalls: List<Shortfall> }
 
 fn show_fuel(caller: SignedIn<Text>, request: Request, ship: Code) -> FuelReport {
   access.read_as_office(caller, request, state => {
     _ = error.found(state.ships.get(ship))
     history = fuel.history(state, ship)
-
-    var aboard = List<Aboard>()
-    for at, lot in history.tank.lots {
-      if lot.left() == 0 { continue }
-      aboard.push(Aboard {
-        fact: history.purchases[at],
-        tonnes: lot.left(),
-        value: lot.bought.cost - lot.charged,
-      })
-    }
-
-    shortfalls = history.burns
-      .filter(priced => priced.fuel.short_tonnes > 0)
-      .map(priced => Shortfall {
-        fact: priced.fact,
-        voyage: priced.burn.voyage,
-        at: priced.burn.at,
-        short_tonnes: priced.fuel.short_tonnes,
-        short_cost: priced.fuel.short_cost,
-      })
-
-    FuelReport { ship, aboard, shortfalls }
+    FuelReport { ship, aboard: history.aboard(), shortfalls: history.shortfalls() }
   })
 }
