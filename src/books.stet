@@ -3,6 +3,7 @@ import error
 import time { YearMonth }
 import ./months
 import ./state { Books, Closing, Entry, State }
+import ./voyage { MonthFuel, Terms }
 
 // No fact can be dated before this.
 const earliest_month = YearMonth { year: 2000, month: 1 }
@@ -55,10 +56,11 @@ pub fn close(edit state: State, month: YearMonth, closing: Closing) {
 // come out differently, the difference goes in the first open month.
 pub fn correct(edit state: State, voyages: [Text], cause: Str) {
   claim if (old state).books is some(books) { only_adds_to(books.open_month, old state, state) }
+  claim only_books(old state, state)
 
   month = of(state).open_month
   for code in voyages {
-    invariant only_adds_to(month, old state, state)
+    invariant only_adds_to(month, old state, state) and only_books(old state, state)
 
     enter(edit state, month, code, months.start(month), some(cause))
   }
@@ -81,4 +83,14 @@ pub spec fn only_adds_to(month: YearMonth, before: State, after: State) -> Bool 
     was = before.entries.row(key)
     after.entries.row(key) == was or (was is none and key.0 == month)
   }
+}
+
+// Whether the voyages are as they were, apart from what they have booked.
+spec fn only_books(before: State, after: State) -> Bool {
+  every code: Text { unbooked(after, code) == unbooked(before, code) }
+}
+
+spec fn unbooked(state: State, code: Text) -> (Text, Terms, List<MonthFuel>)? {
+  row = try state.voyages.row(code)
+  (row.ship, row.terms, row.burned)
 }

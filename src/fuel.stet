@@ -2,9 +2,9 @@
 // the beginning each time means that a late fact needs no special case.
 import time { YearMonth }
 import ./amounts { Fuel, Measure, Money, PricePerTonne, Tonnes }
-import ./facts { Burn, Event, Fact, Purchase }
+import ./facts { Burn, Event, Fact, Facts, Purchase }
 import ./months
-import ./state { State }
+import ./state { Ships, State }
 import ./tank { Delivery, Tank }
 import ./voyage { MonthFuel }
 
@@ -13,9 +13,9 @@ pub data PricedBurn { fact: Text, burn: Burn, fuel: Fuel }
 // `purchases` has the id of the fact for each of the tank's lots.
 pub data History { tank: Tank, purchases: List<Text> = [], burns: List<PricedBurn> = [] }
 
-pub fn history(state: State, ship: Str) -> History {
-  row = state.ships.get(ship) else panic("the ship is registered")
-  price(facts.fuel_facts(state.facts, ship), row.fallback_price)
+pub fn history(ships: Ships, all: Facts, ship: Str) -> History {
+  row = ships.get(ship) else panic("the ship is registered")
+  price(facts.fuel_facts(all, ship), row.fallback_price)
 }
 
 fn price(rows: [(Text, Fact)], fallback: PricePerTonne) -> History {
@@ -266,7 +266,7 @@ spec fn Shortfall.is_of(self, priced: PricedBurn) -> Bool {
 
 // A ship's purchases equal what its voyages were charged from them plus what is still aboard.
 pub proof fn purchases_add_up(state: State, ship: Str) {
-  claim if history(state, ship) returns past
+  claim if history(state.ships, state.facts, ship) returns past
       and past.by_voyage() returns voyages
       and past.aboard() returns aboard
       and facts.fuel_facts(state.facts, ship) returns rows {

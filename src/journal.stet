@@ -2,13 +2,13 @@
 import error
 import ./amounts { Figures }
 import ./books
-import ./facts { Amendment, Event, Fact, Reason }
+import ./facts { Amendment, Event, Fact, Facts, Reason }
 import ./fuel
 import ./names { Code }
 import ./quotas
 import ./refusals
-import ./state { State }
-import ./voyage { Voyage }
+import ./state { Ships, State }
+import ./voyage { MonthFuel, Terms, Voyage }
 
 // How far a ship's clock may be ahead of ours.
 const clock_allowance = 5m
@@ -90,6 +90,8 @@ fn retire(edit state: State, id: Str, amended_by: Str) -> Fact {
 fn refresh(edit state: State, fact: Fact) -> List<Text> {
   claim identical(state, State { ..old state, voyages: state.voyages })
   claim every code: Text { kept_in(state, code) == kept_in(old state, code) }
+  claim only_to_fresh(old state, state)
+  claim if succeeds { is_counted(state, fact) }
 
   if fact.event is :burn(_) | :purchase(_) { return refresh_fuel(edit state, fact.ship) }
   code = fact.event.voyage() else panic("only a purchase has no voyage")
@@ -99,13 +101,16 @@ fn refresh(edit state: State, fact: Fact) -> List<Text> {
 
 // One purchase or burn can change the price of every later burn, on any of the ship's voyages.
 fn refresh_fuel(edit state: State, ship: Str) -> List<Text> {
-  history = fuel.history(state, ship)
+  history = fuel.history(state.ships, state.facts, ship)
   count = history.purchases.size + history.burns.size
   quotas.check(count <= quotas.fuel_facts_per_ship, "the ship has too many purchases and burns")
 
   by_voyage = history.by_voyage()
   var changed = List<Text>()
-  for code in state.voyages.all_with_key(it => it.ship, ship).keys() {
+  codes = state.voyages.all_with_key(it => it.ship, ship).keys()
+  for done, code in codes {
+    invariant every at in 0..done { has_fresh_fuel(state, codes[at]) }
+
     row = state.voyages.get(code) else panic("the index has only registered voyages")
     burned = by_voyage.get(code) else []
     if burned == row.burned { continue }
@@ -137,4 +142,53 @@ fn refresh_terms(edit state: State, code: Str) {
 spec fn kept_in(state: State, code: Text) -> (Text, Text, Figures)? {
   row = try state.voyages.row(code)
   (row.ship, row.route, row.booked)
+}
+
+// Whether a change leaves each voyage's `terms` and `burned` as the standing facts give them. They
+// only change to that, and they're worked out again whenever a fact that they depend on changes.
+pub spec fn keeps_rows_fresh(before: State, after: State) -> Bool {
+  only_to_fresh(before, after) and every id: Text {
+    if after.facts.row(id) is some(fact) and before.facts.row(id) != some(fact) {
+      is_counted(after, fact)
+    }
+  }
+}
+
+spec fn only_to_fresh(before: State, after: State) -> Bool {
+  every code: Text {
+    if after.voyages.row(code) is some(row) {
+      was = before.voyages.row(code) else Voyage { ship: row.ship, route: row.route }
+      (row.terms == was.terms or has_fresh_terms(after, code))
+        and (row.burned == was.burned or has_fresh_fuel(after, code))
+    }
+  }
+}
+
+// Whether every row that `fact` has a part in is fresh.
+spec fn is_counted(state: State, fact: Fact) -> Bool {
+  if fact.event is :burn(_) | :purchase(_) {
+    return every code: Text {
+      if state.voyages.row(code)?.ship == fact.ship { has_fresh_fuel(state, code) }
+    }
+  }
+
+  fact.event.voyage() is some(code) and has_fresh_terms(state, code)
+}
+
+spec fn has_fresh_terms(state: State, code: Text) -> Bool {
+  row = state.voyages.row(code) else return false
+  standing_terms(state.facts, code) returns _ and row.terms == standing_terms(state.facts, code)
+}
+
+spec fn has_fresh_fuel(state: State, code: Text) -> Bool {
+  row = state.voyages.row(code) else return false
+  standing_fuel(state.ships, state.facts, row.ship) returns _
+    and row.burned == (standing_fuel(state.ships, state.facts, row.ship).get(code) else [])
+}
+
+// Only the claims above call these two, to say what working a row out again would give.
+fn standing_terms(all: Facts, code: Str) -> Terms { voyage.terms_of(facts.term_events(all, code)) }
+
+fn standing_fuel(ships: Ships, all: Facts, ship: Str) -> Map<Text, List<MonthFuel>> {
+  fuel.history(ships, all, ship).by_voyage()
 }

@@ -123,7 +123,7 @@ data FuelReport is Json { ship: Text, aboard: List<Aboard>, shortfalls: List<Sho
 fn show_fuel(caller: SignedIn<Text>, request: Request, ship: Code) -> FuelReport {
   access.read_as_office(caller, request, state => {
     _ = error.found(state.ships.get(ship))
-    history = fuel.history(state, ship)
+    history = fuel.history(state.ships, state.facts, ship)
     FuelReport { ship, aboard: history.aboard(), shortfalls: history.shortfalls() }
   })
 }

@@ -5,7 +5,8 @@ import server/saved_state { Tx }
 import server/store
 import ./access { Role }
 import ./amounts { Figures, PricePerTonne }
-import ./facts { Fact, FactIndexes }
+import ./facts { Event, Fact, FactIndexes }
+import ./journal
 import ./months
 import ./names { Code }
 import ./voyage { Voyage }
@@ -20,6 +21,7 @@ pub KeyIndexes is store.Indexes<Text, Key> {
 
 // `fallback_price` prices fuel that the ship burns before its first recorded purchase.
 pub data Ship { fallback_price: PricePerTonne }
+pub type Ships = store.Table<Text, Ship>
 
 pub data VoyageIndexes { ship: store.Index<Text>, unsettled: store.Index<Text> }
 
@@ -147,6 +149,23 @@ pub State is saved_state.Stored {
     })
 
     tx.guard_rule("an entry comes from a close, or names the fact that was just posted", has_cause)
+
+    own_ship = facts.all_changes(before.facts, (_, was, now) => {
+      was is not none or (now is some(fact) and after.ship_of(fact.event) == some(fact.ship))
+    })
+
+    kept_own_ship = tx.keeps_rule("a fact is filed under the ship that it's about", own_ship)
+    proved require kept_own_ship
+
+    tx.guard_rule(
+      "a voyage's freight and tonnes are those of its standing facts",
+      facts_add_up(before, after),
+    )
+
+    // Testing this would price a ship's fuel twice in each post, so it's proved and never runs.
+    if not tx.skips_proof {
+      proved require journal.keeps_rows_fresh(before, after)
+    }
   }
 }
 
@@ -187,4 +206,38 @@ inline fn entries_add_up(before: State, after: State, amount: pure fn(Figures) -
     totals_before: before.voyages,
     total: voyage => amount(voyage.booked),
   )
+}
+
+fn State.ship_of(self, event: Event) -> Text? {
+  if event is :purchase(purchase) { return purchase.ship }
+  @voyages.get(try event.voyage())?.ship
+}
+
+fn facts_add_up(before: State, after: State) -> Bool {
+  same_freight = after.facts.totals_match(
+    before.facts,
+    key: fact => fact.event.voyage() else "",
+    amount: fact => if fact.stands() and fact.event is :freight(charge) {
+      charge.amount.units
+    } else {
+      0
+    },
+    totals: after.voyages,
+    totals_before: before.voyages,
+    total: voyage => voyage.terms.freight.units,
+  )
+
+  same_freight
+    and after.facts.totals_match(
+      before.facts,
+      key: fact => fact.event.voyage() else "",
+      amount: fact => if fact.stands() and fact.event is :burn(burn) {
+        burn.tonnes.units
+      } else {
+        0
+      },
+      totals: after.voyages,
+      totals_before: before.voyages,
+      total: voyage => voyage.actual().fuel.tonnes.units,
+    )
 }

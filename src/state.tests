@@ -1,7 +1,7 @@
 // These tests break each rule in `State.rules` on purpose. The routes never do, so nothing else
 // would notice if a rule were weakened or removed.
 import ./books
-import ./facts { Departure, Freight }
+import ./facts { Arrival, Burn, Departure, Freight }
 import ./journal { Stamp }
 import ./months
 
@@ -127,4 +127,27 @@ test "a correction has to name a new fact" {
   entry = Entry { voyage: "V", figures: Figures {}, cause: each<Text?>(none, "1", "unknown") }
   expect broken_rule("CHEN", state => state.entries.put((february, 9), entry))
     .contains("names the fact")
+}
+
+fn file(edit state: State, ship: Code, event: Event) {
+  state.facts.put("9", Fact { ship, event, posted_by: "X", posted_at: Moment.epoch() })
+}
+
+test "a fact has to be filed under its voyage's ship" {
+  (ship, voyage) = each(("OTHER", "V"), ("S", "UNKNOWN"))
+  arrival = Arrival { voyage, at: months.end(february) }
+  expect broken_rule("CHEN", state => file(edit state, ship, :arrival(arrival)))
+    .contains("filed under")
+}
+
+test "a charge or a burn that is posted or retired has to reach its voyage's row" {
+  event = each<Event>(
+    :freight(Freight { voyage: "V", reference: "G", amount: 0.01 }),
+    :burn(Burn { voyage: "V", at: months.end(february), tonnes: 0.001 }),
+  )
+
+  expect broken_rule("CHEN", state => file(edit state, "S", event)).contains("standing facts")
+  expect broken_rule("CHEN", state => {
+    _ = state.facts.update("2", fact => { fact.amended_by = "9" })
+  }).contains("standing facts")
 }
