@@ -5,19 +5,47 @@ import time { YearMonth }
 const utc_offset = 8h
 
 // Returns the midnight at which `month` begins, and the month before it ends.
-pub fn start(month: YearMonth) -> Moment { month.first_day().start_of_day() - utc_offset }
+pub fn start(month: YearMonth) -> Moment {
+  claim result.micros() == (time.epoch_day(month.first_day()) * 24 - 8) * 3_600_000_000
+
+  month.first_day().start_of_day() - utc_offset
+}
 
 pub fn end(month: YearMonth) -> Moment { month.last_day().start_of_day() + 24h - utc_offset }
 
 // A month includes the midnight that ends it, since fuel reported then was burned before it.
-pub fn containing(at: Moment) -> YearMonth { time.date(at + utc_offset - 1us).year_month() }
+pub fn containing(at: Moment) -> YearMonth {
+  claim if 0 <= at.seconds() < 253_402_000_000 { start(result) < at <= end(result) }
+
+  proof time.date_round_trip_from_day(day_of(at))
+  time.date(at + utc_offset - 1us).year_month()
+}
 
 pub fn next(month: YearMonth) -> YearMonth {
+  claim month.months_until(result) == 1 and start(result) == end(month)
+
   month.plus_months(1) else panic("the books don't reach the year 9999")
 }
 
 pub fn previous(month: YearMonth) -> YearMonth {
   month.plus_months(-1) else panic("the books don't reach the year 0")
+}
+
+// A later time is never in an earlier month.
+pub proof fn are_in_order(early: Moment, late: Moment) {
+  require early <= late
+  claim containing(early) <= containing(late)
+
+  time.date_round_trip_from_day(day_of(early))
+  time.date_round_trip_from_day(day_of(late))
+  time.epoch_day_is_monotonic(
+    time.date_of_epoch_day(day_of(late)),
+    time.date_of_epoch_day(day_of(early)),
+  )
+}
+
+spec fn day_of(at: Moment) -> Int {
+  (at.micros() + utc_offset.micros() - 1).floor_div(86_400_000_000)
 }
 
 test "a month ends at midnight in Singapore" {

@@ -35,6 +35,18 @@ pub proof fn never_falls(
   claim earned(freight, start, finish, early) <= earned(freight, start, finish, late)
 }
 
+// Nor does it give back any of a net credit.
+pub proof fn credit_never_rises(
+  freight: Money,
+  start: Moment,
+  finish: Moment,
+  early: Moment,
+  late: Moment,
+) {
+  require freight <= 0, early <= late
+  claim earned(freight, start, finish, early) >= earned(freight, start, finish, late)
+}
+
 test "freight is earned evenly between the start and the finish" {
   start = Moment.epoch()
   earned_after =

@@ -1,6 +1,6 @@
 // What is known about one voyage.
 import time { YearMonth }
-import ./amounts { Figures, Fuel, Money }
+import ./amounts { Figures, Fuel, Measure, Money }
 import ./facts { Event }
 import ./months
 import ./names { Code }
@@ -111,8 +111,9 @@ pub data Voyage {
 // The voyage's totals, by all that has been posted.
 pub fn Voyage.actual(self) -> Figures {
   claim result.revenue == @terms.freight
-  claim result.fuel.cost.units == @burned.sum(part => part.fuel.cost.units)
-  claim result.fuel.tonnes.units == @burned.sum(part => part.fuel.tonnes.units)
+  claim every measure: Measure {
+    result.fuel.units(measure) == @burned.sum(part => part.fuel.units(measure))
+  }
 
   Figures { revenue: @terms.freight, fuel: total(@burned) }
 }
@@ -121,6 +122,20 @@ pub fn Voyage.actual(self) -> Figures {
 // amount is the difference between two of these.
 pub fn Voyage.earned(self, cutoff: Moment) -> Figures {
   claim if @is_over_by(cutoff) { result == @actual() }
+  claim every measure: Measure {
+    result.fuel.units(measure) == @burned.sum(part => if part.month <= months.containing(cutoff) {
+      part.fuel.units(measure)
+    } else {
+      0
+    })
+  }
+
+  // The share is of the time from the departure to the arrival, or until then to the expected
+  // finish.
+  claim if @terms.departure is some(start)
+      and (@terms.arrival else @terms.expected_finish) is some(finish) {
+    result.revenue == revenue.earned(@terms.freight, start, finish, cutoff)
+  }
 
   last_month = months.containing(cutoff)
   Figures {
@@ -146,6 +161,25 @@ pub fn Voyage.book(edit self, cutoff: Moment) -> Figures {
 
 // A settled voyage has nothing to add to a later month, unless another fact is posted.
 pub fn Voyage.is_settled(self) -> Bool { @booked == @actual() }
+
+// So a close and the open months' reports lose nothing by skipping one. `State.rules` keeps each
+// voyage booked up to the last close, and `fuel` proves that all it burned is paid for.
+pub proof fn settled_adds_nothing(row: Voyage, last_close: Moment, later: Moment) {
+  require row.is_settled(), row.booked == row.earned(last_close), last_close <= later
+  require every part in row.burned { part.fuel.is_paid_for() }
+  claim row.earned(later) == row.booked
+
+  months.are_in_order(last_close, later)
+  prove every part in row.burned { part.month <= months.containing(last_close) }
+  if (row.terms.departure else row.terms.arrival) is some(start)
+      and (row.terms.arrival else row.terms.expected_finish) is some(finish) {
+    if row.terms.freight >= 0 {
+      revenue.never_falls(row.terms.freight, start, finish, last_close, later)
+    } else {
+      revenue.credit_never_rises(row.terms.freight, start, finish, last_close, later)
+    }
+  }
+}
 
 // Fuel may still be burned in port after the arrival.
 pub fn Voyage.is_over_by(self, cutoff: Moment) -> Bool {
