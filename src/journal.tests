@@ -194,7 +194,7 @@ fn World.change_a_fact(edit self, edit rng: random.Rng, id: Str) {
 }
 
 fn World.report(self, index: Int) -> List<(Text, reports.Line)> {
-  reports.by_voyage(@state, month(index), month(index), now())
+  reports.of_month(@state, month(index), now())
 }
 
 fn World.close(edit self) {

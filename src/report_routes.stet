@@ -11,6 +11,7 @@ import ./fuel { Aboard, Shortfall }
 import ./names { Code }
 import ./paging { Page, Wanted }
 import ./reports { Line }
+import ./state { Closing, Entry, State, keeps_closed_months }
 import ./views { Correction, LineView }
 
 pub fn add_routes(edit router: http.Router<Text>) {
@@ -24,11 +25,19 @@ pub fn add_routes(edit router: http.Router<Text>) {
 data VoyageLine { voyage: Text, ship: Text, route: Text, line: Flat<LineView> }
 data RouteLine { route: Text, line: Flat<LineView> }
 
+fn voyage_lines(lines: [reports.VoyageLine]) -> List<VoyageLine> {
+  lines.map(it => VoyageLine {
+    voyage: it.voyage,
+    ship: it.ship,
+    route: it.route,
+    line: Flat(views.line(it.line)),
+  })
+}
+
 fn route_lines(lines: [(Text, Line)]) -> List<RouteLine> {
   lines.map(((route, line)) => RouteLine { route, line: Flat(views.line(line)) })
 }
 
-// Once the month is closed this never changes, so keep out of it anything that could.
 data MonthReport is Json {
   month: YearMonth,
   is_closed: Bool,
@@ -41,24 +50,62 @@ data MonthReport is Json {
 
 fn show_month(caller: SignedIn<Text>, request: Request, month: YearMonth) -> MonthReport {
   now = Clock.now()
-  access.read_as_office(caller, request, state => {
-    lines = reports.by_voyage(state, month, month, now)
-    voyages = lines.map(((code, line)) => {
-      row = reports.voyage_of(state, code)
-      VoyageLine { voyage: code, ship: row.ship, route: row.route, line: Flat(views.line(line)) }
-    })
+  access.read_as_office(caller, request, state => month_report(state, month, now))
+}
 
-    closing = state.closings.get(month)
-    MonthReport {
-      month,
-      is_closed: closing is not none,
-      closed_by: closing?.by,
-      closed_at: closing?.at,
-      fleet: views.line(reports.sum(lines)),
-      routes: route_lines(reports.by_route(state, lines)),
-      voyages,
-    }
-  })
+fn month_report(state: State, month: YearMonth, now: Moment) -> MonthReport {
+  claim if state.is_closed(month) { succeeds }
+
+  voyages = reports.with_routes(state, reports.of_month(state, month, now))
+  report_of(month, state.closings.get(month), voyages)
+}
+
+fn report_of(month: YearMonth, closing: Closing?, voyages: [reports.VoyageLine]) -> MonthReport {
+  routes = reports.by_route(voyages)
+  MonthReport {
+    month,
+    is_closed: closing is not none,
+    closed_by: closing?.by,
+    closed_at: closing?.at,
+    fleet: views.line(reports.sum(routes)),
+    routes: route_lines(routes),
+    voyages: voyage_lines(voyages),
+  }
+}
+
+// Once a month is closed, no change alters its report, whenever it's read.
+pub proof fn closed_report_is_fixed(
+  before: State,
+  after: State,
+  month: YearMonth,
+  now: Moment,
+  later: Moment,
+) {
+  require before.is_closed(month), keeps_closed_months(before, after)
+  claim if month_report(before, month, now) returns was
+      and month_report(after, month, later) returns report {
+    report == was
+  }
+
+  reports.closed_lines_are_fixed(before, after, month, now, later)
+  if reports.of_month(before, month, now) returns lines { same_routes(before, after, lines) }
+  prove identical(after.closings.get(month), before.closings.get(month))
+}
+
+proof fn same_routes(before: State, after: State, lines: [(Text, Line)]) {
+  require keeps_closed_months(before, after)
+  claim if reports.with_routes(before, lines) returns was
+      and reports.with_routes(after, lines) returns now {
+    identical(was, now)
+  }
+}
+
+// Nor does one alter a correction, or what it shows of its cause.
+pub proof fn correction_is_fixed(before: State, after: State, month: YearMonth, entry: Entry) {
+  require before.is_closed(month), keeps_closed_months(before, after)
+  claim if views.correction(before, month, entry) returns shown {
+    views.correction(after, month, entry) == shown
+  }
 }
 
 data Period is http.Query { from: YearMonth, to: YearMonth }
@@ -75,13 +122,13 @@ fn show_routes(caller: SignedIn<Text>, request: Request, period: Period) -> Rout
   now = Clock.now()
   access.read_as_office(caller, request, state => {
     error.check(period.from <= period.to, "`from` can't be after `to`")
-    lines = reports.by_voyage(state, period.from, period.to, now)
+    lines = reports.of_months(state, period.from, period.to, now)
     RoutesReport {
       from: period.from,
       to: period.to,
       is_closed: period.to < books.of(state).open_month,
       fleet: views.line(reports.sum(lines)),
-      routes: route_lines(reports.by_route(state, lines)),
+      routes: route_lines(reports.by_route(reports.with_routes(state, lines))),
     }
   })
 }

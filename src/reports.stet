@@ -5,7 +5,7 @@ import time { YearMonth }
 import ./amounts { Figures }
 import ./books
 import ./months
-import ./state { Books, Entry, State }
+import ./state { Books, Entry, State, keeps_closed_months }
 import ./voyage { Voyage }
 
 // `has_shortfall` is kept apart from the sums, so that one voyage's shortfall still shows when
@@ -42,34 +42,88 @@ fn pending(code: Str, row: Voyage, first: YearMonth, last: YearMonth, until: Mom
   if figures.is_zero() { none } else { Entry { voyage: code, figures } }
 }
 
-// Returns a line for each voyage that has an amount in the months `first` to `last`, in order.
-pub fn by_voyage(
+// Returns a line for each voyage that has an amount in `month`, in order.
+pub fn of_month(state: State, month: YearMonth, now: Moment) -> List<(Text, Line)> {
+  claim if state.is_closed(month) { succeeds }
+
+  check_covered(state, month, month, now)
+  lines = add_up(Map(), entered(entries_in(state, month)))
+  in_order(add_up(lines, unentered(state, month, month, now)))
+}
+
+// The same for the months `first` to `last` together.
+pub fn of_months(
   state: State,
   first: YearMonth,
   last: YearMonth,
   now: Moment,
 ) -> List<(Text, Line)> {
+  check_covered(state, first, last, now)
+  var lines = Map<Text, Line>()
+  for month in first.through(last) { lines = add_up(lines, entered(entries_in(state, month))) }
+  in_order(add_up(lines, unentered(state, first, last, now)))
+}
+
+fn check_covered(state: State, first: YearMonth, last: YearMonth, now: Moment) {
   current = books.of(state)
-  until = as_of(current, now)
-  if first < current.first_month or last > months.containing(until) {
+  latest = max(current.open_month, months.containing(now))
+  if first < current.first_month or last > latest {
     fail error.new(404, "the books don't cover that month", code: "no_such_month")
   }
+}
 
-  var lines = Map<Text, Line>()
-  for row in state.entries.all().from(first).through(last) {
-    entry = row.value()
-    lines.get_or_insert(entry.voyage, Line {}).add(line_of(entry))
+type KeyedEntry = ((YearMonth, Int), Entry)
+
+fn entries_in(state: State, month: YearMonth) -> List<KeyedEntry> {
+  claim every (key, entry) in result { key.0 == month and state.entries.row(key) == entry }
+  claim every key: (YearMonth, Int) {
+    if key.0 == month and state.entries.row(key) is some(entry) { result.has((key, entry)) }
   }
 
-  if last >= current.open_month {
-    for row in state.voyages.all_by(it => it.unsettled) {
-      entry =
-        pending(row.key(), row.value(), max(first, current.open_month), last, until) else continue
-      lines.get_or_insert(entry.voyage, Line {}).add(line_of(entry))
-    }
+  claim result.strictly_sorted((a, b) => a.0.1 < b.0.1)
+
+  state.entries.all().under(month).to_list()
+}
+
+fn entered(entries: [KeyedEntry]) -> List<(Text, Line)> {
+  entries.map(((_, entry)) => (entry.voyage, line_of(entry)))
+}
+
+pub proof fn closed_lines_are_fixed(
+  before: State,
+  after: State,
+  month: YearMonth,
+  now: Moment,
+  later: Moment,
+) {
+  require before.is_closed(month), keeps_closed_months(before, after)
+  claim if of_month(before, month, now) returns lines {
+    identical(of_month(after, month, later), lines)
   }
 
-  in_order(lines)
+  same_members_sorted(entries_in(before, month), entries_in(after, month), (a, b) => a.0.1 < b.0.1)
+}
+
+// What closing those of the months that are open would enter.
+fn unentered(state: State, first: YearMonth, last: YearMonth, now: Moment) -> List<(Text, Line)> {
+  current = books.of(state)
+  if last < current.open_month { return [] }
+
+  until = as_of(current, now)
+  var lines = List<(Text, Line)>()
+  for row in state.voyages.all_by(it => it.unsettled) {
+    entry =
+      pending(row.key(), row.value(), max(first, current.open_month), last, until) else continue
+    lines.push((row.key(), line_of(entry)))
+  }
+
+  lines
+}
+
+// Adds each of `parts` to the line that has its name.
+fn add_up(take lines: Map<Text, Line>, parts: [(Text, Line)]) -> Map<Text, Line> {
+  for (name, part) in parts { lines.get_or_insert(name, Line {}).add(part) }
+  lines
 }
 
 // Returns a line for each month in which the voyage has an amount, in order.
@@ -89,13 +143,23 @@ pub fn by_month(state: State, code: Str, now: Moment) -> List<(YearMonth, Line)>
   lines.map((month, line) => (month, line))
 }
 
-pub fn by_route(state: State, voyage_lines: [(Text, Line)]) -> List<(Text, Line)> {
-  var lines = Map<Text, Line>()
-  for (code, line) in voyage_lines {
-    lines.get_or_insert(voyage_of(state, code).route, Line {}).add(line)
+pub data VoyageLine { voyage: Text, ship: Text, route: Text, line: Line }
+
+pub fn with_routes(state: State, lines: [(Text, Line)]) -> List<VoyageLine> {
+  claim result.size == lines.size
+  claim every at, (code, line) in lines {
+    state.voyages.row(code) is some(row)
+      and result[at] == VoyageLine { voyage: code, ship: row.ship, route: row.route, line }
   }
 
-  in_order(lines)
+  lines.map(((code, line)) => {
+    row = voyage_of(state, code)
+    VoyageLine { voyage: code, ship: row.ship, route: row.route, line }
+  })
+}
+
+pub fn by_route(voyages: [VoyageLine]) -> List<(Text, Line)> {
+  in_order(add_up(Map(), voyages.map(it => (it.route, it.line))))
 }
 
 pub fn voyage_of(state: State, code: Str) -> Voyage {

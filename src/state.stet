@@ -132,6 +132,11 @@ pub State is saved_state.Stored {
     kept_same_voyages = tx.keeps_rule("a voyage keeps its ship and its route", same_voyages)
     proved require kept_same_voyages
 
+    // That is all that `report_routes.closed_report_is_fixed` needs.
+    if not tx.skips_proof {
+      proved require keeps_closed_months(before, after)
+    }
+
     adds_up = entries_add_up(before, after, figures => figures.revenue.units)
       and entries_add_up(before, after, figures => figures.fuel.cost.units)
       and entries_add_up(before, after, figures => figures.fuel.tonnes.units)
@@ -167,6 +172,43 @@ pub State is saved_state.Stored {
       proved require journal.keeps_rows_fresh(before, after)
     }
   }
+}
+
+pub spec fn State.is_closed(self, month: YearMonth) -> Bool {
+  @books is some(books) and books.first_month <= month < books.open_month
+}
+
+// Whether all that a closed month's report reads is as it was.
+pub spec fn keeps_closed_months(before: State, after: State) -> Bool {
+  same_months = every month: YearMonth {
+    if before.is_closed(month) {
+      after.is_closed(month) and after.closings.row(month) == before.closings.row(month)
+    }
+  }
+
+  same_entries = every key: (YearMonth, Int) {
+    if before.is_closed(key.0) { after.entries.row(key) == before.entries.row(key) }
+  }
+
+  same_voyages = every code: Text {
+    if before.voyages.row(code) is some(was) {
+      after.voyages.row(code) is some(now) and now.ship == was.ship and now.route == was.route
+    }
+  }
+
+  same_facts = every id: Text {
+    if before.facts.row(id) is some(was) {
+      after.facts.row(id) is some(now) and Fact { ..now, amended_by: was.amended_by } == was
+    }
+  }
+
+  same_months and same_entries and same_voyages and same_facts
+}
+
+// So it holds across any number of changes.
+pub proof fn closed_months_stay_kept(first: State, second: State, third: State) {
+  require keeps_closed_months(first, second), keeps_closed_months(second, third)
+  claim keeps_closed_months(first, third)
 }
 
 // A report says that a month is closed if it has a closing, and reads only its entries if it's
