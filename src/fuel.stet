@@ -139,6 +139,11 @@ pub fn History.by_voyage(self) -> Map<Text, List<MonthFuel>> {
 
   claim charged_to(result) == charged(@burns) and drawn_by(result) == drawn(@burns)
   claim if every priced in @burns { priced.fuel.is_paid_for() } { are_paid_for(result) }
+  claim if every priced in @burns { priced.fuel.is_paid_for() } {
+    every code: Text {
+      has_short(result.get(code) else []) == any_short(@burns, code)
+    }
+  }
 
   var voyages = Map<Text, List<MonthFuel>>()
   for done, priced in @burns {
@@ -154,6 +159,11 @@ pub fn History.by_voyage(self) -> Map<Text, List<MonthFuel>> {
     invariant charged_to(voyages) == charged(@burns[..done])
       and drawn_by(voyages) == drawn(@burns[..done])
     invariant if every each in @burns { each.fuel.is_paid_for() } { are_paid_for(voyages) }
+    invariant if every each in @burns { each.fuel.is_paid_for() } {
+      every code: Text {
+        has_short(voyages.get(code) else []) == any_short(@burns[..done], code)
+      }
+    }
 
     add(
       edit voyages.get_or_insert(priced.burn.voyage, []),
@@ -181,6 +191,7 @@ fn add(edit burned: List<MonthFuel>, month: YearMonth, fuel: Fuel) {
     == (old burned).sum(part => part.fuel.covered_kilograms()) + fuel.covered_kilograms()
   claim if fuel.is_paid_for() and (old burned).all(part => part.fuel.is_paid_for()) {
     burned.all(part => part.fuel.is_paid_for())
+      and has_short(burned) == (has_short(old burned) or fuel.short_tonnes > 0)
   }
 
   if burned.last()?.month != month { return burned.push(MonthFuel { month, fuel }) }
@@ -210,6 +221,12 @@ spec fn drawn_by(voyages: Map<Text, List<MonthFuel>>) -> Int {
 
 spec fn are_paid_for(voyages: Map<Text, List<MonthFuel>>) -> Bool {
   every _, burned in voyages { burned.all(part => part.fuel.is_paid_for()) }
+}
+
+spec fn has_short(burned: [MonthFuel]) -> Bool { burned.any(part => part.fuel.short_tonnes > 0) }
+
+pub spec fn any_short(burns: [PricedBurn], code: Text) -> Bool {
+  burns.any(priced => priced.burn.voyage == code and priced.fuel.short_tonnes > 0)
 }
 
 pub data Aboard { fact: Text, tonnes: Tonnes, value: Money }

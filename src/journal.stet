@@ -186,6 +186,16 @@ spec fn has_fresh_fuel(state: State, code: Text) -> Bool {
     and row.burned == (standing_fuel(state.ships, state.facts, row.ship).get(code) else [])
 }
 
+// A fresh row is flagged just when one of the voyage's burns went beyond the ship's purchases, and
+// none of its fuel is free.
+pub proof fn fresh_row_is_flagged(state: State, code: Text, row: Voyage, now: Moment) {
+  require state.voyages.row(code) == row, has_fresh_fuel(state, code)
+  claim if fuel.history(state.ships, state.facts, row.ship) returns history {
+    row.has_flag(:fuel_shortfall, now) == fuel.any_short(history.burns, code)
+      and row.burned.all(part => part.fuel.is_paid_for())
+  }
+}
+
 // Only the claims above call these two, to say what working a row out again would give.
 fn standing_terms(all: Facts, code: Str) -> Terms { voyage.terms_of(facts.term_events(all, code)) }
 

@@ -10,11 +10,13 @@ import ./voyage { Voyage }
 
 // `has_shortfall` is kept apart from the sums, so that one voyage's shortfall still shows when
 // another's is cleared in the same month.
-pub data Line {
-  own: Figures = Figures {},
-  corrections: Figures = Figures {},
-  has_shortfall: Bool = false,
+pub type Line {
+  pub readonly own: Figures = Figures {},
+  pub readonly corrections: Figures = Figures {},
+  pub readonly has_shortfall: Bool = false,
 }
+  // No line, in any report, shows short fuel without its flag.
+  claim @has_shortfall or (@own.fuel.short_tonnes <= 0 and @corrections.fuel.short_tonnes <= 0)
 
 pub fn Line.total(self) -> Figures { @own.plus(@corrections) }
 
@@ -25,6 +27,8 @@ pub fn Line.add(edit self, other: Line) {
 }
 
 fn line_of(entry: Entry) -> Line {
+  claim result.has_shortfall == (entry.figures.fuel.short_tonnes > 0)
+
   has_shortfall = entry.figures.fuel.short_tonnes > 0
   if entry.cause is none { return Line { own: entry.figures, has_shortfall } }
   Line { corrections: entry.figures, has_shortfall }
@@ -45,6 +49,16 @@ fn pending(code: Str, row: Voyage, first: YearMonth, last: YearMonth, until: Mom
 // Returns a line for each voyage that has an amount in `month`, in order.
 pub fn of_month(state: State, month: YearMonth, now: Moment) -> List<(Text, Line)> {
   claim if state.is_closed(month) { succeeds }
+
+  // An entry that added short fuel flags its voyage's line, even if another one cleared it.
+  claim every key: (YearMonth, Int) {
+    if succeeds
+        and key.0 == month
+        and state.entries.row(key) is some(entry)
+        and entry.figures.fuel.short_tonnes > 0 {
+      has_flag_for(result, entry.voyage)
+    }
+  }
 
   check_covered(state, month, month, now)
   lines = add_up(Map(), entered(entries_in(state, month)))
@@ -122,8 +136,17 @@ fn unentered(state: State, first: YearMonth, last: YearMonth, now: Moment) -> Li
 
 // Adds each of `parts` to the line that has its name.
 fn add_up(take lines: Map<Text, Line>, parts: [(Text, Line)]) -> Map<Text, Line> {
+  claim every name: Text {
+    is_flagged(result, name)
+      == (is_flagged(old lines, name) or parts.any(part => part.0 == name and part.1.has_shortfall))
+  }
+
   for (name, part) in parts { lines.get_or_insert(name, Line {}).add(part) }
   lines
+}
+
+spec fn is_flagged(lines: Map<Text, Line>, name: Text) -> Bool {
+  lines.get(name) is some(line) and line.has_shortfall
 }
 
 // Returns a line for each month in which the voyage has an amount, in order.
@@ -159,6 +182,10 @@ pub fn with_routes(state: State, lines: [(Text, Line)]) -> List<VoyageLine> {
 }
 
 pub fn by_route(voyages: [VoyageLine]) -> List<(Text, Line)> {
+  claim every it in voyages {
+    if it.line.has_shortfall { has_flag_for(result, it.route) }
+  }
+
   in_order(add_up(Map(), voyages.map(it => (it.route, it.line))))
 }
 
@@ -167,11 +194,21 @@ pub fn voyage_of(state: State, code: Str) -> Voyage {
 }
 
 pub fn sum<K>(lines: [(K, Line)]) -> Line {
+  claim result.has_shortfall == lines.any(line => line.1.has_shortfall)
+
   var total = Line {}
   for (_, line) in lines { total.add(line) }
   total
 }
 
 fn in_order(lines: Map<Text, Line>) -> List<(Text, Line)> {
+  claim every name: Text {
+    if is_flagged(lines, name) { has_flag_for(result, name) }
+  }
+
   lines.map((name, line) => (name, line)).sorted_by(((name, _)) => name[..])
+}
+
+spec fn has_flag_for(lines: [(Text, Line)], name: Text) -> Bool {
+  lines.any(line => line.0 == name and line.1.has_shortfall)
 }

@@ -36,6 +36,10 @@ pub data FiguresView is Json {
 }
 
 pub fn figures(of: Figures) -> FiguresView {
+  claim result.revenue == of.revenue and result.fuel_cost == of.fuel.cost
+  claim result.profit.units == result.revenue.units - result.fuel_cost.units
+  claim result.short_tonnes == of.fuel.short_tonnes and result.short_cost == of.fuel.short_cost
+
   FiguresView {
     revenue: of.revenue,
     fuel_cost: of.fuel.cost,
@@ -54,6 +58,10 @@ pub data LineView is Json {
 }
 
 pub fn line(of: Line) -> LineView {
+  claim result.has_shortfall == of.has_shortfall
+  claim result.has_shortfall
+    or [result.own, result.corrections, result.total].all(it => it.short_tonnes <= 0)
+
   LineView {
     own: figures(of.own),
     corrections: figures(of.corrections),

@@ -199,6 +199,10 @@ pub fn Voyage.status(self, now: Moment) -> Status {
 pub type Flag = fuel_shortfall | overdue | departure_missing
 
 pub fn Voyage.has_flag(self, flag: Flag, now: Moment) -> Bool {
+  claim if flag is :fuel_shortfall and @burned.all(part => part.fuel.is_paid_for()) {
+    result == (@burned.sum(part => part.fuel.short_tonnes.units) > 0)
+  }
+
   match flag {
     :fuel_shortfall => @burned.any(part => part.fuel.short_tonnes > 0)
     :overdue => @terms.arrival is none and @terms.expected_finish is some(finish) and finish < now

@@ -30,6 +30,8 @@ data Summary is Json {
 }
 
 fn summary(code: Str, row: Voyage, now: Moment) -> Summary {
+  claim every flag: Flag { result.flags.has(flag) == row.has_flag(flag, now) }
+
   Summary {
     voyage: code,
     ship: row.ship,
