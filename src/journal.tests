@@ -1,5 +1,6 @@
 // Compares the books with a slow model, which is written from SPEC.md and NOTES.md. The model keeps
-// only a list of events, prices fuel a kilogram at a time, and calls none of the code's arithmetic.
+// only a list of events, lays a ship's purchases end to end, and calls none of the code's
+// arithmetic.
 import random
 import time { YearMonth }
 import ./amounts { Figures, Money, Tonnes }
@@ -10,6 +11,7 @@ import ./state { Closing, Ship }
 // The model counts days from the start of 2027 in Singapore. The books begin in February.
 const month_ends = [31, 59, 90, 120, 151]
 const fleet: List<(Text, Text)> = [("V1", "A"), ("V2", "A"), ("V3", "B")]
+const routes: List<(Text, List<Text>)> = [("EAST", ["V2"]), ("WEST", ["V1", "V3"])]
 const fallback_cents_per_tonne = 70_055
 
 fn day(number: Int) -> Moment { Moment.from_seconds(1_798_732_800) + 24h * number }
@@ -22,6 +24,8 @@ data Sums {
   short: Int = 0,
   short_cost: Int = 0,
 }
+
+fn Sums.plus(self, other: Sums) -> Sums { @minus(Sums {}.minus(other)) }
 
 fn Sums.minus(self, other: Sums) -> Sums {
   Sums {
@@ -44,14 +48,16 @@ fn sums_of(figures: Figures) -> Sums {
   }
 }
 
-fn nearest(top: Int, bottom: Int) -> Int { top.sign() * ((2 * top.abs() + bottom) / (2 * bottom)) }
+// Returns `part / whole` of `cents`, with halves away from zero.
+fn nearest(cents: Int, part: Int, whole: Int) -> Int {
+  cents.sign() * Int((2 * i128(cents.abs()) * i128(part) + i128(whole)) / (2 * i128(whole)))
+}
 
-fn model_revenue(events: [Event], code: Str, cutoff: Moment) -> Int {
-  var cents = 0, start: Moment? = none, arrived: Moment? = none
-  var guesses = List<(Moment, Moment)>()
+// Returns the departure, the expected finish and the arrival.
+fn model_dates(events: [Event], code: Str) -> (Moment?, Moment?, Moment?) {
+  var start: Moment? = none, arrived: Moment? = none, guesses = List<(Moment, Moment)>()
   for event in events {
     match event {
-      :freight(charge) if charge.voyage == code => cents += charge.amount.units
       :arrival(arrival) if arrival.voyage == code => arrived = arrival.at
       :estimate(guess) if guess.voyage == code => guesses.push((guess.at, guess.expected_finish))
       :departure(departure) if departure.voyage == code => {
@@ -62,97 +68,146 @@ fn model_revenue(events: [Event], code: Str, cutoff: Moment) -> Int {
     }
   }
 
-  if arrived is some(at) and at <= cutoff { return cents }
-  began = start else return 0
   guesses.sort_by(guess => guess.0)
-  length = ((arrived else guesses[guesses.size - 1].1) - began).seconds()
-  nearest(cents * (cutoff - began).seconds().clamp(0, length), length)
+  (start, guesses.last()?.1, arrived)
 }
 
-fn model_earned(events: [Event], code: Str, ship: Str, cutoff: Moment) -> Sums {
+fn model_revenue(events: [Event], code: Str, cutoff: Moment) -> Int {
+  var cents = 0
+  for event in events {
+    if event is :freight(charge) and charge.voyage == code { cents += charge.amount.units }
+  }
+
+  (start, expected, arrived) = model_dates(events, code)
+  if arrived is some(at) and at <= cutoff { return cents }
+  began = start else return 0
+  length = ((arrived else expected else panic("a departure has a guess")) - began).micros()
+  nearest(cents, (cutoff - began).micros().clamp(0, length), length)
+}
+
+// What the first `kilograms` of the purchases cost.
+fn cost_of_first(purchases: [Purchase], kilograms: Int) -> Int {
+  var cents = 0, start = 0
+  for bought in purchases {
+    size = bought.tonnes.units
+    cents += nearest(bought.cost.units, (kilograms - start).clamp(0, size), size)
+    start += size
+  }
+
+  cents
+}
+
+// `used` is how many kilograms of the purchases have been burned.
+data ModelFuel { purchases: List<Purchase>, burns: List<(Burn, Sums)>, used: Int }
+
+fn model_fuel(events: [Event], ship: Str) -> ModelFuel {
   var purchases = List<Purchase>(), burns = List<Burn>()
   for event in events {
     if event is :purchase(bought) and bought.ship == ship { purchases.push(bought) }
-    if event is :burn(burn) and fleet.has((burn.voyage, ship)) and burn.at <= cutoff {
-      burns.push(burn)
-    }
+    if event is :burn(burn) and fleet.has((burn.voyage, ship)) { burns.push(burn) }
   }
 
   purchases.sort_by(bought => (bought.at, bought.reference[..]))
   burns.sort_by(burn => (burn.at, burn.voyage[..]))
 
-  // Every kilogram that was bought, with when it came aboard and its own price in cents.
-  var kilograms = List<(Moment, Int)>()
-  for bought in purchases {
-    (cents, size) = (bought.cost.units, bought.tonnes.units)
-    for n in 0..size {
-      kilograms.push((bought.at, nearest(cents * (n + 1), size) - nearest(cents * n, size)))
+  var priced = List<(Burn, Sums)>(), used = 0
+  for burn in burns {
+    delivered = purchases.filter(bought => bought.at <= burn.at)
+    kilograms = burn.tonnes.units
+    reached = min(used + kilograms, delivered.sum(bought => bought.tonnes.units))
+    short = used + kilograms - reached
+    short_cost = match delivered.last() {
+      some(latest) => nearest(latest.cost.units, short, latest.tonnes.units)
+      none => nearest(fallback_cents_per_tonne, short, 1000)
     }
+
+    cost = cost_of_first(purchases, reached) - cost_of_first(purchases, used) + short_cost
+    priced.push((burn, Sums { cost, kilograms, short, short_cost }))
+    used = reached
   }
 
+  ModelFuel { purchases, burns: priced, used }
+}
+
+fn model_earned(events: [Event], code: Str, ship: Str, cutoff: Moment) -> Sums {
   var sums = Sums { revenue: model_revenue(events, code, cutoff) }
-  for burn in burns {
-    var cost = 0, short = 0
-    for _ in 0..burn.tonnes.units {
-      if kilograms.size > 0 and kilograms[0].0 <= burn.at {
-        cost += kilograms.remove(0).1
-      } else {
-        short += 1
-      }
-    }
-
-    if burn.voyage != code { continue }
-    short_cost = match purchases.last_where(bought => bought.at <= burn.at) {
-      some(latest) => nearest(latest.cost.units * short, latest.tonnes.units)
-      none => nearest(fallback_cents_per_tonne * short, 1000)
-    }
-
-    sums.cost += cost + short_cost
-    sums.kilograms += burn.tonnes.units
-    sums.short += short
-    sums.short_cost += short_cost
+  for (burn, priced) in model_fuel(events, ship).burns {
+    if burn.voyage == code and burn.at <= cutoff { sums = sums.plus(priced) }
   }
 
   sums
 }
 
-// Times are few, so that they often tie, and often fall on a month's end.
-fn any_event(edit rng: random.Rng) -> Event {
+// A small world has whole days and a few kilograms, so that times often tie and purchases often run
+// out exactly. A wide one has any microsecond, and amounts up to the largest that are allowed.
+type Scale = small | wide
+
+fn any_time(edit rng: random.Rng, scale: Scale, days: Int) -> Moment {
+  if scale is :small { return day(days) }
+  offsets = [0, 0, -1, 1, 8 * 3_600_000_000, rng.below(86_400_000_000)]
+  day(days) + 1us * offsets[rng.below(offsets.size)]
+}
+
+// Returns a number from 1 to `most`, which is often small and often `most` itself.
+fn any_size(edit rng: random.Rng, most: Int) -> Int {
+  if rng.below(6) == 0 { most } else { 1 + rng.below(max(most >> (4 * rng.below(4)), 1)) }
+}
+
+// Days are few, and often fall on a month's end.
+fn any_event(edit rng: random.Rng, scale: Scale) -> Event {
   (code, ship) = fleet[rng.below(fleet.size)]
   days = [10, 31, 40, 41, 59, 60, 77, 90, 100, 120, 140]
-  at = day(days[rng.below(days.size)])
-  expected_finish = at + 24h * (1 + rng.below(90))
+  on_day = days[rng.below(days.size)]
+  at = any_time(edit rng, scale, on_day)
+  finish_day = on_day + 1 + rng.below(90)
+  expected_finish = max(any_time(edit rng, scale, finish_day), at + 1us)
   reference = "R{rng.below(5)}"
-  tonnes = Tonnes.units(1 + rng.below(30))
+  (kilograms, cents, charge) = match scale {
+    :small => (1 + rng.below(30), 30 + rng.below(3000), rng.below(9000) - 2000)
+    :wide => {
+      size = any_size(edit rng, 50_000_000)
+      sign = if rng.below(3) == 0 { -1 } else { 1 }
+      (
+        size,
+        max(size, any_size(edit rng, size * 10_000)),
+        sign * any_size(edit rng, 100_000_000_000),
+      )
+    }
+  }
+
+  tonnes = Tonnes.units(kilograms)
+  cost = Money.units(cents)
   match rng.below(9) {
     0 => :departure(Departure { voyage: code, at, expected_finish })
     1 => :estimate(Estimate { voyage: code, at, expected_finish })
     2 => :arrival(Arrival { voyage: code, at })
-    3 => :freight(Freight { voyage: code, reference, amount: Money.units(rng.below(9000) - 2000) })
-    4 | 5 =>
-      :purchase(Purchase { ship, reference, at, tonnes, cost: Money.units(30 + rng.below(3000)) })
+    3 => :freight(Freight { voyage: code, reference, amount: Money.units(charge) })
+    4 | 5 => :purchase(Purchase { ship, reference, at, tonnes, cost })
     else => :burn(Burn { voyage: code, at, tonnes })
   }
 }
 
 type World {
+  scale: Scale,
   state: State,
   standing: Map<Text, Event> = Map(),
   open_index: Int = 1,
   closed_reports: List<List<(Text, reports.Line)>> = [],
 }
 
-fn now() -> Moment { day(152) }
+// This is in June, so that the last open month hasn't ended.
+fn now() -> Moment { day(152) + 7h + 1us }
 
-fn World.new() -> World {
+fn World.new(scale: Scale) -> World {
   var state = State {}
   for (code, ship) in fleet {
     state.ships.put(ship, Ship { fallback_price: Money.units(fallback_cents_per_tonne) })
-    state.voyages.put(code, Voyage { ship, route: "R" })
+    route = routes.first_where(route => route.1.has(code)) else panic("each voyage has a route")
+    state.voyages.put(code, Voyage { ship, route: route.0 })
   }
 
   books.open(edit state, month(1), now())
-  World { state }
+  World { scale, state }
 }
 
 // What the model says that each voyage has earned by the end of a month.
@@ -165,7 +220,7 @@ fn World.earned(self, month_index: Int) -> List<Sums> {
 // Posts, replaces or withdraws a fact, and checks the corrections that name it.
 fn World.change_a_fact(edit self, edit rng: random.Rng, id: Str) {
   stamp = Stamp { id, by: "X", now: now() }
-  event = any_event(edit rng)
+  event = any_event(edit rng, @scale)
   ids = @standing.keys()
   amended = if ids.size > 0 and rng.below(4) == 0 { some(ids[rng.below(ids.size)]) } else { none }
   is_withdrawal = amended is not none and rng.below(2) == 0
@@ -220,9 +275,12 @@ fn World.check(self) {
   }
 }
 
-test "the books agree with the model, whatever is posted and whenever months close" (seed: u32) {
+test "the books agree with the model, whatever is posted and whenever months close" (
+  seed: u32,
+  scale: Scale,
+) {
   set_time_limit(120s)
-  var world = World(), rng = random.new(seed)
+  var world = World(scale), rng = random.new(seed)
   for step in 0..50 {
     if rng.below(12) == 0 and world.open_index < month_ends.size {
       world.close()
