@@ -187,7 +187,37 @@ fn any_event(edit rng: random.Rng, scale: Scale) -> Event {
   }
 }
 
+// What the model expects one entry, or one line of a report, to be.
+data ModelLine { own: Sums = Sums {}, corrections: Sums = Sums {}, is_flagged: Bool = false }
+data ModelEntry { month_index: Int, voyage: Text, sums: Sums, is_correction: Bool }
+
+// Returns none if there are no entries.
+fn model_line(entries: [ModelEntry]) -> ModelLine? {
+  if entries.is_empty() { return none }
+  var line = ModelLine { is_flagged: entries.any(entry => entry.sums.short > 0) }
+  for entry in entries {
+    edit column = if entry.is_correction { line.corrections } else { line.own }
+    column = column.plus(entry.sums)
+  }
+
+  line
+}
+
+fn seen<K: Copy>(lines: [(K, reports.Line)]) -> List<(K, ModelLine)> {
+  lines.map(
+    ((name, line)) => (
+      name,
+      ModelLine {
+        own: sums_of(line.own),
+        corrections: sums_of(line.corrections),
+        is_flagged: line.has_shortfall,
+      },
+    )
+  )
+}
+
 type World {
+  entries: List<ModelEntry> = [],
   scale: Scale,
   state: State,
   standing: Map<Text, Event> = Map(),
@@ -212,9 +242,29 @@ fn World.new(scale: Scale) -> World {
 
 // What the model says that each voyage has earned by the end of a month.
 fn World.earned(self, month_index: Int) -> List<Sums> {
-  fleet.map(
-    ((code, ship)) => model_earned(@standing.values(), code, ship, day(month_ends[month_index]))
-  )
+  cutoff = if month_ends.get(month_index) is some(end) { day(end) } else { now() }
+  fleet.map(((code, ship)) => model_earned(@standing.values(), code, ship, cutoff))
+}
+
+// The entries that take each voyage from `before` to `after`.
+fn changes(
+  before: [Sums],
+  after: [Sums],
+  month_index: Int,
+  is_correction: Bool,
+) -> List<ModelEntry> {
+  entries = List.filled_by(fleet.size, at => ModelEntry {
+    month_index,
+    voyage: fleet[at].0,
+    sums: after[at].minus(before[at]),
+    is_correction,
+  })
+
+  entries.filter(entry => entry.sums != Sums {})
+}
+
+fn World.own_entries(self, month_index: Int) -> List<ModelEntry> {
+  changes(@earned(month_index - 1), @earned(month_index), month_index, false)
 }
 
 // Posts, replaces or withdraws a fact, and checks the corrections that name it.
@@ -246,6 +296,8 @@ fn World.change_a_fact(edit self, edit rng: random.Rng, id: Str) {
     change = after.minus(before[at])
     expect found.map(entry => sums_of(entry.figures)) == [change].filter(sums => sums != Sums {})
   }
+
+  @entries.append(changes(before, @earned(@open_index - 1), @open_index, true))
 }
 
 fn World.report(self, index: Int) -> List<(Text, reports.Line)> {
@@ -262,6 +314,7 @@ fn World.close(edit self) {
 
   books.close(edit @state, month(@open_index), Closing { by: "X", at: now() })
   @closed_reports.push(preview)
+  @entries.append(@own_entries(@open_index))
   @open_index += 1
 }
 
@@ -273,6 +326,98 @@ fn World.check(self) {
     row = reports.voyage_of(@state, code)
     if row.terms.arrival is not none { expect to_date == sums_of(row.actual()) }
   }
+}
+
+// Checks the reports for some months together, by voyage and by route, and each voyage's months.
+fn World.check_reports(self, first: Int, last: Int) {
+  var entries = copy @entries
+  for index in @open_index..=month_ends.size { entries.append(@own_entries(index)) }
+  in_period = entries.filter(entry => first <= entry.month_index <= last)
+
+  lines = reports.of_months(@state, month(first), month(last), now())
+  if first == last { expect @report(first) == lines }
+  expect seen(lines) == fleet.filter_map(((code, _)) => {
+    (code, try model_line(in_period.filter(entry => entry.voyage == code)))
+  })
+
+  by_route = reports.by_route(reports.with_routes(@state, lines))
+  expect seen(by_route) == routes.filter_map(((route, codes)) => {
+    (route, try model_line(in_period.filter(entry => codes.has(entry.voyage))))
+  })
+
+  expect seen([("", reports.sum(by_route))])[0].1 == (model_line(in_period) else ModelLine {})
+
+  for (code, _) in fleet {
+    expected = [1, 2, 3, 4, 5].filter_map(index => {
+      (
+        month(index),
+        try model_line(
+          entries.filter(entry => entry.voyage == code and entry.month_index == index)
+        ),
+      )
+    })
+
+    expect seen(reports.by_month(@state, code, now())) == expected
+  }
+}
+
+fn World.check_flags(self) {
+  events = @standing.values()
+  for (code, ship) in fleet {
+    row = reports.voyage_of(@state, code)
+    (start, expected, arrived) = model_dates(events, code)
+    expect (row.terms.departure, row.terms.expected_finish, row.terms.arrival)
+      == (start, expected, arrived)
+    expect row.has_flag(:fuel_shortfall, now())
+      == (model_earned(events, code, ship, now()).short > 0)
+    expect row.has_flag(:departure_missing, now())
+      == (start is none and (arrived else expected) is not none)
+    if expected is some(finish) {
+      expect not row.has_flag(:overdue, finish)
+      expect row.has_flag(:overdue, finish + 1us) == (arrived is none)
+    } else {
+      expect not row.has_flag(:overdue, now())
+    }
+  }
+}
+
+fn World.id_of(self, event: Event) -> Text {
+  @standing.keys().first_where(id => @standing[id] == event) else panic("the event stands")
+}
+
+fn World.check_fuel(self, ship: Str) {
+  model = model_fuel(@standing.values(), ship)
+  history = fuel.history(@state.ships, @state.facts, ship)
+
+  var aboard = List<(Text, Int, Int)>(), start = 0
+  for bought in model.purchases {
+    used = (model.used - start).clamp(0, bought.tonnes.units)
+    start += bought.tonnes.units
+    if used == bought.tonnes.units { continue }
+    value = bought.cost.units - cost_of_first([bought], used)
+    aboard.push((@id_of(:purchase(bought)), bought.tonnes.units - used, value))
+  }
+
+  expect history.aboard().map(left => (left.fact, left.tonnes.units, left.value.units)) == aboard
+  short = model.burns.filter(((_, sums)) => sums.short > 0)
+  expect history.shortfalls() == short.map(((burn, sums)) => fuel.Shortfall {
+    fact: @id_of(:burn(burn)),
+    voyage: burn.voyage,
+    at: burn.at,
+    short_tonnes: Tonnes.units(sums.short),
+    short_cost: Money.units(sums.short_cost),
+  })
+
+  // What the ship bought is in its voyages' reports or still aboard. This uses no model of pricing.
+  var found = Sums {}
+  for (code, _) in fleet.filter(voyage => voyage.1 == ship) {
+    found = found.plus(sums_of(reports.sum(reports.by_month(@state, code, now())).total()))
+  }
+
+  expect model.purchases.sum(bought => bought.cost.units)
+    == found.cost - found.short_cost + history.aboard().sum(left => left.value.units)
+  expect model.purchases.sum(bought => bought.tonnes.units)
+    == found.kilograms - found.short + history.aboard().sum(left => left.tonnes.units)
 }
 
 test "the books agree with the model, whatever is posted and whenever months close" (
@@ -289,5 +434,9 @@ test "the books agree with the model, whatever is posted and whenever months clo
     }
 
     world.check()
+    first = 1 + rng.below(5)
+    world.check_reports(first, first + rng.below(6 - first))
+    world.check_flags()
+    for ship in ["A", "B"] { world.check_fuel(ship) }
   }
 }
