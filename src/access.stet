@@ -53,6 +53,14 @@ pub fn is_controller(state: State, caller_id: Str) -> Bool {
   caller_id.strip_prefix(holder_prefix) is some(name) and state.keys.get(name)?.role == :controller
 }
 
+// For `State.rules`. It doesn't call `may_post`, so that a mistake there breaks the rule.
+pub fn speaks_for(state: State, caller_id: Str, fact: Fact) -> Bool {
+  name = caller_id.strip_prefix(holder_prefix) else return false
+  key = state.keys.get(name) else return false
+  if fact.event is :freight(_) | :purchase(_) { return key.role is :clerk }
+  key.role is :ship and key.ship == fact.ship
+}
+
 pub fn Holder.permit(self, action: Action) {
   if not may(@role, action) { fail not_allowed() }
 }

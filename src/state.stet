@@ -167,6 +167,24 @@ pub State is saved_state.Stored {
       facts_add_up(before, after),
     )
 
+    // A withdrawal is judged by the fact that it takes back, which changes with it.
+    own_facts = facts.all_changes(before.facts, (_, _, now) => {
+      fact = now else return false
+      fact.amends?.is_withdrawal == true or access.speaks_for(before, tx.user_id, fact)
+    })
+
+    kept_own_facts = tx.keeps_rule(
+      "a ship posts and amends only its own reports, and a clerk only money",
+      own_facts,
+    )
+    proved require kept_own_facts
+
+    kept_amendments = tx.keeps_rule(
+      "a fact stops counting just when a new one amends it",
+      amendments_match(before, after),
+    )
+    proved require kept_amendments
+
     // Testing this would price a ship's fuel twice in each post, so it's proved and never runs.
     if not tx.skips_proof {
       proved require journal.keeps_rows_fresh(before, after)
@@ -282,4 +300,22 @@ fn facts_add_up(before: State, after: State) -> Bool {
       totals_before: before.voyages,
       total: voyage => voyage.actual().fuel.tonnes.units,
     )
+}
+
+inline fn amendments_match(before: State, after: State) -> Bool {
+  after.facts.all_changes(before.facts, (id, was, now) => {
+    fact = now else return false
+    if was is not none {
+      return fact.amended_by is some(by)
+        and not before.facts.has(by)
+        and after.facts.get(by)?.amends?.fact == id
+    }
+
+    fact.amended_by is none
+      and if fact.amends is some(amendment) {
+        after.facts.get(amendment.fact)?.amended_by == id
+      } else {
+        true
+      }
+  })
 }

@@ -14,6 +14,8 @@ fn sample() -> State {
   now = months.end(february) + 1h
   state.keys.put("CORA", Key { role: :controller, ship: none, hash: "a" })
   state.keys.put("CHEN", Key { role: :clerk, ship: none, hash: "b" })
+  state.keys.put("S", Key { role: :ship, ship: "S", hash: "c" })
+  state.keys.put("T", Key { role: :ship, ship: "T", hash: "d" })
   state.ships.put("S", Ship { fallback_price: 700 })
   state.voyages.put("V", Voyage { ship: "S", route: "R" })
   books.open(edit state, january, now)
@@ -150,4 +152,30 @@ test "a charge or a burn that is posted or retired has to reach its voyage's row
   expect broken_rule("CHEN", state => {
     _ = state.facts.update("2", fact => { fact.amended_by = "9" })
   }).contains("standing facts")
+}
+
+fn stamp() -> Stamp { Stamp { id: "9", by: "X", now: months.end(february) + 1h } }
+
+test "a ship posts and amends only its own reports, and a clerk only money" {
+  holder = each("S", "T", "CHEN", "CORA", "NOBODY")
+  arrival = Arrival { voyage: "V", at: months.end(february) }
+  posted =
+    broken_rule(holder, state => { _ = journal.post(edit state, stamp(), :arrival(arrival)) })
+  expect if holder == "S" { posted == "" } else { posted.contains("its own reports") }
+
+  (id, poster) = each(("1", "S"), ("2", "CHEN"))
+  withdrawn = broken_rule(holder, state => { _ = journal.withdraw(edit state, stamp(), id, "why") })
+  expect if holder == poster { withdrawn == "" } else { withdrawn.contains("its own reports") }
+}
+
+test "a fact can't be retired with no amendment, or amended and left standing" {
+  cause = each("2", "unknown")
+  expect broken_rule("S", state => {
+    _ = state.facts.update("1", fact => { fact.amended_by = cause })
+  }).contains("stops counting")
+
+  expect broken_rule("S", state => {
+    _ = journal.withdraw(edit state, stamp(), "1", "why")
+    _ = state.facts.update("1", fact => { fact.amended_by = none })
+  }).contains("stops counting")
 }
