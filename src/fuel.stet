@@ -18,14 +18,14 @@ pub fn history(ships: Ships, all: Facts, ship: Str) -> History {
   price(facts.fuel_facts(all, ship), row.fallback_price)
 }
 
-fn price(rows: [(Text, Fact)], fallback: PricePerTonne) -> History {
+fn price(take rows: List<(Text, Fact)>, fallback: PricePerTonne) -> History {
   proved require facts.is_in_time_order(rows)
 
   // Each burn is priced once, and each purchase is one lot.
-  claim result.burns.map(priced => (priced.fact, priced.burn)) == burns_in(rows)
-  claim result.purchases == purchases_in(rows).map(bought => bought.0)
+  claim result.burns.map(priced => (priced.fact, priced.burn)) == burns_in(old rows)
+  claim result.purchases == purchases_in(old rows).map(bought => bought.0)
   claim result.purchases.size == result.tank.lots.size
-  claim every at, bought in purchases_in(rows) {
+  claim every at, bought in purchases_in(old rows) {
     result.tank.lots[at].bought.tonnes == bought.1.tonnes
       and result.tank.lots[at].bought.cost == bought.1.cost
   }
@@ -35,20 +35,21 @@ fn price(rows: [(Text, Fact)], fallback: PricePerTonne) -> History {
   }
 
   // What was bought has been charged to a burn or is still aboard, to the kilogram and the cent.
-  claim rows.sum(row => tonnes_bought(row.1.event))
+  claim (old rows).sum(row => tonnes_bought(row.1.event))
     == drawn(result.burns) + tank.aboard(result.tank.lots)
-  claim rows.sum(row => cost_bought(row.1.event))
+  claim (old rows).sum(row => cost_bought(row.1.event))
     == charged(result.burns) + tank.paid(result.tank.lots) - tank.charged(result.tank.lots)
 
   // Fuel is short exactly when the purchases that had been delivered by then are used up.
-  claim every at in 0..result.burns.size { is_covered_as_far_as_bought(rows, result.burns, at) }
+  claim every at in 0..result.burns.size { is_covered_as_far_as_bought(old rows, result.burns, at) }
 
+  spec all = rows
   var past = History { tank: Tank(Delivery { tonnes: 1, cost: fallback }) }
-  for done, (id, fact) in rows {
-    invariant past.burns.map(priced => (priced.fact, priced.burn)) == burns_in(rows[..done])
-    invariant past.purchases == purchases_in(rows[..done]).map(bought => bought.0)
+  for done, (id, fact) in take rows {
+    invariant past.burns.map(priced => (priced.fact, priced.burn)) == burns_in(all[..done])
+    invariant past.purchases == purchases_in(all[..done]).map(bought => bought.0)
     invariant past.purchases.size == past.tank.lots.size
-    invariant every at, bought in purchases_in(rows[..done]) {
+    invariant every at, bought in purchases_in(all[..done]) {
       past.tank.lots[at].bought.tonnes == bought.1.tonnes
         and past.tank.lots[at].bought.cost == bought.1.cost
     }
@@ -57,20 +58,21 @@ fn price(rows: [(Text, Fact)], fallback: PricePerTonne) -> History {
       priced.fuel.tonnes == priced.burn.tonnes and priced.fuel.is_paid_for()
     }
 
-    invariant rows[..done].sum(row => tonnes_bought(row.1.event))
+    invariant all[..done].sum(row => tonnes_bought(row.1.event))
       == drawn(past.burns) + tank.aboard(past.tank.lots)
-    invariant rows[..done].sum(row => cost_bought(row.1.event))
+    invariant all[..done].sum(row => cost_bought(row.1.event))
       == charged(past.burns) + tank.paid(past.tank.lots) - tank.charged(past.tank.lots)
-    invariant every at in 0..past.burns.size { is_covered_as_far_as_bought(rows, past.burns, at) }
+    invariant every at in 0..past.burns.size { is_covered_as_far_as_bought(all, past.burns, at) }
 
-    match fact.event {
+    match take fact.event {
       :purchase(purchase) => {
         past.tank.fill(Delivery { tonnes: purchase.tonnes, cost: purchase.cost })
         past.purchases.push(id)
       }
       :burn(burn) => {
-        proof bought_before_burn(rows, done, burn)
-        past.burns.push(PricedBurn { fact: id, burn, fuel: past.tank.burn(burn.tonnes) })
+        proof bought_before_burn(all, done, burn)
+        fuel = past.tank.burn(burn.tonnes)
+        past.burns.push(PricedBurn { fact: id, burn, fuel })
       }
       else => panic("the index has only purchases and burns")
     }
