@@ -123,9 +123,6 @@ spec fn is_covered_as_far_as_bought(rows: [(Text, Fact)], burns: [PricedBurn], a
 proof fn bought_before_burn(rows: [(Text, Fact)], at: Size, burn: Burn) {
   require facts.is_in_time_order(rows), at < rows.size, rows[at].1.event == :burn(burn)
   claim bought_by(rows, burn.at) == rows[..at].sum(row => tonnes_bought(row.1.event))
-
-  prove bought_by(rows[..at], burn.at) == rows[..at].sum(row => tonnes_bought(row.1.event))
-  prove bought_by(rows[at..], burn.at) == 0
 }
 
 pub fn History.by_voyage(self) -> Map<Text, List<MonthFuel>> {

@@ -17,7 +17,6 @@ pub fn end(month: YearMonth) -> Moment { month.last_day().start_of_day() + 24h -
 pub fn containing(at: Moment) -> YearMonth {
   claim if 0 <= at.seconds() < 253_402_000_000 { start(result) < at <= end(result) }
 
-  proof time.date_round_trip_from_day(day_of(at))
   time.date(at + utc_offset - 1us).year_month()
 }
 
@@ -35,17 +34,6 @@ pub fn previous(month: YearMonth) -> YearMonth {
 pub proof fn are_in_order(early: Moment, late: Moment) {
   require early <= late
   claim containing(early) <= containing(late)
-
-  time.date_round_trip_from_day(day_of(early))
-  time.date_round_trip_from_day(day_of(late))
-  time.epoch_day_is_monotonic(
-    time.date_of_epoch_day(day_of(late)),
-    time.date_of_epoch_day(day_of(early)),
-  )
-}
-
-spec fn day_of(at: Moment) -> Int {
-  (at.micros() + utc_offset.micros() - 1).floor_div(86_400_000_000)
 }
 
 test "a month ends at midnight in Singapore" {

@@ -89,7 +89,6 @@ pub proof fn closed_report_is_fixed(
 
   reports.closed_lines_are_fixed(before, after, month, now, later)
   if reports.of_month(before, month, now) returns lines { same_routes(before, after, lines) }
-  prove identical(after.closings.get(month), before.closings.get(month))
 }
 
 proof fn same_routes(before: State, after: State, lines: [(Text, Line)]) {
