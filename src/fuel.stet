@@ -14,6 +14,12 @@ pub data PricedBurn { fact: Text, burn: Burn, fuel: Fuel }
 pub data History { tank: Tank, purchases: List<Text> = [], burns: List<PricedBurn> = [] }
 
 pub fn history(ships: Ships, all: Facts, ship: Str) -> History {
+  claim if facts.fuel_facts(all, ship) returns rows {
+    result.burns.map(priced => (priced.fact, priced.burn)) == burns_in(rows)
+      and result.purchases == purchases_in(rows).map(bought => bought.0)
+      and every at in 0..result.burns.size { is_covered_as_far_as_bought(rows, result.burns, at) }
+  }
+
   row = ships.get(ship) else panic("the ship is registered")
   price(facts.fuel_facts(all, ship), row.fallback_price)
 }
