@@ -73,24 +73,71 @@ A report's line has the month's `own` amounts, the `corrections` to earlier mont
 `fuel_cost`. Money has two decimal places, and tonnes have three.
 
 ## What's proved, and what isn't
-Proved, trusting the library's store:
-- No route adds an entry to a closed month, edits or removes an entry, reopens a month, or changes a
-  voyage's ship or route. That a closed month's report reads nothing else that changes is only tested.
-- A voyage's entries always add up to the amount that it has booked, and booking a finished voyage
-  brings that amount to its actual totals exactly. That each close and each late fact does book the
-  voyages concerned is checked on every write, and tested.
-- Given a voyage's dates and freight, the revenue earned is within half a cent of the elapsed share,
-  and is all of the freight at the finish. Picking those dates from the facts is only tested.
-- A tank uses up each purchase before it touches the next, and charges a used-up purchase exactly what
-  it cost. Fuel beyond what's aboard is counted as short, and always costs more than nothing. Feeding
-  the tank a ship's facts in order, and adding up its answers by voyage and month, is only tested.
-- No route removes a fact, or changes one except to mark it as amended, once.
-- The permission check lets a ship's key post only for its own ship, and see no charge or purchase.
-  That the routes call it is only tested.
+The proofs trust the library's store, as that an index gives each row once, and are about calls that
+don't panic. Those about routes say what each change keeps true, and don't read data that's already
+saved. That a valid request is accepted is only tested, and so is copying the amounts and flags below
+into a reply. The numbers are those of NOTES.md's rules.
 
-Checked on every write: only a controller closes a month, only an admin changes keys, a correction
-names the fact that was just posted, and no two standing facts are duplicates.
+**1. Closed months**
+- Proved: no route changes a closed month's report, as `GET /months/:month` builds it, or what a
+  correction in it shows. Months close one at a time, each with a closing dated after its end.
+- Only tested: writing the report as JSON, paging its corrections, and closed months as they appear in
+  `GET /routes` and `GET /voyages/:voyage`.
 
-Only tested: the amount of each correction and the reports' figures, against a slow model of the
-rules; month ends in Singapore time; the other permissions; races, crashes and retries; and the
-quotas.
+**2. Totals**
+- Proved: whenever a fact is posted, replaced or withdrawn, each voyage that it bears on gets the
+  dates, freight and fuel that the standing facts give, and nothing else changes those.
+- Proved: a voyage's entries add up to what it has booked, and booking a finished voyage brings that to
+  its actual totals exactly. A settled voyage that's booked up to the last close has nothing to add
+  later, so a close and the open months' reports lose nothing by skipping it.
+- Checked on every write: each voyage that changes, and at a close each unsettled one, is booked up to
+  the last close. A voyage's freight and tonnes move by just what its standing facts do.
+- Only tested: the amounts that the reports add up from those entries, and an open month's amounts.
+
+**3. Shortfalls**
+- Proved: a burn is short by exactly what the purchases delivered by then, less earlier burns, don't
+  cover. Every burn costs more than nothing, and so does its short part.
+- Proved: a voyage has the flag `fuel_shortfall` just when one of its burns is short, and the ship's
+  fuel report lists just those burns. No report's line shows short fuel without `has_shortfall`. An
+  entry that adds short fuel flags its voyage's and its route's line in that month's report.
+- Only tested: that a line isn't flagged without cause, finding voyages by flag, and the other two flags.
+
+**4. Prices and shares**
+- Proved: a ship's standing purchases and burns are priced in order of time. Each purchase is used up
+  before the next is touched, and is then charged exactly what it cost. Each burn counts for its own
+  voyage, in its own month by Singapore time.
+- Proved: a ship's purchases equal what its voyages were charged from them plus what is still aboard,
+  to the cent and the kilogram.
+- Proved: a voyage's dates and freight come from all of its standing facts and no others, and its
+  expected finish is the last one estimated. Revenue is within half a cent of the elapsed share, is
+  all of the freight at the finish, and never moves back with time alone, even for a net credit.
+- Only tested: that each burn keeps the very cost that the tank gave it, which price a shortfall gets,
+  the order of two purchases or two burns at one instant, rounding an exact half, and the revenue of a
+  voyage with no departure.
+
+**5. Late facts**
+- Proved: entries are only ever added, and only to the first open month.
+- Checked on every write: a correction names the fact that was just posted.
+- Only tested: the amount of each correction.
+
+**6. Facts**
+- Proved: no route removes or rewrites a fact, and one stops counting just when a new one amends it.
+  Each is filed under the ship that it's about.
+- Checked on every write: no two standing facts are duplicates.
+
+**7. Who may write**
+- Proved: a ship's key posts and amends only that ship's reports, and only a clerk's does so for a
+  charge or a purchase.
+- Checked on every write: only a controller closes a month, and only an admin changes keys.
+- Only tested: signing in, and the other permissions.
+
+**8. What a ship learns**
+- Proved: every read of the figures gives a ship the same refusal, whatever is stored. A ship that
+  reads, replaces or withdraws a charge or a purchase gets the same 404 as for an unknown id, and its
+  lists of facts have none.
+- Only tested, by running the server with and without a charge or a purchase: that nothing else which a
+  ship is sent differs, such as a cursor, an id or the reply to its own post.
+- Not hidden: how long a reply takes, and a refusal at a quota (NOTES.md, question 5).
+
+The amounts, flags and fuel reports are tested against a slow model of the rules, with times to the
+microsecond and amounts up to the largest allowed. Races, crashes, retries and quotas are only tested.
