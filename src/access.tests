@@ -1,0 +1,28 @@
+import tasks
+import server/scenarios { Reply, TestClient, wait }
+import ./scene { admin, freight, set_up_line, with_server }
+
+with scenarios
+
+// The server signs a caller in by the headers, and runs the handler once it has the body. This
+// revokes the caller's key between the two, and gives its name a new key with the role `role`.
+fn across_new_key(client: TestClient, role: Str, call: fn(TestClient) -> Reply) -> Reply {
+  (reply, _) = tasks.all(
+    () => call(client.with_slow_body(2s)),
+    () => {
+      wait(1s)
+      expect admin().delete("/keys/{client.name}").status() == 204
+      _ = scene.holder(client.name, role)
+    },
+  )
+
+  reply
+}
+
+test "a ship's revoked key doesn't read the figures as the next holder of its name" {
+  with_server(() => {
+    ship = set_up_line().merlion
+    reply = across_new_key(ship, "analyst", slow => slow.call("GET", "/months/2027-01", `{}`))
+    expect reply.status() == 401
+  })
+}
