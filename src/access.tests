@@ -26,3 +26,45 @@ test "a ship's revoked key doesn't read the figures as the next holder of its na
     expect reply.status() == 401
   })
 }
+
+// A voyage's charge has the id `fact`.
+fn every_request(fact: Str) -> List<(Text, Text, Text)> {
+  reads: List<Text> = [
+    "/books",
+    "/ships",
+    "/ships/MERLION/facts",
+    "/ships/MERLION/fuel",
+    "/facts/{fact}",
+    "/voyages",
+    "/voyages/V1",
+    "/voyages/V1/facts",
+    "/voyages/V1/corrections",
+    "/months/2027-01",
+    "/months/2027-01/corrections",
+    "/routes?from=2027-01&to=2027-02",
+  ]
+
+  charge = freight("V1", "F2", 100)
+  writes: List<(Text, Text, Text)> = [
+    ("POST", "/books", `{"first_month":"2027-01"}`),
+    ("POST", "/months/2027-01/close", `{}`),
+    ("POST", "/ships", `{"ship":"NEW","fallback_price":700}`),
+    ("POST", "/voyages", `{"voyage":"NEW","ship":"MERLION","route":"R"}`),
+    ("POST", "/facts", charge),
+    ("POST", "/facts/{fact}/replace", `{"reason":"why","event":EVENT}`.replace("EVENT", charge)),
+    ("POST", "/facts/{fact}/withdraw", `{"reason":"why"}`),
+  ]
+
+  writes + reads.map(path => ("GET", path, `{}`))
+}
+
+test "every route refuses a key that is revoked during the request, whoever gets its name" {
+  role = each("clerk", "controller", "analyst")
+  with_server(() => {
+    fact = scene.post(set_up_line().clerk, freight("V1", "F1", 100))
+    for number, (method, path, body) in every_request(fact) {
+      client = scene.holder("KEY-{number}", "clerk")
+      expect across_new_key(client, role, slow => slow.call(method, path, body)).status() == 401
+    }
+  })
+}
