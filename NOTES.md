@@ -61,6 +61,8 @@ Facts
 - A ship's fallback price and a voyage's ship and route are fixed. To mend a voyage's, register another
   voyage and move the facts to it by replacing them.
 - A fact that the caller may not see is 404, whether they read, replace or withdraw it.
+- A key that's revoked while its request is arriving gets 401. A new key with the same name is another
+  caller, with idempotency keys of its own.
 - An admin only manages keys, and can't read or post figures without one.
 
 Quotas, past which a write gets 409 `over_quota`

@@ -7,7 +7,8 @@ import server/config
 import server/http
 import ./facts { Event, Fact }
 import ./names { Code }
-import ./state { database, State }
+import ./refusals
+import ./state { database, Key, KeyTable, State }
 
 pub type Role = ship | clerk | controller | analyst
 pub Role is Json
@@ -24,10 +25,11 @@ table may(role: Role, action: Action) -> Bool {
 // The library's role for an admin, who signs in by a token in ADMIN_TOKENS and has no Role.
 pub const admin_level = 1
 
-// This keeps a key's holder from sharing a caller's id with an admin of the same name.
+// This keeps a key's holder from sharing a caller's id with an admin.
 const holder_prefix = "holder:"
 
-pub fn caller_id_of(holder: Str) -> Text { holder_prefix + holder }
+// A caller is known by their key's hash, since the name of a revoked key may go to someone else.
+pub fn caller_id_of(hash: Str) -> Text { holder_prefix + hash }
 
 pub fn sign_in(admins: config.Tokens, request: http.SignInRequest) -> auth.SignIn<Text> {
   if auth.verify_token(request.bearer(), admins) is some(proof) {
@@ -35,8 +37,8 @@ pub fn sign_in(admins: config.Tokens, request: http.SignInRequest) -> auth.SignI
   }
 
   auth.by_hash(request.bearer(), hash => {
-    (holder, _) = database.state().keys.find(it => it.hash, codec.hex(hash)) else return :unknown
-    :found(caller_id_of(holder), 0)
+    (_, key) = database.state().keys.find(it => it.hash, codec.hex(hash)) else return :unknown
+    :found(caller_id_of(key.hash), 0)
   })
 }
 
@@ -44,19 +46,27 @@ pub fn sign_in(admins: config.Tokens, request: http.SignInRequest) -> auth.SignI
 pub check Holder { pub readonly name: Text, role: Role, ship: Code? }
 
 pub fn holder(state: State, caller_id: Str) -> Holder {
-  name = caller_id.strip_prefix(holder_prefix) else fail not_allowed()
-  key = state.keys.get(name) else fail not_allowed()
+  if not caller_id.starts_with(holder_prefix) { fail not_allowed() }
+  (name, key) = key_of(state.keys, caller_id) else fail refusals.key_revoked()
   Holder { name, role: key.role, ship: key.ship }
 }
 
+// Returns the very key that the caller signed in with, and its name, unless it has been revoked.
+fn key_of(keys: KeyTable, caller_id: Str) -> (Text, Key)? {
+  claim if result is some((name, key)) {
+    keys.row(name) == key and caller_id.strip_prefix(holder_prefix) == some(key.hash)
+  }
+
+  keys.find(it => it.hash, try caller_id.strip_prefix(holder_prefix))
+}
+
 pub fn is_controller(state: State, caller_id: Str) -> Bool {
-  caller_id.strip_prefix(holder_prefix) is some(name) and state.keys.get(name)?.role == :controller
+  key_of(state.keys, caller_id) is some((_, key)) and key.role is :controller
 }
 
 // For `State.rules`. It doesn't call `may_post`, so that a mistake there breaks the rule.
 pub fn speaks_for(state: State, caller_id: Str, fact: Fact) -> Bool {
-  name = caller_id.strip_prefix(holder_prefix) else return false
-  key = state.keys.get(name) else return false
+  (_, key) = key_of(state.keys, caller_id) else return false
   if fact.event is :freight(_) | :purchase(_) { return key.role is :clerk }
   key.role is :ship and key.ship == fact.ship
 }
@@ -116,7 +126,7 @@ fn not_allowed() -> error.Error {
 // The next two say what is secret from whom. They don't call the checks above, so that a mistake in
 // one of those can't change the claims too.
 pub spec fn is_ship(state: State, caller_id: Str) -> Bool {
-  caller_id.strip_prefix(holder_prefix) is some(name) and state.keys.row(name)?.role == :ship
+  key_of(state.keys, caller_id) is some((_, key)) and key.role is :ship
 }
 
 pub spec fn is_money(event: Event) -> Bool { event is :freight(_) | :purchase(_) }

@@ -68,3 +68,14 @@ test "every route refuses a key that is revoked during the request, whoever gets
     }
   })
 }
+
+test "a name's next key isn't sent the replies that were kept for the last one" {
+  with_server(() => {
+    charge = freight("V1", "F1", 100)
+    _ = scene.post(set_up_line().clerk.with_header("idempotency-key", "one"), charge)
+    expect admin().delete("/keys/CHEN").status() == 204
+
+    ship = scene.ship_holder("CHEN", "MERLION").with_header("idempotency-key", "one")
+    expect ship.post("/facts", charge).status() == 403
+  })
+}

@@ -1,4 +1,5 @@
-// Records facts, and keeps each voyage's row and the books in step with them.
+// Records facts, and keeps each voyage's row and the books in step with them. If a call fails, the
+// caller has to discard the State, as a change to the store does.
 import error
 import ./amounts { Figures }
 import ./books
@@ -37,11 +38,16 @@ pub fn replace(edit state: State, stamp: Stamp, id: Str, reason: Reason, event: 
 }
 
 pub fn withdraw(edit state: State, stamp: Stamp, id: Str, reason: Reason) -> Fact {
-  event = error.found(state.facts.get(id)).event
-  record(edit state, stamp, event, Amendment { fact: id, reason, is_withdrawal: true })
+  Fact { ship, event, .. } = retire(edit state, id, stamp.id)
+  if ship_of(state, event) != ship { panic("a fact is filed under the ship that it's about") }
+  amends = Amendment { fact: id, reason, is_withdrawal: true }
+  fact = Fact { ship, event, posted_by: stamp.by, posted_at: stamp.now, amends }
+  state.facts.insert(stamp.id, fact)
+  changed = refresh(edit state, fact)
+  correct_books(edit state, changed, stamp.id)
+  fact
 }
 
-// If this fails, the caller has to discard the State, as a change to the store does.
 fn record(edit state: State, stamp: Stamp, event: Event, amends: Amendment?) -> Fact {
   _ = books.of(state)
   ship = ship_of(state, event)
@@ -52,17 +58,20 @@ fn record(edit state: State, stamp: Stamp, event: Event, amends: Amendment?) -> 
     none
   }
 
-  if fact.stands() { check_new(state, event, stamp.now) }
+  check_new(state, event, stamp.now)
   state.facts.insert(stamp.id, fact)
 
   // A replacement may be for another voyage or another ship, so both sides are worked out again.
   var changed = Set.of(refresh(edit state, fact))
   if amended is some(earlier) { changed.extend(refresh(edit state, earlier)) }
-  books.correct(edit state, changed.keys(), stamp.id)
+  correct_books(edit state, changed.keys(), stamp.id)
+  fact
+}
 
+fn correct_books(edit state: State, voyages: [Text], cause: Str) {
+  books.correct(edit state, voyages, cause)
   unsettled = state.voyages.all_by(it => it.unsettled).count()
   quotas.check(unsettled <= quotas.unsettled_voyages, "too many voyages are waiting for a close")
-  fact
 }
 
 fn check_new(state: State, event: Event, now: Moment) {

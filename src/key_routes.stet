@@ -48,12 +48,9 @@ fn list(_: Staff<Text>, request: Request, wanted: Wanted) -> Page<Holder> {
 }
 
 fn revoke(admin: Staff<Text>, request: Request, name: Code) -> Response {
-  database.write(request, admin, (state, tx) => {
+  database.write(request, admin, (state, _) => {
     _ = error.found(state.keys.get(name))
     state.keys.remove(name)
-
-    // The name may be given a new key, with another role.
-    tx.withhold_stored_responses(access.caller_id_of(name))
     http.empty(204)
   })
 }

@@ -1,5 +1,4 @@
 // The stored data, and the rules that every change to it has to pass.
-import error
 import time { YearMonth }
 import server/saved_state { Tx }
 import server/store
@@ -9,6 +8,7 @@ import ./facts { Event, Fact, FactIndexes }
 import ./journal
 import ./months
 import ./names { Code }
+import ./refusals
 import ./voyage { Voyage }
 
 // `ship` is the ship that the key speaks for, if its role is `:ship`.
@@ -18,6 +18,8 @@ pub data KeyIndexes { hash: store.Index<Text> }
 pub KeyIndexes is store.Indexes<Text, Key> {
   fn add_keys(edit self, _holder: Text, key: Key) { @hash.add_unique(key.hash) }
 }
+
+pub type KeyTable = store.Table<Text, Key, store.InMemory, KeyIndexes>
 
 // `fallback_price` prices fuel that the ship burns before its first recorded purchase.
 pub data Ship { fallback_price: PricePerTonne }
@@ -68,7 +70,7 @@ pub State is saved_state.Stored {
   // A key may be revoked while a request that used it is still running.
   fn check_caller(self, user: saved_state.AppUser, _now: Moment) {
     hash = user.key_hash else return
-    if @keys.find(it => it.hash, hash) is none { fail error.new(401, code: "key_revoked") }
+    if @keys.find(it => it.hash, hash) is none { fail refusals.key_revoked() }
   }
 
   fn rules(before: State, after: State, edit tx: Tx) {

@@ -8,14 +8,14 @@ import ./months
 const january = YearMonth { year: 2027, month: 1 }
 const february = YearMonth { year: 2027, month: 2 }
 
-// January is closed, with half of the voyage V in it.
+// January is closed, with half of the voyage V in it. Each key's hash is just its holder's name.
 fn sample() -> State {
   var state = State {}
   now = months.end(february) + 1h
-  state.keys.put("CORA", Key { role: :controller, ship: none, hash: "a" })
-  state.keys.put("CHEN", Key { role: :clerk, ship: none, hash: "b" })
-  state.keys.put("S", Key { role: :ship, ship: "S", hash: "c" })
-  state.keys.put("T", Key { role: :ship, ship: "T", hash: "d" })
+  state.keys.put("CORA", Key { role: :controller, ship: none, hash: "CORA" })
+  state.keys.put("CHEN", Key { role: :clerk, ship: none, hash: "CHEN" })
+  state.keys.put("S", Key { role: :ship, ship: "S", hash: "S" })
+  state.keys.put("T", Key { role: :ship, ship: "T", hash: "T" })
   state.ships.put("S", Ship { fallback_price: 700 })
   state.voyages.put("V", Voyage { ship: "S", route: "R" })
   books.open(edit state, january, now)
@@ -89,7 +89,7 @@ test "the open month moves on by one, once it has ended, and only it gets a clos
 
 test "the books are opened with no month closed" {
   var tx = saved_state.fake_tx(access.caller_id_of("CORA"), Moment.epoch()), before = State {}
-  before.keys.put("CORA", Key { role: :controller, ship: none, hash: "a" })
+  before.keys.put("CORA", Key { role: :controller, ship: none, hash: "CORA" })
   var after = copy before
   after.books = Books { first_month: january, open_month: february }
   saved_state.run_rules(before, after, edit tx)
