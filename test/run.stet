@@ -1,6 +1,6 @@
 // Runs the built server at its largest close: one ship with as many unsettled voyages as the quotas
-// allow, each with the largest freight. It's killed afterward, and has to show the same month
-// again.
+// allow, each with the largest freight. The next month gets a million corrections. The server is
+// killed afterward, and has to show the same months again.
 import exec
 import json { Json }
 import settings
@@ -9,6 +9,7 @@ import web
 
 const admin_token = "an-admin-token-for-tests"
 const voyages = 10_000
+const late_burns = 1_000
 const workers = 20
 
 data Issued is Json { key: Text }
@@ -38,8 +39,45 @@ fn holder(body: json.Whole) -> web.Client {
 
 fn post(by: web.Client, path: Url, body: json.Whole) { _ = by.post(path, :json(body)) }
 
-fn new_voyage(number: Int) -> Text {
-  json.object().put("voyage", "V{number}").put("ship", "S").put("route", "R{number % 50}").finish()
+fn new_voyage(number: Int, ship: Str = "S") -> Text {
+  json.object().put("voyage", "V{number}").put("ship", ship).put("route", "R{number % 50}").finish()
+}
+
+fn hour_of_2023(number: Int) -> Moment { Moment.from_seconds(1_672_531_200) + 1h * number }
+
+fn burn_of_a_tonne(number: Int, at: Moment) -> Text {
+  json.object()
+    .put("type", "burn")
+    .put("voyage", "V{number}")
+    .put("at", at)
+    .put("tonnes", 1)
+    .finish()
+}
+
+// Each of a second ship's voyages burns one purchase, which is dearer than the one before. Then as
+// many earlier burns come in, and each of those reprices every voyage.
+fn post_late_burns(clerk: web.Client) {
+  post(clerk, "/ships", `{"ship":"T","fallback_price":700}`)
+  ship = holder(`{"name":"T","role":"ship","ship":"T"}`)
+  for number in 0..2 * late_burns {
+    purchase = json.object()
+      .put("type", "purchase")
+      .put("ship", "T")
+      .put("reference", "B{number}")
+      .put("at", hour_of_2023(number))
+      .put("tonnes", 1)
+      .put("cost", 500 + number)
+    post(clerk, "/facts", purchase.finish())
+  }
+
+  for number in 0..late_burns {
+    post(clerk, "/voyages", new_voyage(voyages + number, "T"))
+    post(ship, "/facts", burn_of_a_tonne(voyages + number, hour_of_2023(3 * late_burns + number)))
+  }
+
+  for number in 0..late_burns {
+    post(ship, "/facts", burn_of_a_tonne(voyages, hour_of_2023(2 * late_burns + number)))
+  }
 }
 
 fn main() {
@@ -78,8 +116,19 @@ fn main() {
     panic("January doesn't have half of the freight")
   }
 
+  // All of the purchases have been burned, at 500 to 2,499 each.
+  post_late_burns(clerk)
+  post(controller, "/months/2024-02/close", "\{}")
+  february = controller.get("/months/2024-02")
+  for report in [february, controller.get("/routes?from=2024-01&to=2024-02")] {
+    if not report.text().contains(`"corrections":{"revenue":0.00,"fuel_cost":2999000.00,`) {
+      panic("February doesn't have all of the corrections")
+    }
+  }
+
   _ = exec.stop(server, :kill, 0s)
   server = start()
   if controller.get("/months/2024-01").body != january.body { panic("January has changed") }
+  if controller.get("/months/2024-02").body != february.body { panic("February has changed") }
   if exec.stop(server, :term, 10s) is not :exited(0) { panic("the server didn't stop cleanly") }
 }
