@@ -71,6 +71,21 @@ pub fn Figures.minus(self, other: Figures) -> Figures {
 
 pub fn Figures.is_zero(self) -> Bool { self == Figures {} }
 
+// Lets one claim speak of each of the five amounts.
+pub type Amount = revenue | fuel(Measure)
+
+pub spec fn Figures.units(self, amount: Amount) -> Int {
+  if amount is :fuel(measure) { @fuel.units(measure) } else { @revenue.units }
+}
+
+pub proof fn same_figures(a: Figures, b: Figures) {
+  require every amount: Amount { a.units(amount) == b.units(amount) }
+  claim a == b
+
+  prove a.units(:revenue) == b.units(:revenue)
+  prove every measure: Measure { a.units(:fuel(measure)) == b.units(:fuel(measure)) }
+}
+
 // Returns `part / whole` of `total`, to the nearest cent. Callers take the difference between two
 // running shares, and never add up rounded pieces, so no cent is gained or lost.
 pub fn share(total: Money, part: Int, whole: Int) -> Money {

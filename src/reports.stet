@@ -2,7 +2,7 @@
 // its close would enter, as far as time has gone.
 import error
 import time { YearMonth }
-import ./amounts { Figures }
+import ./amounts { Amount, Figures }
 import ./books
 import ./months
 import ./state { Books, Entry, State, keeps_closed_months }
@@ -48,7 +48,9 @@ fn pending(code: Str, row: Voyage, first: YearMonth, last: YearMonth, until: Mom
 
 // Returns a line for each voyage that has an amount in `month`, in order.
 pub fn of_month(state: State, month: YearMonth, now: Moment) -> List<(Text, Line)> {
-  claim if state.is_closed(month) { succeeds }
+  claim if state.is_closed(month) {
+    succeeds and identical(result, in_order(entered(state, month)))
+  }
 
   // An entry that added short fuel flags its voyage's line, even if another one cleared it.
   claim every key: (YearMonth, Int) {
@@ -61,8 +63,7 @@ pub fn of_month(state: State, month: YearMonth, now: Moment) -> List<(Text, Line
   }
 
   check_covered(state, month, month, now)
-  lines = add_up(Map(), entered(entries_in(state, month)))
-  in_order(add_up(lines, unentered(state, month, month, now)))
+  in_order(add_up(entered(state, month), unentered(state, month, month, now)))
 }
 
 // The same for the months `first` to `last` together.
@@ -74,7 +75,7 @@ pub fn of_months(
 ) -> List<(Text, Line)> {
   check_covered(state, first, last, now)
   var lines = Map<Text, Line>()
-  for month in first.through(last) { lines = add_up(lines, entered(entries_in(state, month))) }
+  for month in first.through(last) { lines = add_up(lines, in_order(entered(state, month))) }
   in_order(add_up(lines, unentered(state, first, last, now)))
 }
 
@@ -86,9 +87,35 @@ fn check_covered(state: State, first: YearMonth, last: YearMonth, now: Moment) {
   }
 }
 
+// Adds up each voyage's entries in `month`. There may be millions, so it holds one at a time.
+fn entered(state: State, month: YearMonth) -> Map<Text, Line> {
+  claim are_sums_of(result, entries_in(state, month))
+
+  spec all = entries_in(state, month)
+  spec var done = 0
+  var lines = Map<Text, Line>()
+  for row in state.entries.all().under(month) {
+    invariant 0 <= done <= all.size
+    invariant every at in 0..all.size { _rest.rows_left().has(all[at].0) == (at >= done) }
+    invariant are_sums_of(lines, all[..done])
+
+    entry = row.value()
+    prove all.has((row.key(), entry))
+    prove done < all.size
+    prove all[done] == (row.key(), entry)
+    lines.get_or_insert(entry.voyage, Line {}).add(line_of(entry))
+    spec done += 1
+  }
+
+  prove done == all.size
+  lines
+}
+
 type KeyedEntry = ((YearMonth, Int), Entry)
 
-fn entries_in(state: State, month: YearMonth) -> List<KeyedEntry> {
+spec fn entries_in(state: State, month: YearMonth) -> [KeyedEntry] {
+  opaque
+
   claim every (key, entry) in result { key.0 == month and state.entries.row(key) == entry }
   claim every key: (YearMonth, Int) {
     if key.0 == month and state.entries.row(key) is some(entry) { result.has((key, entry)) }
@@ -96,11 +123,49 @@ fn entries_in(state: State, month: YearMonth) -> List<KeyedEntry> {
 
   claim result.strictly_sorted((a, b) => a.0.1 < b.0.1)
 
-  state.entries.all().under(month).to_list()
+  state.entries.entries().filter(row => row.0.0 == month)
 }
 
-fn entered(entries: [KeyedEntry]) -> List<(Text, Line)> {
-  entries.map(((_, entry)) => (entry.voyage, line_of(entry)))
+// Whether just the voyages that have entries have lines, each with the sums and the flag of its
+// own.
+spec fn are_sums_of(lines: Map<Text, Line>, entries: [KeyedEntry]) -> Bool {
+  every code: Text {
+    line = lines.get(code) else Line {}
+    lines.has(code) == entries.any(it => it.1.voyage == code)
+      and line.has_shortfall
+        == entries.any(it => it.1.voyage == code and it.1.figures.fuel.short_tonnes > 0)
+      and every amount: Amount {
+        line.own.units(amount) == sum_of(entries, code, false, amount)
+          and line.corrections.units(amount) == sum_of(entries, code, true, amount)
+      }
+  }
+}
+
+spec fn sum_of(entries: [KeyedEntry], code: Text, has_cause: Bool, amount: Amount) -> Int {
+  entries.sum(it => if it.1.voyage == code and (it.1.cause is not none) == has_cause {
+    it.1.figures.units(amount)
+  } else {
+    0
+  })
+}
+
+proof fn same_sums(a: Map<Text, Line>, b: Map<Text, Line>, entries: [KeyedEntry]) {
+  require are_sums_of(a, entries), are_sums_of(b, entries)
+  claim every code: Text { a.get(code) == b.get(code) } by {
+    if a.get(code) is some(x) and b.get(code) is some(y) {
+      amounts.same_figures(x.own, y.own)
+      amounts.same_figures(x.corrections, y.corrections)
+    }
+  }
+}
+
+proof fn same_order(a: Map<Text, Line>, b: Map<Text, Line>) {
+  require every code: Text { a.get(code) == b.get(code) }
+  claim if in_order(a) returns x and in_order(b) returns y { identical(x, y) }
+
+  if in_order(a) returns x and in_order(b) returns y {
+    same_members_sorted(x, y, (p, q) => p.0 < q.0)
+  }
 }
 
 pub proof fn closed_lines_are_fixed(
@@ -116,6 +181,10 @@ pub proof fn closed_lines_are_fixed(
   }
 
   same_members_sorted(entries_in(before, month), entries_in(after, month), (a, b) => a.0.1 < b.0.1)
+  if entered(before, month) returns was and entered(after, month) returns lines {
+    same_sums(was, lines, entries_in(before, month))
+    same_order(was, lines)
+  }
 }
 
 // What closing those of the months that are open would enter.
@@ -136,6 +205,7 @@ fn unentered(state: State, first: YearMonth, last: YearMonth, now: Moment) -> Li
 
 // Adds each of `parts` to the line that has its name.
 fn add_up(take lines: Map<Text, Line>, parts: [(Text, Line)]) -> Map<Text, Line> {
+  claim if parts.is_empty() { identical(result, old lines) }
   claim every name: Text {
     is_flagged(result, name)
       == (is_flagged(old lines, name) or parts.any(part => part.0 == name and part.1.has_shortfall))
@@ -205,6 +275,10 @@ fn in_order(lines: Map<Text, Line>) -> List<(Text, Line)> {
   claim every name: Text {
     if is_flagged(lines, name) { has_flag_for(result, name) }
   }
+
+  claim every (name, line) in result { lines.get(name) == line }
+  claim every name, line in lines { result.has((name, line)) }
+  claim result.strictly_sorted((a, b) => a.0 < b.0)
 
   lines.map((name, line) => (name, line)).sorted_by(((name, _)) => name[..])
 }
