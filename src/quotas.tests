@@ -1,7 +1,7 @@
 // Each test fills the tables to one short of a quota directly, since posting that much is slow.
 import time { YearMonth }
 import ./books
-import ./facts { Burn, Event, Fact, Freight }
+import ./facts { Arrival, Burn, Estimate, Event, Fact, Freight }
 import ./journal { Stamp }
 import ./state { Ship, State }
 import ./voyage { Terms, Voyage }
@@ -18,6 +18,10 @@ fn one_voyage() -> State {
 
 fn charge(voyage: Str, number: Int) -> Event {
   :freight(Freight { voyage, reference: "{number}", amount: 1_000_000_000 })
+}
+
+fn estimate(number: Int) -> Event {
+  :estimate(Estimate { voyage: "V", at: now() - 10m * number, expected_finish: now() + 24h })
 }
 
 fn burn(number: Int) -> Event {
@@ -70,4 +74,11 @@ test "the voyages that a close has to enter are limited" {
   }
 
   expect_full_after(edit state, charge("V", 1), charge("W", 1))
+}
+
+test "a voyage with as many estimates as it may have can still arrive and be charged" {
+  var state = one_voyage()
+  fill(edit state, terms_per_voyage + 1, estimate)
+  event = each<Event>(:arrival(Arrival { voyage: "V", at: now() }), charge("V", 1))
+  _ = journal.post(edit state, Stamp { id: "new", by: "X", now: now() }, event)
 }
