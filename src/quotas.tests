@@ -1,7 +1,7 @@
 // Each test fills the tables to one short of a quota directly, since posting that much is slow.
 import time { YearMonth }
 import ./books
-import ./facts { Arrival, Burn, Estimate, Event, Fact, Freight }
+import ./facts { Arrival, Burn, Departure, Estimate, Event, Fact, Freight, Purchase }
 import ./journal { Stamp }
 import ./state { Ship, State }
 import ./voyage { Terms, Voyage }
@@ -28,9 +28,23 @@ fn burn(number: Int) -> Event {
   :burn(Burn { voyage: "V", at: now() - 1h * number, tonnes: 50_000 })
 }
 
+fn purchase(number: Int) -> Event {
+  :purchase(Purchase {
+    ship: "S",
+    reference: "{number}",
+    at: now() - 1h * number,
+    tonnes: 1,
+    cost: 500,
+  })
+}
+
+fn one_of_each(number: Int) -> List<Event> {
+  [estimate(number), charge("V", number), burn(number), purchase(number)]
+}
+
 fn fill(edit state: State, count: Int, event: fn(Int) -> Event) {
   for number in 2..=count {
-    state.facts.put("{number}", Fact {
+    state.facts.put("{state.facts.size()}", Fact {
       ship: "S",
       event: event(number),
       posted_by: "X",
@@ -81,4 +95,26 @@ test "a voyage with as many estimates as it may have can still arrive and be cha
   fill(edit state, terms_per_voyage + 1, estimate)
   event = each<Event>(:arrival(Arrival { voyage: "V", at: now() }), charge("V", 1))
   _ = journal.post(edit state, Stamp { id: "new", by: "X", now: now() }, event)
+}
+
+// So a ship can't shut a clerk out, or count charges or purchases by when it's refused.
+test "no type of fact uses up the room for another" {
+  set_time_limit(120s)
+  var state = one_voyage()
+  fill(edit state, terms_per_voyage, estimate)
+  fill(edit state, terms_per_voyage, number => charge("V", number))
+  fill(edit state, fuel_facts_per_ship, burn)
+  fill(edit state, fuel_facts_per_ship, purchase)
+
+  departure = Departure { voyage: "V", at: now() - 24h, expected_finish: now() }
+  dates: List<Event> = [:departure(departure), :arrival(Arrival { voyage: "V", at: now() })]
+  for number, event in one_of_each(1) + dates {
+    _ = journal.post(edit state, Stamp { id: "last {number}", by: "X", now: now() }, event)
+  }
+
+  for event in one_of_each(0) {
+    var draft = copy state
+    stamp = Stamp { id: "extra", by: "X", now: now() }
+    expect journal.post(edit draft, stamp, event) fails error.Error { code: "over_quota", .. }
+  }
 }
