@@ -13,9 +13,10 @@ SPEC.md is a short brief. These are the choices that the owner is likeliest to w
    the voyage that lay in closed months, and that difference is a correction traced to that fact.
 4. **Are there several currencies, fuel grades or legs?** No. All money is in one currency, each ship
    has one stock of fuel, and a voyage has one departure and one arrival.
-5. **May a ship learn that a quota is full?** It may. Its reports share their quotas with charges and
-   purchases, so a ship that posts thousands of them until it's refused can work out how many there
-   are, though no amount. Separate quotas for ships and clerks would mostly stop that.
+5. **May one quota be shared by the whole fleet?** The one on unsettled voyages is, since a close enters
+   them all at once. While it's full, any fact that would add another is refused, and from that a ship
+   can tell whether its voyage has freight that's not yet booked. A voyage that has freight but never
+   sails keeps its place through every close.
 
 ## Rules that must always hold
 1. A closed month's figures never change.
@@ -26,7 +27,7 @@ SPEC.md is a short brief. These are the choices that the owner is likeliest to w
 5. A late fact lands in the first open month, and each correction names the fact that caused it.
 6. No fact is lost, rewritten or counted twice.
 7. Only a controller closes a month, and a ship speaks only for itself.
-8. A ship learns nothing of charges and purchases, except by reaching a quota (question 5).
+8. A ship learns nothing of charges and purchases, except while the fleet's quota is full (question 5).
 
 ## Other rules
 Months
@@ -66,6 +67,6 @@ Facts
 - An admin only manages keys, and can't read or post figures without one.
 
 Quotas, past which a write gets 409 `over_quota`
-- A ship has at most 10,000 voyages, and 50,000 standing purchases and burns.
-- A voyage has at most 5,000 other standing facts.
+- A ship has at most 10,000 voyages, 50,000 standing purchases and 50,000 standing burns.
+- A voyage has at most 5,000 standing charges and 5,000 standing estimates.
 - At most 10,000 voyages have amounts that are waiting for a close.

@@ -137,7 +137,7 @@ into a reply. The numbers are those of NOTES.md's rules.
   lists of facts have none.
 - Only tested, by running the server with and without a charge or a purchase: that nothing else which a
   ship is sent differs, such as a cursor, an id or the reply to its own post.
-- Not hidden: how long a reply takes, and a refusal at a quota (NOTES.md, question 5).
+- Not hidden: how long a reply takes, and a refusal at the fleet's quota (NOTES.md, question 5).
 
 The amounts, flags and fuel reports are tested against a slow model of the rules, with times to the
 microsecond and amounts up to the largest allowed. Races, crashes, retries and quotas are only tested.

@@ -111,8 +111,11 @@ fn refresh(edit state: State, fact: Fact) -> List<Text> {
 // One purchase or burn can change the price of every later burn, on any of the ship's voyages.
 fn refresh_fuel(edit state: State, ship: Str) -> List<Text> {
   history = fuel.history(state.ships, state.facts, ship)
-  count = history.purchases.size + history.burns.size
-  quotas.check(count <= quotas.fuel_facts_per_ship, "the ship has too many purchases and burns")
+  quotas.check(history.burns.size <= quotas.burns_per_ship, "the ship has too many burns")
+  quotas.check(
+    history.purchases.size <= quotas.purchases_per_ship,
+    "the ship has too many purchases",
+  )
 
   by_voyage = history.by_voyage()
   var changed = List<Text>()
@@ -132,10 +135,10 @@ fn refresh_fuel(edit state: State, ship: Str) -> List<Text> {
 
 fn refresh_terms(edit state: State, code: Str) {
   events = facts.term_events(state.facts, code)
-  quotas.check(
-    events.size <= quotas.terms_per_voyage,
-    "the voyage has too many charges and estimates",
-  )
+  estimates = events.count(event => event is :estimate(_))
+  quotas.check(estimates <= quotas.estimates_per_voyage, "the voyage has too many estimates")
+  charges = events.count(event => event is :freight(_))
+  quotas.check(charges <= quotas.charges_per_voyage, "the voyage has too many charges")
 
   terms = voyage.terms_of(events)
   if terms.arrives_too_soon() {

@@ -67,7 +67,7 @@ fn expect_full_after(edit state: State, last: Event, extra: Event) {
 
 test "a voyage's charges are limited, and the largest add up" {
   var state = one_voyage()
-  fill(edit state, terms_per_voyage, number => charge("V", number))
+  fill(edit state, charges_per_voyage, number => charge("V", number))
   expect_full_after(edit state, charge("V", 1), charge("V", 0))
   expect state.voyages.get("V")?.terms.freight == 4_999_000_000_000.00
 }
@@ -75,7 +75,7 @@ test "a voyage's charges are limited, and the largest add up" {
 test "a ship's burns are limited, and the largest add up" {
   set_time_limit(120s)
   var state = one_voyage()
-  fill(edit state, fuel_facts_per_ship, burn)
+  fill(edit state, burns_per_ship, burn)
   expect_full_after(edit state, burn(1), burn(0))
   expect state.voyages.get("V")?.actual().fuel.cost == 249_995_000_000_000.00
 }
@@ -92,7 +92,7 @@ test "the voyages that a close has to enter are limited" {
 
 test "a voyage with as many estimates as it may have can still arrive and be charged" {
   var state = one_voyage()
-  fill(edit state, terms_per_voyage + 1, estimate)
+  fill(edit state, estimates_per_voyage + 1, estimate)
   event = each<Event>(:arrival(Arrival { voyage: "V", at: now() }), charge("V", 1))
   _ = journal.post(edit state, Stamp { id: "new", by: "X", now: now() }, event)
 }
@@ -101,10 +101,10 @@ test "a voyage with as many estimates as it may have can still arrive and be cha
 test "no type of fact uses up the room for another" {
   set_time_limit(120s)
   var state = one_voyage()
-  fill(edit state, terms_per_voyage, estimate)
-  fill(edit state, terms_per_voyage, number => charge("V", number))
-  fill(edit state, fuel_facts_per_ship, burn)
-  fill(edit state, fuel_facts_per_ship, purchase)
+  fill(edit state, estimates_per_voyage, estimate)
+  fill(edit state, charges_per_voyage, number => charge("V", number))
+  fill(edit state, burns_per_ship, burn)
+  fill(edit state, purchases_per_ship, purchase)
 
   departure = Departure { voyage: "V", at: now() - 24h, expected_finish: now() }
   dates: List<Event> = [:departure(departure), :arrival(Arrival { voyage: "V", at: now() })]
