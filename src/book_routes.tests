@@ -1,3 +1,5 @@
+import json
+import tasks
 import server/scenarios { wait }
 import ./scene { holder, set_up_line, with_server }
 
@@ -33,5 +35,28 @@ test "a controller closes months in order, once each, after midnight in Singapor
     wait(3m)
     line.close("2027-03")
     expect line.analyst.get("/books").text_at("open_month") == "2027-04"
+  })
+}
+
+test "when everyone opens the books at once, just one controller does" {
+  with_server(() => {
+    clerk = holder("CHEN", "clerk")
+    expect clerk.post("/ships", `{"ship":"S","fallback_price":700}`).status() == 201
+    clients = [
+      holder("CORA", "controller"),
+      holder("CARL", "controller"),
+      clerk,
+      holder("ANA", "analyst"),
+      scene.ship_holder("S", "S"),
+      scene.admin(),
+    ]
+    statuses = simulate(only: [], () => tasks.map_index(clients.size, at => {
+      clients[at].post("/books", json.object().put("first_month", "2026-0{at + 1}").finish())
+        .status()
+    }))
+
+    expect statuses[..2].sorted() == [201, 409] and statuses[2..] == [403, 403, 403, 403]
+    expect clerk.get("/books").text_at("first_month")
+      == if statuses[0] == 201 { "2026-01" } else { "2026-02" }
   })
 }

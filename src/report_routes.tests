@@ -164,3 +164,44 @@ test "a closed month is still there after the clock is set back" {
     expect line.analyst.get("/months/2027-02").body == before
   })
 }
+
+test "a period is closed once all of its months are, and then stays as it was" {
+  with_server(() => {
+    line = set_up_line()
+    sail(line)
+    period = "/routes?from=2027-01&to=2027-02"
+    line.close("2027-01")
+    expect line.analyst.get(period).json_at("is_closed") == "false"
+
+    line.close("2027-02")
+    closed = line.analyst.get(period)
+    expect closed.json_at("is_closed") == "true"
+    _ = post(line.clerk, freight("V1", "F2", 500))
+    expect line.analyst.get(period).body == closed.body
+  })
+}
+
+test "a closed month's corrections come in pages, and say who amended what and why" {
+  with_server(() => {
+    line = set_up_line()
+    sail(line)
+    line.close("2027-01")
+    charge = post(line.clerk, freight("V1", "F2", 500))
+    mended = scene.replace(scene.holder("LIM", "clerk"), charge, freight("V1", "F2", 50))
+    line.close("2027-02")
+    february = line.analyst.get("/months/2027-02")
+    expect ["voyage", "ship", "route"].map(name => february.text_at("voyages.0.{name}"))
+      == ["V1", "MERLION", "SIN-RTM"]
+
+    first = line.analyst.get("/months/2027-02/corrections?limit=1")
+    expect first.text_at("items.0.cause.id") == charge
+    rest = "/months/2027-02/corrections?cursor={first.text_at("next")}"
+    second = line.analyst.get(rest)
+    expect second.int_at("items.size") == 1
+    expect ["replaces", "posted_by", "reason"].map(name => second.text_at("items.0.cause.{name}"))
+      == [charge, "LIM", "mistyped"]
+
+    expect scene.withdraw(line.clerk, mended.text_at("id")).text_at("posted_by") == "CHEN"
+    expect line.analyst.get(rest).body == second.body
+  })
+}

@@ -55,3 +55,27 @@ test "voyages are found by ship, route and flag" {
     expect line.merlion.get("/voyages/V1").status() == 403
   })
 }
+
+test "a voyage shows its dates and totals, and its closed months stay as they were" {
+  with_server(() => {
+    line = set_up_line()
+    _ = post(line.clerk, purchase("MERLION", "B1", "2027-01-01", 3, 1500))
+    _ = post(line.merlion, departure("V1", "2027-01-22", "2027-02-11"))
+    _ = post(line.clerk, freight("V1", "F1", 9000))
+    line.close("2027-01")
+    january = line.analyst.get("/voyages/V1").json_at("months.0")
+
+    _ = post(line.merlion, burn("V1", "2027-01-25", 5))
+    _ = post(line.merlion, arrival("V1", "2027-02-16"))
+    report = line.analyst.get("/voyages/V1")
+    expect report.json_at("months.0") == january
+    expect [0, 1].map(at => report.json_at("months.{at}.is_closed")) == ["true", "false"]
+    expect ["ship", "route"].map(name => report.text_at(name)) == ["MERLION", "SIN-RTM"]
+    expect ["departure", "expected_finish", "arrival"].map(name => report.text_at(name))
+      == ["2027-01-21T16:00:00.000Z", "2027-02-10T16:00:00.000Z", "2027-02-15T16:00:00.000Z"]
+
+    amounts = ["revenue", "fuel_cost", "profit", "fuel_tonnes", "short_tonnes", "short_cost"]
+    expect amounts.map(name => report.json_at("actual.{name}"))
+      == ["9000.00", "2500.00", "6500.00", "5.000", "2.000", "1000.00"]
+  })
+}
