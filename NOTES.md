@@ -17,6 +17,16 @@ SPEC.md is a short brief. These are the choices that the owner is likeliest to w
    them all at once. While it's full, any fact that would add another is refused, and from that a ship
    can tell whether its voyage has freight that's not yet booked. A voyage that has freight but never
    sails keeps its place through every close.
+6. **Should late facts be rationed?** They aren't, and nor are amendments. One old burn can correct each
+   of its ship's later voyages, and corrections are kept for good. With 1,000 voyages, a faulty or stolen
+   ship's key can so add 5 MB a second, until it's revoked or memory is full and writes get 507. A limit
+   for each key would stop that, and would also slow the posting of a real backlog.
+7. **Are `INV-1` and `inv-1` one invoice?** No. References are compared exactly, so a charge or a purchase
+   that's posted again in another case, or with an invisible character, counts twice.
+8. **Does a voyage that never sails earn its freight?** No. A cancellation fee reaches no month, and
+   raises no flag, unless the ship posts an arrival.
+9. **Will a ship report fuel more often than daily?** Its 50,000 burns are for its whole life, so hourly
+   reports would be refused after 5.7 years.
 
 ## Rules that must always hold
 1. A closed month's figures never change.
@@ -35,7 +45,8 @@ Months
 - The books are opened once. Whatever was earned or burned before their first month is a correction
   in the first open month.
 - Months close in order, and no close can be undone. Flags don't hold up a close.
-- The current month's report has revenue up to now. Later months, and those before the books, are 404.
+- The current month's report has revenue up to now. Later months, and those before the books, are 404,
+  though their lists of corrections are just empty.
 - A line's `has_shortfall` is true if any of its entries added short fuel, even if another cleared it.
 
 Revenue
@@ -54,7 +65,7 @@ Fuel
 Facts
 - A duplicate is refused with 409. That's a voyage's second departure or arrival, its second burn or
   estimate at one instant, its second charge with one reference, or a ship's second purchase with one
-  reference. References are compared exactly. A fact that was replaced or withdrawn doesn't count.
+  reference. A fact that was replaced or withdrawn doesn't count.
 - `at` can't be before 2000, or more than five minutes ahead of the server's clock.
 - A charge is at most 1,000,000,000 either way. A purchase or a burn is 0.001 to 50,000 tonnes, and a
   price is 10 to 100,000 a tonne, so even one kilogram costs a cent.

@@ -74,9 +74,9 @@ A report's line has the month's `own` amounts, the `corrections` to earlier mont
 
 ## What's proved, and what isn't
 The proofs trust the library's store, as that an index gives each row once, and are about calls that
-don't panic. Those about routes say what each change keeps true, and don't read data that's already
-saved. That a valid request is accepted is only tested, and so is copying the amounts and flags below
-into a reply. The numbers are those of NOTES.md's rules.
+don't panic or run out of memory or time. Those about routes say what each change keeps true, and don't
+read data that's already saved. That a valid request is accepted is only tested, and so is copying the
+amounts and flags below into a reply. The numbers are those of NOTES.md's rules.
 
 **1. Closed months**
 - Proved: no route changes a closed month's report, as `GET /months/:month` builds it, or what a
@@ -90,9 +90,12 @@ into a reply. The numbers are those of NOTES.md's rules.
 - Proved: a voyage's entries add up to what it has booked, and booking a finished voyage brings that to
   its actual totals exactly. A settled voyage that's booked up to the last close has nothing to add
   later, so a close and the open months' reports lose nothing by skipping it.
+- Proved: a closed month has a line for just the voyages with entries in it. Each line's own amounts and
+  corrections are the sums of those entries.
 - Checked on every write: each voyage that changes, and at a close each unsettled one, is booked up to
   the last close. A voyage's freight and tonnes move by just what its standing facts do.
-- Only tested: the amounts that the reports add up from those entries, and an open month's amounts.
+- Only tested: the sums by route, for the fleet, for a period and in a voyage's own report, and an open
+  month's amounts.
 
 **3. Shortfalls**
 - Proved: a burn is short by exactly what the purchases delivered by then, less earlier burns, don't
@@ -109,8 +112,8 @@ into a reply. The numbers are those of NOTES.md's rules.
 - Proved: a ship's purchases equal what its voyages were charged from them plus what is still aboard,
   to the cent and the kilogram.
 - Proved: a voyage's dates and freight come from all of its standing facts and no others, and its
-  expected finish is the last one estimated. Revenue is within half a cent of the elapsed share, is
-  all of the freight at the finish, and never moves back with time alone, even for a net credit.
+  expected finish is the last one estimated. Revenue to date is within half a cent of the elapsed share,
+  is all of the freight at the finish, and never moves back with time alone, even for a net credit.
 - Only tested: that each burn keeps the very cost that the tank gave it, which price a shortfall gets,
   the order of two purchases or two burns at one instant, rounding an exact half, and the revenue of a
   voyage with no departure.
@@ -124,12 +127,13 @@ into a reply. The numbers are those of NOTES.md's rules.
 - Proved: no route removes or rewrites a fact, and one stops counting just when a new one amends it.
   Each is filed under the ship that it's about.
 - Checked on every write: no two standing facts are duplicates.
+- Only tested: that a fact is saved with the event, the reason and the poster of its request.
 
 **7. Who may write**
 - Proved: a ship's key posts and amends only that ship's reports, and only a clerk's does so for a
   charge or a purchase.
 - Checked on every write: only a controller closes a month, and only an admin changes keys.
-- Only tested: signing in, and the other permissions.
+- Only tested: signing in, refusing a key that's revoked during a request, and the other permissions.
 
 **8. What a ship learns**
 - Proved: every read of the figures gives a ship the same refusal, whatever is stored. A ship that
@@ -140,4 +144,5 @@ into a reply. The numbers are those of NOTES.md's rules.
 - Not hidden: how long a reply takes, and a refusal at the fleet's quota (NOTES.md, question 5).
 
 The amounts, flags and fuel reports are tested against a slow model of the rules, with times to the
-microsecond and amounts up to the largest allowed. Races, crashes, retries and quotas are only tested.
+microsecond and amounts up to the largest allowed. Races, crashes, retries and quotas are only tested,
+and so is reading a month that has a million corrections.

@@ -27,7 +27,7 @@ test "a ship's revoked key doesn't read the figures as the next holder of its na
   })
 }
 
-// A voyage's charge has the id `fact`.
+// A request for each route that takes a key. `fact` is the id of a charge.
 fn every_request(fact: Str) -> List<(Text, Text, Text)> {
   reads: List<Text> = [
     "/books",
