@@ -123,8 +123,8 @@ fn not_allowed() -> error.Error {
   error.forbidden("your key doesn't allow that", code: "not_allowed")
 }
 
-// The next two say what is secret from whom. They don't call the checks above, so that a mistake in
-// one of those can't change the claims too.
+// The next two say what is secret from whom. They share only `key_of` with the checks above, so
+// that a mistake in one of those can't change the claims too.
 pub spec fn is_ship(state: State, caller_id: Str) -> Bool {
   key_of(state.keys, caller_id) is some((_, key)) and key.role is :ship
 }
