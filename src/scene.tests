@@ -7,8 +7,11 @@ import ./main
 const admin_token = "an-admin-token-for-tests"
 
 // The clock starts on 1 March 2027, just after 17:00 in Singapore.
-pub fn with_server(scene: fn()) {
-  scenarios.run(main.main, settings: ["ADMIN_TOKENS=root:{admin_token}"], scene)
+pub fn with_server(scene: fn()) { with_server_on([], scene) }
+
+// `files` are what the disk starts with.
+pub fn with_server_on(files: [(Str, [u8])], scene: fn()) {
+  scenarios.run(main.main, settings: ["ADMIN_TOKENS=root:{admin_token}"], files: files, scene)
 }
 
 pub fn admin() -> TestClient {

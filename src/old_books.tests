@@ -1,0 +1,81 @@
+// test/old_books has the data that the server saved when it took any text as a reference and
+// compared references exactly, and three of that server's replies. Today's can't write such data,
+// so don't make it again. Its times are in 2026, and January is closed.
+//
+// - The ship A bought 10 tonnes three times at one instant on 2 January: `bdn-7` for 4,000, `BDN-7`
+//   for 6,000 and `发票7` for 5,000.
+// - V1 sailed from 10 to 20 January, and burned 10 tonnes. It was charged 1,000 three times: as
+//   `INV-1`, `inv-1`, and `INV-1` followed by U+200B.
+// - V2 never sailed. It was charged 25,000, and burned 15 tonnes in February.
+import server/scenarios { TestClient, kill, start }
+import ./scene { freight, holder, post, purchase, replace, withdraw }
+
+with scenarios
+
+const saved = embed "../test/old_books/"
+
+fn with_old_books(run: fn(TestClient)) {
+  scene.with_server_on(saved, () => run(holder("DEV", "clerk")))
+}
+
+fn expect_old_reply(clerk: TestClient, path: Str, file: Str) {
+  (_, reply) = saved.first_where(((name, _)) => name == file) else panic("the reply was saved")
+  expect clerk.get(path).body.bytes == reply.trim()
+}
+
+fn id_of(clerk: TestClient, reference: Str) -> Text {
+  facts = clerk.get("/ships/A/facts")
+  for at in 0..facts.int_at("items.size") {
+    if facts.text_at("items.{at}.event.type") is "freight" | "purchase"
+        and facts.text_at("items.{at}.event.reference") == reference {
+      return facts.text_at("items.{at}.id")
+    }
+  }
+
+  panic("no fact has that reference")
+}
+
+// Returns one amount of each of February's corrections.
+fn corrections(clerk: TestClient, amount: Str) -> List<Text> {
+  page = clerk.get("/months/2026-02/corrections")
+  List.filled_by(page.int_at("items.size"), at => page.json_at("items.{at}.change.{amount}"))
+}
+
+test "old books open with the same figures, in a closed month and an open one" {
+  with_old_books(clerk => {
+    expect clerk.get("/months/2026-01").json_at("fleet.total.revenue") == "3000.00"
+    expect_old_reply(clerk, "/months/2026-01", "january.json")
+    expect_old_reply(clerk, "/months/2026-02", "february.json")
+    expect_old_reply(clerk, "/ships/A/fuel", "fuel.json")
+  })
+}
+
+test "old twins and odd references count until they are withdrawn" {
+  with_old_books(clerk => {
+    _ = post(clerk, freight("V1", "INV-2", 500))
+    for reference in ["inv-1", "INV-1\u{200B}"] {
+      expect withdraw(clerk, id_of(clerk, reference)).text_at("event.reference") == reference
+    }
+
+    kill()
+    start([])
+    expect corrections(clerk, "revenue") == ["500.00", "-1000.00", "-1000.00"]
+    expect_old_reply(clerk, "/months/2026-01", "january.json")
+  })
+}
+
+test "old purchases keep their order, and can be replaced" {
+  with_old_books(clerk => {
+    _ = post(clerk, purchase("A", "BDN-8", "2026-03-01", 10, 9000))
+    expect_old_reply(clerk, "/months/2026-02", "february.json")
+
+    // V1's burn cost 6,000. Each replacement moves it on, to 4,000, 5,000 and 7,000.
+    for (was, now) in [("BDN-7", "BDN-9"), ("bdn-7", "BDN-7"), ("发票7", "FP-7")] {
+      later = purchase("A", now, "2026-01-03", 10, 7000)
+      expect replace(clerk, id_of(clerk, was), later).status() == 201
+    }
+
+    expect corrections(clerk, "fuel_cost") == ["-2000.00", "1000.00", "2000.00"]
+    expect_old_reply(clerk, "/months/2026-01", "january.json")
+  })
+}
