@@ -52,6 +52,7 @@ test "old books open with the same figures, in a closed month and an open one" {
 
 test "old twins and odd references count until they are withdrawn" {
   with_old_books(clerk => {
+    expect clerk.post("/facts", freight("V1", "Inv-1", 1000)).text_at("error") == "duplicate"
     _ = post(clerk, freight("V1", "INV-2", 500))
     for reference in ["inv-1", "INV-1\u{200B}"] {
       expect withdraw(clerk, id_of(clerk, reference)).text_at("event.reference") == reference
@@ -77,5 +78,14 @@ test "old purchases keep their order, and can be replaced" {
 
     expect corrections(clerk, "fuel_cost") == ["-2000.00", "1000.00", "2000.00"]
     expect_old_reply(clerk, "/months/2026-01", "january.json")
+  })
+}
+
+test "an old twin can't be replaced under the reference that it shares" {
+  with_old_books(clerk => {
+    twin = id_of(clerk, "inv-1")
+    expect replace(clerk, twin, freight("V1", "inv-1", 1200)).text_at("error") == "duplicate"
+    expect withdraw(clerk, id_of(clerk, "INV-1")).status() == 201
+    expect replace(clerk, twin, freight("V1", "inv-1", 1200)).status() == 201
   })
 }
