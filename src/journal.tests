@@ -138,6 +138,21 @@ fn model_earned(events: [Event], code: Str, ship: Str, cutoff: Moment) -> Sums {
   sums
 }
 
+// What an event reports, in words. Two events that report the same thing are duplicates.
+fn model_subject(event: Event) -> Text {
+  match event {
+    :departure(departure) => "{departure.voyage} left"
+    :estimate(guess) => "{guess.voyage} guessed at {guess.at.micros()}"
+    :arrival(arrival) => "{arrival.voyage} arrived"
+    :freight(charge) => "{charge.voyage} was charged {charge.reference.upper_ascii()}"
+    :burn(burn) => "{burn.voyage} burned at {burn.at.micros()}"
+    :purchase(bought) => "{bought.ship} bought {bought.reference.upper_ascii()}"
+  }
+}
+
+// Some differ only in case, and some just look alike. `[` and `{` are as far apart as `A` and `a`.
+const references: List<Text> = ["Az", "aZ", "az", "B-1", "b-1", "B1", "B 1", "c[", "c\{", "R"]
+
 // A small world has whole days and a few kilograms, so that times often tie and purchases often run
 // out exactly. A wide one has any microsecond, and amounts up to the largest that are allowed.
 type Scale = small | wide
@@ -161,7 +176,7 @@ fn any_event(edit rng: random.Rng, scale: Scale) -> Event {
   at = any_time(edit rng, scale, on_day)
   finish_day = on_day + 1 + rng.below(90)
   expected_finish = max(any_time(edit rng, scale, finish_day), at + 1us)
-  reference = "R{rng.below(5)}"
+  reference = references[rng.below(references.size)]
   (kilograms, cents, charge) = match scale {
     :small => (1 + rng.below(30), 30 + rng.below(3000), rng.below(9000) - 2000)
     :wide => {
@@ -275,16 +290,21 @@ fn World.change_a_fact(edit self, edit rng: random.Rng, id: Str) {
   amended = if ids.size > 0 and rng.below(4) == 0 { some(ids[rng.below(ids.size)]) } else { none }
   is_withdrawal = amended is not none and rng.below(2) == 0
 
+  is_duplicate = not is_withdrawal and @standing.any((other, stands) => {
+    some(other) != amended and model_subject(stands) == model_subject(event)
+  })
+
   var draft = copy @state
   _ = match amended {
     none => post(edit draft, stamp, event)
     some(earlier) if is_withdrawal => withdraw(edit draft, stamp, earlier, "why")
     some(earlier) => replace(edit draft, stamp, earlier, "why", event)
   } catch e {
-    expect e.client_code() is "duplicate" | "arrives_too_soon"
+    expect e.client_code() == if is_duplicate { "duplicate" } else { "arrives_too_soon" }
     return
   }
 
+  expect not is_duplicate
   before = @earned(@open_index - 1)
   @state = draft
   if amended is some(earlier) { _ = @standing.swap_remove(earlier) }

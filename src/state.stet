@@ -187,6 +187,10 @@ pub State is saved_state.Stored {
     )
     proved require kept_amendments
 
+    if not tx.skips_proof {
+      proved require counts_no_paper_twice(before, after)
+    }
+
     // Testing this would price a ship's fuel twice in each post, so it's proved and never runs.
     if not tx.skips_proof {
       proved require journal.keeps_rows_fresh(before, after)
@@ -229,6 +233,39 @@ pub spec fn keeps_closed_months(before: State, after: State) -> Bool {
 pub proof fn closed_months_stay_kept(first: State, second: State, third: State) {
   require keeps_closed_months(first, second), keeps_closed_months(second, third)
   claim keeps_closed_months(first, third)
+}
+
+// Whether each invoice or delivery note that starts to count has no hidden character in its
+// reference, and isn't counted already in any case. Facts that were saved before this rule may
+// break it. It doesn't call `Event.slot`, so that a mistake there can't change the claim too.
+spec fn counts_no_paper_twice(before: State, after: State) -> Bool {
+  every id: Text {
+    if after.facts.row(id) is some(fact) and fact.stands() and before.facts.row(id) is none {
+      has_no_hidden_character(fact.event) and every other: Text {
+        if other != id and after.facts.row(other) is some(rival) and rival.stands() {
+          not are_one_paper(fact.event, rival.event)
+        }
+      }
+    }
+  }
+}
+
+spec fn has_no_hidden_character(event: Event) -> Bool {
+  match event {
+    :freight(charge) => every byte in charge.reference.bytes { 32 <= byte <= 126 }
+    :purchase(bought) => every byte in bought.reference.bytes { 32 <= byte <= 126 }
+    else => true
+  }
+}
+
+spec fn are_one_paper(a: Event, b: Event) -> Bool {
+  match (a, b) {
+    (:freight(x), :freight(y)) =>
+      x.voyage == y.voyage and x.reference.lower_ascii() == y.reference.lower_ascii()
+    (:purchase(x), :purchase(y)) =>
+      x.ship == y.ship and x.reference.lower_ascii() == y.reference.lower_ascii()
+    else => false
+  }
 }
 
 // A report says that a month is closed if it has a closing, and reads only its entries if it's
