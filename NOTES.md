@@ -21,8 +21,9 @@ SPEC.md is a short brief. These are the choices that the owner is likeliest to w
    of its ship's later voyages, and corrections are kept for good. With 1,000 voyages, a faulty or stolen
    ship's key can so add 5 MB a second, until it's revoked or memory is full and writes get 507. A limit
    for each key would stop that, and would also slow the posting of a real backlog.
-7. **Are `INV-1` and `inv-1` one invoice?** No. References are compared exactly, so a charge or a purchase
-   that's posted again in another case, or with an invisible character, counts twice.
+7. **Should an old reference with a hidden character block the same one without it?** It doesn't, since
+   nothing but case is guessed. If old books have only `INV-1` followed by U+200B, then `INV-1` is
+   accepted and both count. A clerk prevents that by replacing the old fact with a clean reference.
 8. **Does a voyage that never sails earn its freight?** No. A cancellation fee reaches no month, and
    raises no flag, unless the ship posts an arrival.
 9. **Will a ship report fuel more often than daily?** Its 50,000 burns are for its whole life, so hourly
@@ -35,9 +36,11 @@ SPEC.md is a short brief. These are the choices that the owner is likeliest to w
 4. Fuel is priced from the oldest purchase aboard, and revenue by the share of the voyage's time that
    has passed.
 5. A late fact lands in the first open month, and each correction names the fact that caused it.
-6. No fact is lost, rewritten or counted twice.
+6. No fact is lost, rewritten or counted twice. An invoice or a delivery note can't be posted to count
+   twice just by typing it in another case or with a hidden character.
 7. Only a controller closes a month, and a ship speaks only for itself.
 8. A ship learns nothing of charges and purchases, except while the fleet's quota is full (question 5).
+9. Books that were saved earlier open with the same figures, in closed months and open ones.
 
 ## Other rules
 Months
@@ -59,13 +62,17 @@ Revenue
 
 Fuel
 - A burn counts wholly in the month of its `at`, which may be before the departure or after the arrival.
-- A purchase at the same instant as a burn is aboard for it. Other ties go by reference or by voyage.
+- A purchase at the same instant as a burn is aboard for it. Other ties go by voyage, or by the bytes
+  of the reference as it was typed, so `B` comes before `a`.
 - A ship's opening stock is posted as a purchase.
 
 Facts
 - A duplicate is refused with 409. That's a voyage's second departure or arrival, its second burn or
   estimate at one instant, its second charge with one reference, or a ship's second purchase with one
-  reference. A fact that was replaced or withdrawn doesn't count.
+  reference, in any case of A to Z. A fact that was replaced or withdrawn doesn't count.
+- Old books may hold twins such as `INV-1` and `inv-1`, and references that aren't printable ASCII. Each
+  counts until it's withdrawn or replaced. A replacement is a new fact, so it can't keep such a
+  reference, or one that a standing twin shares.
 - `at` can't be before 2000, or more than five minutes ahead of the server's clock.
 - A charge is at most 1,000,000,000 either way. A purchase or a burn is 0.001 to 50,000 tonnes, and a
   price is 10 to 100,000 a tonne, so even one kilogram costs a cent.

@@ -68,6 +68,11 @@ is the `next` of the page before. A write may carry an `idempotency-key` header.
 | `freight` | a clerk | `voyage`, `reference`, `amount`, which is negative for a credit |
 | `purchase` | a clerk | `ship`, `reference`, `at` (when it came aboard), `tonnes`, `cost` in all |
 
+A `reference` is the number of an invoice or a delivery note. It's 1 to 80 characters of printable ASCII,
+from space to `~`, with no space at either end, and it's shown as it was typed. `INV-1` and `inv-1` are
+one reference, so a voyage's second charge or a ship's second purchase with it gets 409 `duplicate`.
+Nothing else is guessed: `INV-1` and `INV1` are two invoices.
+
 A report's line has the month's `own` amounts, the `corrections` to earlier months, and their `total`.
 `short_tonnes` is the fuel that no purchase covers, and `short_cost` is its estimated part of
 `fuel_cost`. Money has two decimal places, and tonnes have three.
@@ -126,8 +131,11 @@ amounts and flags below into a reply. The numbers are those of NOTES.md's rules.
 **6. Facts**
 - Proved: no route removes or rewrites a fact, and one stops counting just when a new one amends it.
   Each is filed under the ship that it's about.
-- Checked on every write: no two standing facts are duplicates.
-- Only tested: that a fact is saved with the event, the reason and the poster of its request.
+- Proved: no route adds a charge or a purchase that counts, if its reference has anything but printable
+  ASCII, or differs at most in case from one that stands for the same voyage or ship.
+- Checked on every write: a new fact of any type is no duplicate of one that stands.
+- Only tested: that a fact is saved with the event, the reason and the poster of its request, and that
+  references which differ in more than case are both accepted.
 
 **7. Who may write**
 - Proved: a ship's key posts and amends only that ship's reports, and only a clerk's does so for a
@@ -142,6 +150,10 @@ amounts and flags below into a reply. The numbers are those of NOTES.md's rules.
 - Only tested, by running the server with and without a charge or a purchase: that nothing else which a
   ship is sent differs, such as a cursor, an id or the reply to its own post.
 - Not hidden: how long a reply takes, and a refusal at the fleet's quota (NOTES.md, question 5).
+
+**9. Old books**
+- Only tested, on data that the earlier server saved: it opens with the same figures and takes new facts,
+  and its twins and odd references can be withdrawn and replaced.
 
 The amounts, flags and fuel reports are tested against a slow model of the rules, with times to the
 microsecond and amounts up to the largest allowed. Races, crashes, retries and quotas are only tested,

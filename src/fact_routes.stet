@@ -24,10 +24,18 @@ pub fn add_routes(edit router: http.Router<Text>) {
 fn post(caller: SignedIn<Text>, request: Request, event: Event) -> Response {
   database.write(request, caller, (state, tx) => {
     holder = access.holder(state, tx.user_id)
+    check_reference(event, "reference")
     holder.permit_posting(event, journal.ship_of(state, event))
     stamp = Stamp { id: tx.new_id(), by: holder.name, now: tx.now }
     Created(views.fact(stamp.id, journal.post(edit state, stamp, event))).respond()
   })
+}
+
+// A hidden character would make one invoice look like two. `field` is its path in the request.
+fn check_reference(event: Event, field: Str) {
+  if event.reference() is some(reference) and not reference.bytes.all(byte => byte is ' '..='~') {
+    fail error.with_field(error.bad_request("must have only printable ASCII"), field)
+  }
 }
 
 // A fact that the holder may not see gets the same refusal as one that doesn't exist.
@@ -46,6 +54,7 @@ fn replace(caller: SignedIn<Text>, request: Request, id: Str, new: Replacement) 
 
     holder = access.holder(state, tx.user_id)
     earlier = look_up(state, holder, id)
+    check_reference(new.event, "event.reference")
     holder.permit_posting(earlier.event, earlier.ship)
     holder.permit_posting(new.event, journal.ship_of(state, new.event))
     stamp = Stamp { id: tx.new_id(), by: holder.name, now: tx.now }

@@ -18,7 +18,8 @@ pub Event is Json { tag = :member("type") }
 pub type Instant = Moment
   where 946_684_800 <= it.seconds() < 253_402_300_800, "must be in the years 2000 to 9999"
 
-// The number of an invoice or a delivery note.
+// The number of an invoice or a delivery note, as it was typed. A new one also has to be printable
+// ASCII, but that can't be part of this type, since saved ones may not be.
 pub type Reference = Text
   where 1 <= it.size <= 80 and it == it.trim(), "must be 1 to 80 bytes, with no space at either end"
 
@@ -45,7 +46,7 @@ pub data Burn { voyage: Code, at: Instant, tonnes: Quantity }
 pub data Purchase { ship: Code, reference: Reference, at: Instant, tonnes: Quantity, cost: Money }
   where tonnes.units <= cost.units <= tonnes.units * 10_000, "must cost 10 to 100,000 a tonne"
 
-// Only one fact at a time may stand in a slot, so one that's sent again isn't counted twice.
+// A new fact needs a slot in which no other stands, so one that's sent again isn't counted twice.
 pub type Slot = (Text, Text, Text)
 
 pub fn Event.slot(self) -> Slot {
@@ -53,9 +54,9 @@ pub fn Event.slot(self) -> Slot {
     :departure(departure) => ("departure", departure.voyage, "")
     :estimate(estimate) => ("estimate", estimate.voyage, "{estimate.at.micros()}")
     :arrival(arrival) => ("arrival", arrival.voyage, "")
-    :freight(freight) => ("freight", freight.voyage, freight.reference)
+    :freight(freight) => ("freight", freight.voyage, freight.reference.lower_ascii())
     :burn(burn) => ("burn", burn.voyage, "{burn.at.micros()}")
-    :purchase(purchase) => ("purchase", purchase.ship, purchase.reference)
+    :purchase(purchase) => ("purchase", purchase.ship, purchase.reference.lower_ascii())
   }
 }
 
@@ -68,6 +69,14 @@ pub fn Event.voyage(self) -> Code? {
     :freight(freight) => freight.voyage
     :burn(burn) => burn.voyage
     :purchase(_) => none
+  }
+}
+
+pub fn Event.reference(self) -> Reference? {
+  match self {
+    :freight(freight) => freight.reference
+    :purchase(purchase) => purchase.reference
+    :departure(_) | :estimate(_) | :arrival(_) | :burn(_) => none
   }
 }
 
@@ -106,7 +115,7 @@ pub data FactIndexes {
   voyage: store.Index<Text>,
 
   // The rest have only the facts that stand.
-  slot: store.Index<Slot>,
+  slot: store.Index<Slot>,   // not unique, since old books may have both INV-1 and inv-1
   terms: store.Index<Text>,  // the facts that a voyage's Terms are made from
 
   // Each ship's purchases and burns, in the order that they're priced. Purchases go first in a tie,
@@ -119,7 +128,7 @@ pub FactIndexes is store.Indexes<Text, Fact> {
     @ship.add(fact.ship)
     if fact.event.voyage() is some(voyage) { @voyage.add(voyage) }
     if not fact.stands() { return }
-    @slot.add_unique(fact.event.slot())
+    @slot.add(fact.event.slot())
     match fact.event {
       :departure(departure) => @terms.add(departure.voyage)
       :estimate(estimate) => @terms.add(estimate.voyage)

@@ -8,7 +8,7 @@ import ./fuel
 import ./names { Code }
 import ./quotas
 import ./refusals
-import ./state { Ships, State }
+import ./state { Ships, State, are_one_paper }
 import ./voyage { MonthFuel, Terms, Voyage }
 
 // How far a ship's clock may be ahead of ours.
@@ -75,11 +75,19 @@ fn correct_books(edit state: State, voyages: [Text], cause: Str) {
 }
 
 fn check_new(state: State, event: Event, now: Moment) {
+  claim if succeeds {
+    every id: Text {
+      if state.facts.row(id) is some(rival) and rival.stands() {
+        not are_one_paper(event, rival.event)
+      }
+    }
+  }
+
   if event.at() is some(at) and at > now + clock_allowance {
     fail error.new(422, "that time hasn't come yet", code: "in_the_future")
   }
 
-  if state.facts.find(it => it.slot, event.slot()) is not none {
+  if state.facts.count_by(it => it.slot, event.slot()) > 0 {
     fail error.conflict("that has already been posted", code: "duplicate")
   }
 }

@@ -95,7 +95,8 @@ test "a new reference has only printable ASCII" {
 test "a reference is shown as it was typed" {
   with_server(() => {
     clerk = set_up_line().clerk
-    for reference in ["inv 1/a#2~", "Inv-3", "X".repeat(80)] {
+    printable = List.filled_by(95, at => u8(32 + at)).into_text() else panic("it's ASCII")
+    for reference in ["inv 1/a#2~", "X{printable[..48]}", printable[48..], "X".repeat(80)] {
       for event in charge_and_purchase(reference) {
         expect clerk.get("/facts/{post(clerk, event)}").text_at("event.reference") == reference
       }

@@ -187,6 +187,13 @@ pub State is saved_state.Stored {
     )
     proved require kept_amendments
 
+    own_slot = facts.all_changes(before.facts, (_, _, now) => {
+      fact = now else return true
+      not fact.stands() or facts.count_by(it => it.slot, fact.event.slot()) == 1
+    })
+
+    tx.guard_rule("a new fact is no duplicate of one that stands", own_slot)
+
     if not tx.skips_proof {
       proved require counts_no_paper_twice(before, after)
     }
@@ -258,7 +265,7 @@ spec fn has_no_hidden_character(event: Event) -> Bool {
   }
 }
 
-spec fn are_one_paper(a: Event, b: Event) -> Bool {
+pub spec fn are_one_paper(a: Event, b: Event) -> Bool {
   match (a, b) {
     (:freight(x), :freight(y)) =>
       x.voyage == y.voyage and x.reference.lower_ascii() == y.reference.lower_ascii()

@@ -154,6 +154,17 @@ test "a charge or a burn that is posted or retired has to reach its voyage's row
   }).contains("standing facts")
 }
 
+test "a new fact can't be a duplicate of one that stands" {
+  turn = months.end(january)
+  (holder, event) = each<(Str, Event)>(
+    ("S", :departure(Departure { voyage: "V", at: turn, expected_finish: turn + 1h })),
+    ("CHEN", :freight(Freight { voyage: "V", reference: "F", amount: 0 })),
+    ("CHEN", :freight(Freight { voyage: "V", reference: "f", amount: 0 })),
+  )
+
+  expect broken_rule(holder, state => file(edit state, "S", event)).contains("no duplicate")
+}
+
 fn stamp() -> Stamp { Stamp { id: "9", by: "X", now: months.end(february) + 1h } }
 
 test "a ship posts and amends only its own reports, and a clerk only money" {
