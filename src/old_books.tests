@@ -89,3 +89,9 @@ test "an old twin can't be replaced under the reference that it shares" {
     expect replace(clerk, twin, freight("V1", "inv-1", 1200)).status() == 201
   })
 }
+
+test "freight that was already waiting for a voyage to sail is flagged" {
+  with_old_books(clerk => {
+    expect clerk.get("/voyages/V2").json_at("flags") == `["freight_unearned"]`
+  })
+}

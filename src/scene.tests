@@ -68,6 +68,11 @@ pub fn Company.close(self, month: Str) {
   expect @controller.post("/months/{month}/close", "").status() == 200
 }
 
+// Returns a voyage's flags, as JSON.
+pub fn Company.flags(self, voyage: Str) -> Text {
+  @analyst.get("/voyages/{voyage}").json_at("flags")
+}
+
 // Posts a fact that has to be accepted, and returns its id.
 pub fn post(client: TestClient, event: Str) -> Text {
   reply = client.post("/facts", event)
