@@ -211,6 +211,15 @@ pub fn Voyage.has_flag(self, flag: Flag, now: Moment) -> Bool {
   }
 }
 
+// No freight goes unnoticed. Unless a voyage is flagged, time alone brings all of it into the
+// months.
+pub proof fn freight_is_earned_or_flagged(row: Voyage, events: [Event], now: Moment) {
+  require terms_of(events) returns _ and row.terms == terms_of(events)
+  claim (any flag: Flag { row.has_flag(flag, now) })
+    or row.earned(row.terms.arrival else row.terms.expected_finish else now).revenue.units
+      == events.sum(event => charge_in(event))
+}
+
 fn total(burned: [MonthFuel]) -> Fuel {
   Fuel {
     tonnes: burned.sum(part => part.fuel.tonnes),
