@@ -24,9 +24,7 @@ SPEC.md is a short brief. These are the choices that the owner is likeliest to w
 7. **Should an old reference with a hidden character block the same one without it?** It doesn't, since
    nothing but case is guessed. If old books have only `INV-1` followed by U+200B, then `INV-1` is
    accepted and both count. A clerk prevents that by replacing the old fact with a clean reference.
-8. **Does a voyage that never sails earn its freight?** No. A cancellation fee reaches no month, and
-   raises no flag, unless the ship posts an arrival.
-9. **Will a ship report fuel more often than daily?** Its 50,000 burns are for its whole life, so hourly
+8. **Will a ship report fuel more often than daily?** Its 50,000 burns are for its whole life, so hourly
    reports would be refused after 5.7 years.
 
 ## Rules that must always hold
@@ -41,6 +39,7 @@ SPEC.md is a short brief. These are the choices that the owner is likeliest to w
 7. Only a controller closes a month, and a ship speaks only for itself.
 8. A ship learns nothing of charges and purchases, except while the fleet's quota is full (question 5).
 9. Books that were saved earlier open with the same figures, in closed months and open ones.
+10. Freight that waits for a voyage to sail is always flagged.
 
 ## Other rules
 Months
@@ -58,6 +57,7 @@ Revenue
 - The estimate with the latest `at` counts, and an arrival overrides every estimate.
 - A voyage that's past its expected finish has earned all of its freight, and is flagged `overdue`.
 - A voyage with no departure earns nothing until it arrives, and then all of its freight at once.
+  An estimate or a burn doesn't clear its flag `freight_unearned`, which comes after the other flags.
 - An arrival has to be after the departure. One ship's voyages may overlap.
 
 Fuel

@@ -54,7 +54,7 @@ is the `next` of the page before. A write may carry an `idempotency-key` header.
 | `GET /months/:month` | office | Profit by voyage and by route. An open month is provisional |
 | `GET /routes?from=2026-01&to=2026-03` | office | Profit by route over several months |
 | `GET /voyages/:voyage` | office | A voyage's months, beside its actual totals |
-| `GET /voyages?ship=&route=&flag=` | office | Voyages and their totals. A flag is `fuel_shortfall`, `overdue` or `departure_missing` |
+| `GET /voyages?ship=&route=&flag=` | office | Voyages and their totals. A flag is `fuel_shortfall`, `overdue`, `departure_missing` or `freight_unearned` |
 | `GET /months/:month/corrections`, `/voyages/:voyage/corrections` | office | Each correction, with the fact that caused it |
 | `GET /ships/:ship/fuel` | office | The purchases still aboard, and each burn that went beyond them |
 | `GET /books`, `GET /ships` | office | The first open month, and the ships |
@@ -76,6 +76,12 @@ Nothing else is guessed: `INV-1` and `INV1` are two invoices.
 A report's line has the month's `own` amounts, the `corrections` to earlier months, and their `total`.
 `short_tonnes` is the fuel that no purchase covers, and `short_cost` is its estimated part of
 `fuel_cost`. Money has two decimal places, and tonnes have three.
+
+A voyage with no standing departure or arrival earns nothing, and has the flag `freight_unearned` if its
+standing charges don't add up to zero. The flag changes no amount, and doesn't hold up a close. If the
+voyage did sail, the ship posts its departure. To earn a cancellation fee, the ship posts an arrival at
+the time of the cancellation. The fee is then earned all at once, and the flag gives way to
+`departure_missing`.
 
 ## What's proved, and what isn't
 The proofs trust the library's store, as that an index gives each row once, and are about calls that
@@ -108,7 +114,8 @@ amounts and flags below into a reply. The numbers are those of NOTES.md's rules.
 - Proved: a voyage has the flag `fuel_shortfall` just when one of its burns is short, and the ship's
   fuel report lists just those burns. No report's line shows short fuel without `has_shortfall`. An
   entry that adds short fuel flags its voyage's and its route's line in that month's report.
-- Only tested: that a line isn't flagged without cause, finding voyages by flag, and the other two flags.
+- Only tested: that a line isn't flagged without cause, finding voyages by flag, and `overdue` and
+  `departure_missing`.
 
 **4. Prices and shares**
 - Proved: a ship's standing purchases and burns are priced in order of time. Each purchase is used up
@@ -154,6 +161,12 @@ amounts and flags below into a reply. The numbers are those of NOTES.md's rules.
 **9. Old books**
 - Only tested, on data that the earlier server saved: it opens with the same figures and takes new facts,
   and its twins and odd references can be withdrawn and replaced.
+
+**10. Unearned freight**
+- Proved: a voyage has the flag `freight_unearned` just when it has no standing departure or arrival and
+  its standing charges don't add up to zero. Any other voyage earns all of its freight in time, with no
+  further fact.
+- Only tested: finding voyages by that flag, and its place among the others.
 
 The amounts, flags and fuel reports are tested against a slow model of the rules, with times to the
 microsecond and amounts up to the largest allowed. Races, crashes, retries and quotas are only tested,

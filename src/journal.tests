@@ -72,12 +72,17 @@ fn model_dates(events: [Event], code: Str) -> (Moment?, Moment?, Moment?) {
   (start, guesses.last()?.1, arrived)
 }
 
-fn model_revenue(events: [Event], code: Str, cutoff: Moment) -> Int {
+fn model_freight(events: [Event], code: Str) -> Int {
   var cents = 0
   for event in events {
     if event is :freight(charge) and charge.voyage == code { cents += charge.amount.units }
   }
 
+  cents
+}
+
+fn model_revenue(events: [Event], code: Str, cutoff: Moment) -> Int {
+  cents = model_freight(events, code)
   (start, expected, arrived) = model_dates(events, code)
   if arrived is some(at) and at <= cutoff { return cents }
   began = start else return 0
@@ -392,6 +397,8 @@ fn World.check_flags(self) {
       == (model_earned(events, code, ship, now()).short > 0)
     expect row.has_flag(:departure_missing, now())
       == (start is none and (arrived else expected) is not none)
+    expect row.has_flag(:freight_unearned, now())
+      == (start is none and arrived is none and model_freight(events, code) != 0)
     if expected is some(finish) {
       expect not row.has_flag(:overdue, finish)
       expect row.has_flag(:overdue, finish + 1us) == (arrived is none)

@@ -196,7 +196,7 @@ pub fn Voyage.status(self, now: Moment) -> Status {
 }
 
 // What somebody should look into.
-pub type Flag = fuel_shortfall | overdue | departure_missing
+pub type Flag = fuel_shortfall | overdue | departure_missing | freight_unearned
 
 pub fn Voyage.has_flag(self, flag: Flag, now: Moment) -> Bool {
   claim if flag is :fuel_shortfall and @burned.all(part => part.fuel.is_paid_for()) {
@@ -208,6 +208,7 @@ pub fn Voyage.has_flag(self, flag: Flag, now: Moment) -> Bool {
     :overdue => @terms.arrival is none and @terms.expected_finish is some(finish) and finish < now
     :departure_missing => @terms.departure is none
       and (@terms.arrival is not none or @terms.expected_finish is not none)
+    :freight_unearned => @terms.departure is none and @terms.arrival is none and @terms.freight != 0
   }
 }
 
@@ -215,7 +216,10 @@ pub fn Voyage.has_flag(self, flag: Flag, now: Moment) -> Bool {
 // months.
 pub proof fn freight_is_earned_or_flagged(row: Voyage, events: [Event], now: Moment) {
   require terms_of(events) returns _ and row.terms == terms_of(events)
-  claim (any flag: Flag { row.has_flag(flag, now) })
+  claim row.has_flag(:freight_unearned, now)
+    == (events.all(event => event is not :departure(_) | :arrival(_))
+      and events.sum(event => charge_in(event)) != 0)
+  claim row.has_flag(:freight_unearned, now)
     or row.earned(row.terms.arrival else row.terms.expected_finish else now).revenue.units
       == events.sum(event => charge_in(event))
 }
