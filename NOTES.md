@@ -1,31 +1,9 @@
 # Notes
 
 ## Open questions about the spec
-SPEC.md is a short brief. These are the choices that the owner is likeliest to want changed.
-
-1. **What does fuel burned beyond recorded purchases cost?** The spec says only "never free". It is
-   charged at the price of the ship's latest earlier purchase, or at the ship's fallback price if
-   there is none. It is flagged, and doesn't stop a month from closing.
-2. **Can a later purchase cover an earlier shortfall?** No, since that fuel wasn't aboard. The flag
-   stays until a clerk posts the missing purchase with its real delivery time, or the burn is
-   corrected.
-3. **Is a new expected finish a correction?** Yes. A new estimate or the arrival changes the share of
-   the voyage that lay in closed months, and that difference is a correction traced to that fact.
-4. **Are there several currencies, fuel grades or legs?** No. All money is in one currency, each ship
-   has one stock of fuel, and a voyage has one departure and one arrival.
-5. **May one quota be shared by the whole fleet?** The one on unsettled voyages is, since a close enters
-   them all at once. While it's full, any fact that would add another is refused, and from that a ship
-   can tell whether its voyage has freight that's not yet booked. A voyage that has freight but never
-   sails keeps its place through every close.
-6. **Should late facts be rationed?** They aren't, and nor are amendments. One old burn can correct each
-   of its ship's later voyages, and corrections are kept for good. With 1,000 voyages, a faulty or stolen
-   ship's key can so add 5 MB a second, until it's revoked or memory is full and writes get 507. A limit
-   for each key would stop that, and would also slow the posting of a real backlog.
-7. **Should an old reference with a hidden character block the same one without it?** It doesn't, since
+1. **Should an old reference with a hidden character block the same one without it?** It doesn't, since
    nothing but case is guessed. If old books have only `INV-1` followed by U+200B, then `INV-1` is
    accepted and both count. A clerk prevents that by replacing the old fact with a clean reference.
-8. **Will a ship report fuel more often than daily?** Its 50,000 burns are for its whole life, so hourly
-   reports would be refused after 5.7 years.
 
 ## Rules that must always hold
 1. A closed month's figures never change.
@@ -37,11 +15,15 @@ SPEC.md is a short brief. These are the choices that the owner is likeliest to w
 6. No fact is lost, rewritten or counted twice. An invoice or a delivery note can't be posted to count
    twice just by typing it in another case or with a hidden character.
 7. Only a controller closes a month, and a ship speaks only for itself.
-8. A ship learns nothing of charges and purchases, except while the fleet's quota is full (question 5).
+8. A ship learns nothing of charges and purchases, except while the fleet's quota is full (see Quotas).
 9. Books that were saved earlier open with the same figures, in closed months and open ones.
 10. Freight that waits for a voyage to sail is always flagged.
 
 ## Other rules
+Scope
+- All money is in one currency, each ship has one stock of fuel, and a voyage has one departure and one
+  arrival.
+
 Months
 - Months run by Singapore time (UTC+8). The midnight that ends a month belongs to it.
 - The books are opened once. Whatever was earned or burned before their first month is a correction
@@ -55,6 +37,8 @@ Revenue
 - All of a voyage's freight is spread over the whole voyage, whenever it was charged. The running
   total is rounded to the nearest cent, with halves away from zero.
 - The estimate with the latest `at` counts, and an arrival overrides every estimate.
+- A new estimate or the arrival changes the share of the voyage that lay in closed months. That
+  difference is a correction, traced to that fact.
 - A voyage that's past its expected finish has earned all of its freight, and is flagged `overdue`.
 - A voyage with no departure earns nothing until it arrives, and then all of its freight at once.
   An estimate or a burn doesn't clear its flag `freight_unearned`, which comes after the other flags.
@@ -64,6 +48,10 @@ Fuel
 - A burn counts wholly in the month of its `at`, which may be before the departure or after the arrival.
 - A purchase at the same instant as a burn is aboard for it. Other ties go by voyage, or by the bytes
   of the reference as it was typed, so `B` comes before `a`.
+- Fuel burned beyond recorded purchases is charged at the price of the ship's latest earlier purchase,
+  or at the ship's fallback price if there is none.
+- A later purchase doesn't cover an earlier shortfall. The flag stays until a clerk posts the missing
+  purchase with its real delivery time, or the burn is corrected.
 - A ship's opening stock is posted as a purchase.
 
 Facts
@@ -73,6 +61,7 @@ Facts
 - Old books may hold twins such as `INV-1` and `inv-1`, and references that aren't printable ASCII. Each
   counts until it's withdrawn or replaced. A replacement is a new fact, so it can't keep such a
   reference, or one that a standing twin shares.
+- Late facts and amendments aren't rationed, since a real backlog has to get through.
 - `at` can't be before 2000, or more than five minutes ahead of the server's clock.
 - A charge is at most 1,000,000,000 either way. A purchase or a burn is 0.001 to 50,000 tonnes, and a
   price is 10 to 100,000 a tonne, so even one kilogram costs a cent.
@@ -85,6 +74,9 @@ Facts
 - An admin only manages keys, and can't read or post figures without one.
 
 Quotas, past which a write gets 409 `over_quota`
-- A ship has at most 10,000 voyages, 50,000 standing purchases and 50,000 standing burns.
+- A ship has at most 10,000 voyages, 50,000 standing purchases and 50,000 standing burns. Those are for
+  its whole life, which is ample for daily reports.
 - A voyage has at most 5,000 standing charges and 5,000 standing estimates.
-- At most 10,000 voyages have amounts that are waiting for a close.
+- At most 10,000 voyages have amounts that are waiting for a close. That's for the whole fleet. While
+  it's full, any fact that would add another is refused, and from that a ship can tell whether its voyage
+  has freight that's not yet booked. A voyage with unearned freight keeps its place through every close.

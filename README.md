@@ -34,6 +34,21 @@ It listens on `HOST` and `PORT` (127.0.0.1:8080), and keeps its data in the fold
     call $controller /months/2026-02/corrections   # revenue -10000.00, caused by the arrival
     call $controller /voyages/V1                   # both months, which add up to the totals
 
+### When writes get 507
+**A faulty or stolen key can fill the server's memory.** Late facts aren't rationed, one old burn can
+correct each of its ship's later voyages, and corrections are kept in memory for good. With 1,000
+voyages, one ship's key can add about 5 MB a second, so watch the server's memory. Once three quarters of
+`STET_MEMORY` is in use (by default, of the container's or the machine's memory), everyone's posts and
+withdrawals get 507. Nothing that was saved is lost, and reading and revoking still work.
+
+1. Find the key. A ship's facts are listed newest first at `GET /ships/:ship/facts`, with `posted_by`.
+2. Revoke it as an admin, with `DELETE /keys/:name`.
+3. Restart the server with more memory, as in `STET_MEMORY=8G`, so that the data takes under half of it.
+   A full disk gives 507 too, and the log says which it was.
+4. Issue a new key, and have its holder withdraw or replace the wrong facts. That mends the figures, but
+   frees no memory, since it adds more corrections.
+5. Post again whatever got 507, since it wasn't saved.
+
 ## Routes
 The *office* is any clerk, controller or analyst. A list takes `limit` (up to 500) and `cursor`, which
 is the `next` of the page before. A write may carry an `idempotency-key` header. An error is
@@ -156,7 +171,7 @@ amounts and flags below into a reply. The numbers are those of NOTES.md's rules.
   lists of facts have none.
 - Only tested, by running the server with and without a charge or a purchase: that nothing else which a
   ship is sent differs, such as a cursor, an id or the reply to its own post.
-- Not hidden: how long a reply takes, and a refusal at the fleet's quota (NOTES.md, question 5).
+- Not hidden: how long a reply takes, and a refusal at the fleet's quota (NOTES.md, Quotas).
 
 **9. Old books**
 - Only tested, on data that the earlier server saved: it opens with the same figures and takes new facts,
