@@ -75,6 +75,7 @@ fn correct_books(edit state: State, voyages: [Text], cause: Str) {
 }
 
 fn check_new(state: State, event: Event, now: Moment) {
+  // No invoice or delivery note gets past here while it already counts.
   claim if succeeds {
     every id: Text {
       if state.facts.row(id) is some(rival) and rival.stands() {

@@ -80,8 +80,15 @@ test "a new reference has only printable ASCII" {
   with_server(() => {
     clerk = set_up_line().clerk
     ids = charge_and_purchase("INV-1").map(event => post(clerk, event))
-    odd = ["INV-1\u{200B}", "INV-1\u{A0}", "INV\n1", "发票1", "INV\u{1F}1", "INV\u{7F}1"]
-    for reference in odd.map(it => "{it}") + ["", " INV-2", "INV-2 ", "X".repeat(81)] {
+    odd: List<Text> = [
+      "INV-1\u{200B}",
+      "INV-1\u{A0}",
+      "INV\n1",
+      "发票1",
+      "INV\u{1F}1",
+      "INV\u{7F}1",
+    ]
+    for reference in odd + ["", " INV-2", "INV-2 ", "X".repeat(81)] {
       for at, event in charge_and_purchase(reference) {
         expect is_bad_field(clerk.post("/facts", event), "reference")
         expect is_bad_field(replace(clerk, ids[at], event), "event.reference")

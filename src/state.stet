@@ -194,6 +194,7 @@ pub State is saved_state.Stored {
 
     tx.guard_rule("a new fact is no duplicate of one that stands", own_slot)
 
+    // Testing this would read every fact, so it's proved and never runs.
     if not tx.skips_proof {
       proved require counts_no_paper_twice(before, after)
     }
