@@ -49,6 +49,8 @@ pub fn withdraw(edit state: State, stamp: Stamp, id: Str, reason: Reason) -> Fac
 }
 
 fn record(edit state: State, stamp: Stamp, event: Event, amends: Amendment?) -> Fact {
+  claim if succeeds { keeps_rows_fresh(old state, state) }
+
   _ = books.of(state)
   ship = ship_of(state, event)
   fact = Fact { ship, event, posted_by: stamp.by, posted_at: stamp.now, amends }
@@ -64,7 +66,15 @@ fn record(edit state: State, stamp: Stamp, event: Event, amends: Amendment?) -> 
   // A replacement may be for another voyage or another ship, so both sides are worked out again.
   var changed = Set.of(refresh(edit state, fact))
   if amended is some(earlier) { changed.extend(refresh(edit state, earlier)) }
+  prove only_to_fresh(old state, state)
+  prove is_counted(state, fact)
+  prove if amended is some(earlier) { is_counted(state, earlier) }
+  prove every code: Text { kept_in(state, code) == kept_in(old state, code) }
+  prove identical(state.entries, (old state).entries)
   correct_books(edit state, changed.keys(), stamp.id)
+  prove only_to_fresh(old state, state)
+  prove is_counted(state, fact)
+  prove if amended is some(earlier) { is_counted(state, earlier) }
   fact
 }
 
