@@ -66,6 +66,8 @@ fn record(edit state: State, stamp: Stamp, event: Event, amends: Amendment?) -> 
   // A replacement may be for another voyage or another ship, so both sides are worked out again.
   var changed = Set.of(refresh(edit state, fact))
   if amended is some(earlier) { changed.extend(refresh(edit state, earlier)) }
+
+  // The rows are now fresh and nothing has been booked. Booking then leaves them fresh.
   prove only_to_fresh(old state, state)
   prove is_counted(state, fact)
   prove if amended is some(earlier) { is_counted(state, earlier) }
