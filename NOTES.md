@@ -1,13 +1,12 @@
 # Notes
 
 ## Open questions about the spec
-1. **Should an old reference with a hidden character block the same one without it?** It doesn't, since
-   nothing but case is guessed. If old books have only `INV-1` followed by U+200B, then `INV-1` is
-   accepted and both count. A clerk prevents that by replacing the old fact with a clean reference.
+None.
 
 ## Rules that must always hold
 1. A closed month's figures never change.
 2. A finished voyage's monthly amounts, with its corrections, add up to its actual totals to the cent.
+   That goes for `expenses` and `accrued` too.
 3. Fuel burned beyond recorded purchases is flagged, and is never priced as free.
 4. Fuel is priced from the oldest purchase aboard, and revenue by the share of the voyage's time that
    has passed.
@@ -15,9 +14,12 @@
 6. No fact is lost, rewritten or counted twice. An invoice or a delivery note can't be posted to count
    twice just by typing it in another case or with a hidden character.
 7. Only a controller closes a month, and a ship speaks only for itself.
-8. A ship learns nothing of charges and purchases, except while the fleet's quota is full (see Quotas).
+8. A ship learns nothing of charges, purchases, accruals and expenses, except while the fleet's quota is
+   full (see Quotas).
 9. Books that were saved earlier open with the same figures, in closed months and open ones.
 10. Freight that waits for a voyage to sail is always flagged.
+11. No cost counts twice. Over all months, an item costs the sum of its expenses, or its accrual if that's
+    larger and the item is awaited, in whatever order the facts came.
 
 ## Other rules
 Scope
@@ -54,17 +56,32 @@ Fuel
   purchase with its real delivery time, or the burn is corrected.
 - A ship's opening stock is posted as a purchase.
 
+Port and canal expenses
+- An expense counts wholly in the month of its `at`, whether or not the voyage has sailed or the item
+  has an accrual. An invoice and a credit that cancel out still count in their own months.
+- An item is awaited while it has a standing accrual and no standing final expense.
+- An awaited item's accrual counts in the month of its own `at`, for its amount less the item's standing
+  expenses of any date, and never below zero. So a net credit takes `accrued` above the accrual's amount.
+  Any other accrual counts for nothing.
+- A correction is a fact's net change to a voyage's closed months, so moving an expense from one closed
+  month to another makes none.
+- A voyage that has arrived is `finished` even if an item is awaited. As with a burn, it isn't while it has
+  an amount in a month that hasn't begun.
+
 Facts
 - A duplicate is refused with 409. That's a voyage's second departure or arrival, its second burn or
   estimate at one instant, its second charge with one reference, or a ship's second purchase with one
-  reference, in any case of A to Z. A fact that was replaced or withdrawn doesn't count.
+  reference, in any case of A to Z. So is a second accrual, or a second expense with one reference, for
+  one item of one voyage. A fact that was replaced or withdrawn doesn't count.
 - Old books may hold twins such as `INV-1` and `inv-1`, and references that aren't printable ASCII. Each
   counts until it's withdrawn or replaced. A replacement is a new fact, so it can't keep such a
   reference, or one that a standing twin shares.
+- An old reference with a hidden character doesn't block the same one without it, so both count.
 - Late facts and amendments aren't rationed, since a real backlog has to get through.
 - `at` can't be before 2000, or more than five minutes ahead of the server's clock.
-- A charge is at most 1,000,000,000 either way. A purchase or a burn is 0.001 to 50,000 tonnes, and a
-  price is 10 to 100,000 a tonne, so even one kilogram costs a cent.
+- A charge or an expense is at most 1,000,000,000 either way, and an accrual is 0.01 to 1,000,000,000.
+- A purchase or a burn is 0.001 to 50,000 tonnes, and a price is 10 to 100,000 a tonne, so even one
+  kilogram costs a cent.
 - Names are 1 to 40 capital letters, digits, `-` or `_`.
 - A ship's fallback price and a voyage's ship and route are fixed. To mend a voyage's, register another
   voyage and move the facts to it by replacing them.
@@ -76,7 +93,8 @@ Facts
 Quotas, past which a write gets 409 `over_quota`
 - A ship has at most 10,000 voyages, 50,000 standing purchases and 50,000 standing burns. Those are for
   its whole life, which is ample for daily reports.
-- A voyage has at most 5,000 standing charges and 5,000 standing estimates.
+- A voyage has at most 5,000 each of standing charges, estimates, accruals and expenses.
 - At most 10,000 voyages have amounts that are waiting for a close. That's for the whole fleet. While
   it's full, any fact that would add another is refused, and from that a ship can tell whether its voyage
-  has freight that's not yet booked. A voyage with unearned freight keeps its place through every close.
+  has freight or expenses that aren't yet booked. A voyage with unearned freight keeps its place through
+  every close, but an awaited item alone takes none.
