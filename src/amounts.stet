@@ -58,24 +58,44 @@ pub spec fn Fuel.units(self, measure: Measure) -> Int {
   }
 }
 
-// What the books record of a voyage.
-pub data Figures { revenue: Money = 0, fuel: Fuel = Fuel {} }
+// What the books record of a voyage. `accrued` is the part of `expenses` that comes from accruals.
+pub data Figures {
+  revenue: Money = 0,
+  fuel: Fuel = Fuel {},
+  expenses: Money = 0,
+  accrued: Money = 0,
+}
 
 pub fn Figures.plus(self, other: Figures) -> Figures {
-  Figures { revenue: @revenue + other.revenue, fuel: @fuel.plus(other.fuel) }
+  Figures {
+    revenue: @revenue + other.revenue,
+    fuel: @fuel.plus(other.fuel),
+    expenses: @expenses + other.expenses,
+    accrued: @accrued + other.accrued,
+  }
 }
 
 pub fn Figures.minus(self, other: Figures) -> Figures {
-  Figures { revenue: @revenue - other.revenue, fuel: @fuel.minus(other.fuel) }
+  Figures {
+    revenue: @revenue - other.revenue,
+    fuel: @fuel.minus(other.fuel),
+    expenses: @expenses - other.expenses,
+    accrued: @accrued - other.accrued,
+  }
 }
 
 pub fn Figures.is_zero(self) -> Bool { self == Figures {} }
 
-// Lets one claim speak of each of the five amounts.
-pub type Amount = revenue | fuel(Measure)
+// Lets one claim speak of each of the seven amounts.
+pub type Amount = revenue | fuel(Measure) | expenses | accrued
 
 pub spec fn Figures.units(self, amount: Amount) -> Int {
-  if amount is :fuel(measure) { @fuel.units(measure) } else { @revenue.units }
+  match amount {
+    :revenue => @revenue.units
+    :fuel(measure) => @fuel.units(measure)
+    :expenses => @expenses.units
+    :accrued => @accrued.units
+  }
 }
 
 pub proof fn same_figures(a: Figures, b: Figures) {
@@ -83,6 +103,7 @@ pub proof fn same_figures(a: Figures, b: Figures) {
   claim a == b
 
   prove a.units(:revenue) == b.units(:revenue)
+  prove a.units(:expenses) == b.units(:expenses) and a.units(:accrued) == b.units(:accrued)
   prove every measure: Measure { a.units(:fuel(measure)) == b.units(:fuel(measure)) }
 }
 

@@ -7,20 +7,30 @@
 // - V1 sailed from 10 to 20 January, and burned 10 tonnes. It was charged 1,000 three times: as
 //   `INV-1`, `inv-1`, and `INV-1` followed by U+200B.
 // - V2 never sailed. It was charged 25,000, and burned 15 tonnes in February.
+//
+// test/books_before_expenses is from the last server that had no accruals or expenses. V1 was to
+// sail from 22 January to 11 February 2026, for 1,000,000. It was charged 100,000 after January
+// closed.
 import server/scenarios { TestClient, kill, start }
 import ./scene { freight, holder, post, purchase, replace, withdraw }
 
 with scenarios
 
 const saved = embed "../test/old_books/"
+const before_expenses = embed "../test/books_before_expenses/"
 
 fn with_old_books(run: fn(TestClient)) {
   scene.with_server_on(saved, () => run(holder("DEV", "clerk")))
 }
 
+// Returns an old server's reply, with the two amounts that have been added since.
+fn old_reply(files: [(Str, [u8])], file: Str) -> List<u8> {
+  (_, reply) = files.first_where(((name, _)) => name == file) else panic("the reply was saved")
+  reply.trim().replace(`"profit":`, `"expenses":0.00,"accrued":0.00,"profit":`)
+}
+
 fn expect_old_reply(clerk: TestClient, path: Str, file: Str) {
-  (_, reply) = saved.first_where(((name, _)) => name == file) else panic("the reply was saved")
-  expect clerk.get(path).body.bytes == reply.trim()
+  expect clerk.get(path).body.bytes == old_reply(saved, file)
 }
 
 fn id_of(clerk: TestClient, reference: Str) -> Text {
@@ -93,5 +103,14 @@ test "an old twin can't be replaced under the reference that it shares" {
 test "freight that was already waiting for a voyage to sail is flagged" {
   with_old_books(clerk => {
     expect clerk.get("/voyages/V2").json_at("flags") == `["freight_unearned"]`
+  })
+}
+
+test "months and corrections from before there were expenses show them as zero" {
+  scene.with_server_on(before_expenses, () => {
+    clerk = holder("DEV", "clerk")
+    expect clerk.get("/months/2026-01").body.bytes == old_reply(before_expenses, "january.json")
+    expect clerk.get("/months/2026-02/corrections").body.bytes
+      == old_reply(before_expenses, "corrections.json")
   })
 }

@@ -144,6 +144,8 @@ pub State is saved_state.Stored {
       and entries_add_up(before, after, figures => figures.fuel.tonnes.units)
       and entries_add_up(before, after, figures => figures.fuel.short_cost.units)
       and entries_add_up(before, after, figures => figures.fuel.short_tonnes.units)
+      and entries_add_up(before, after, figures => figures.expenses.units)
+      and entries_add_up(before, after, figures => figures.accrued.units)
 
     kept_adds_up = tx.keeps_rule("a voyage's entries add up to what it has booked", adds_up)
     proved require kept_adds_up

@@ -29,6 +29,8 @@ pub fn fact(id: Str, row: Fact) -> FactView {
 pub data FiguresView is Json {
   revenue: Money,
   fuel_cost: Money,
+  expenses: Money,
+  accrued: Money,
   profit: Money,
   fuel_tonnes: Tonnes,
   short_tonnes: Tonnes,
@@ -37,13 +39,16 @@ pub data FiguresView is Json {
 
 pub fn figures(of: Figures) -> FiguresView {
   claim result.revenue == of.revenue and result.fuel_cost == of.fuel.cost
-  claim result.profit.units == result.revenue.units - result.fuel_cost.units
+  claim result.expenses == of.expenses and result.accrued == of.accrued
+  claim result.profit.units == result.revenue.units - result.fuel_cost.units - result.expenses.units
   claim result.short_tonnes == of.fuel.short_tonnes and result.short_cost == of.fuel.short_cost
 
   FiguresView {
     revenue: of.revenue,
     fuel_cost: of.fuel.cost,
-    profit: of.revenue - of.fuel.cost,
+    expenses: of.expenses,
+    accrued: of.accrued,
+    profit: of.revenue - of.fuel.cost - of.expenses,
     fuel_tonnes: of.fuel.tonnes,
     short_tonnes: of.fuel.short_tonnes,
     short_cost: of.fuel.short_cost,

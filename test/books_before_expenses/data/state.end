@@ -1,0 +1,2 @@
+
+2025943727 4159 16 2 2549
