@@ -71,9 +71,11 @@ fn enter(edit state: State, month: YearMonth, code: Str, cutoff: Moment, cause: 
   claim only_adds_to(month, old state, state)
 
   var row = state.voyages.get(code) else panic("the voyage is registered")
+  had_unbooked = row.has_unbooked_expenses
   figures = row.book(cutoff)
-  if figures.is_zero() { return }
+  if figures.is_zero() and row.has_unbooked_expenses == had_unbooked { return }
   state.voyages.put(code, row)
+  if figures.is_zero() { return }
   state.entries.insert((month, state.entries.size()), Entry { voyage: code, figures, cause })
 }
 

@@ -136,7 +136,7 @@ fn list_for_voyage(
   })
 }
 
-// Whether a ship is asking for a charge, a purchase or an id that doesn't exist, which it mustn't
+// Whether a ship is asking for a fact about money or an id that doesn't exist, which it mustn't
 // be able to tell apart.
 spec fn is_secret_or_unknown(state: State, caller_id: Str, id: Str) -> Bool {
   access.is_ship(state, caller_id)

@@ -11,6 +11,7 @@ pub type Event =
   | freight(Freight)
   | burn(Burn)
   | purchase(Purchase)
+  | expense(Expense)
 
 pub Event is Json { tag = :member("type") }
 
@@ -46,6 +47,17 @@ pub data Burn { voyage: Code, at: Instant, tonnes: Quantity }
 pub data Purchase { ship: Code, reference: Reference, at: Instant, tonnes: Quantity, cost: Money }
   where tonnes.units <= cost.units <= tonnes.units * 10_000, "must cost 10 to 100,000 a tonne"
 
+// An invoice or a credit for `item`, which is one call or service within the voyage. `at` is when
+// the service was given, and `final` says that no more invoices are expected for the item.
+pub data Expense {
+  voyage: Code,
+  item: Code,
+  reference: Reference,
+  at: Instant,
+  amount: Charge,
+  final: Bool,
+}
+
 // A new fact needs a slot in which no other stands, so one that's sent again isn't counted twice.
 pub type Slot = (Text, Text, Text)
 
@@ -57,6 +69,10 @@ pub fn Event.slot(self) -> Slot {
     :freight(freight) => ("freight", freight.voyage, freight.reference.lower_ascii())
     :burn(burn) => ("burn", burn.voyage, "{burn.at.micros()}")
     :purchase(purchase) => ("purchase", purchase.ship, purchase.reference.lower_ascii())
+
+    // An item has no space, so it can't run into the reference.
+    :expense(expense) =>
+      ("expense", expense.voyage, "{expense.item} {expense.reference.lower_ascii()}")
   }
 }
 
@@ -68,6 +84,7 @@ pub fn Event.voyage(self) -> Code? {
     :arrival(arrival) => arrival.voyage
     :freight(freight) => freight.voyage
     :burn(burn) => burn.voyage
+    :expense(expense) => expense.voyage
     :purchase(_) => none
   }
 }
@@ -76,6 +93,7 @@ pub fn Event.reference(self) -> Reference? {
   match self {
     :freight(freight) => freight.reference
     :purchase(purchase) => purchase.reference
+    :expense(expense) => expense.reference
     :departure(_) | :estimate(_) | :arrival(_) | :burn(_) => none
   }
 }
@@ -89,6 +107,7 @@ pub fn Event.at(self) -> Moment? {
     :freight(_) => none
     :burn(burn) => burn.at
     :purchase(purchase) => purchase.at
+    :expense(expense) => expense.at
   }
 }
 
@@ -115,8 +134,9 @@ pub data FactIndexes {
   voyage: store.Index<Text>,
 
   // The rest have only the facts that stand.
-  slot: store.Index<Slot>,   // not unique, since old books may have both INV-1 and inv-1
-  terms: store.Index<Text>,  // the facts that a voyage's Terms are made from
+  slot: store.Index<Slot>,      // not unique, since old books may have both INV-1 and inv-1
+  terms: store.Index<Text>,     // the facts that a voyage's Terms are made from
+  expenses: store.Index<Text>,  // a voyage's expenses
 
   // Each ship's purchases and burns, in the order that they're priced. Purchases go first in a tie,
   // and nothing depends on the order of posting.
@@ -136,6 +156,7 @@ pub FactIndexes is store.Indexes<Text, Fact> {
       :freight(freight) => @terms.add(freight.voyage)
       :purchase(purchase) => @fuel.add((fact.ship, purchase.at, 0, purchase.reference))
       :burn(burn) => @fuel.add((fact.ship, burn.at, 1, burn.voyage))
+      :expense(expense) => @expenses.add(expense.voyage)
     }
   }
 }
@@ -158,7 +179,14 @@ pub fn term_events(facts: Facts, voyage: Str) -> List<Event> {
 }
 
 spec fn sets_terms(fact: Fact, voyage: Str) -> Bool {
-  fact.stands() and fact.event.voyage() == some(voyage) and fact.event is not :burn(_)
+  fact.stands()
+    and fact.event.voyage() == some(voyage)
+    and fact.event is :departure(_) | :estimate(_) | :arrival(_) | :freight(_)
+}
+
+// Returns a voyage's standing expenses.
+pub fn expense_events(facts: Facts, voyage: Str) -> List<Event> {
+  facts.all_with_key(it => it.expenses, voyage).values().map(fact => fact.event)
 }
 
 // Returns a ship's standing purchases and burns with their ids, in the order that they're priced.

@@ -3,6 +3,7 @@
 import error
 import ./amounts { Figures }
 import ./books
+import ./expenses
 import ./facts { Amendment, Event, Fact, Facts, Reason }
 import ./fuel
 import ./names { Code }
@@ -125,7 +126,12 @@ fn refresh(edit state: State, fact: Fact) -> List<Text> {
 
   if fact.event is :burn(_) | :purchase(_) { return refresh_fuel(edit state, fact.ship) }
   code = fact.event.voyage() else panic("only a purchase has no voyage")
-  refresh_terms(edit state, code)
+  if fact.event is :expense(_) {
+    refresh_expenses(edit state, code)
+  } else {
+    refresh_terms(edit state, code)
+  }
+
   [code]
 }
 
@@ -167,6 +173,17 @@ fn refresh_terms(edit state: State, code: Str) {
   }
 
   if not state.voyages.update(code, row => { row.terms = terms }) {
+    panic("a fact's voyage is registered")
+  }
+}
+
+fn refresh_expenses(edit state: State, code: Str) {
+  events = facts.expense_events(state.facts, code)
+  invoices = events.count(event => event is :expense(_))
+  quotas.check(invoices <= quotas.expenses_per_voyage, "the voyage has too many expenses")
+
+  spent = expenses.by_month(events)
+  if not state.voyages.update(code, row => { row.spent = spent }) {
     panic("a fact's voyage is registered")
   }
 }

@@ -4,7 +4,7 @@
 import random
 import time { YearMonth }
 import ./amounts { Figures, Money, Tonnes }
-import ./facts { Arrival, Burn, Departure, Estimate, Freight, Purchase }
+import ./facts { Arrival, Burn, Departure, Estimate, Expense, Freight, Purchase }
 import ./reports
 import ./state { Closing, Ship }
 
@@ -23,6 +23,8 @@ data Sums {
   kilograms: Int = 0,
   short: Int = 0,
   short_cost: Int = 0,
+  expenses: Int = 0,
+  accrued: Int = 0,
 }
 
 fn Sums.plus(self, other: Sums) -> Sums { @minus(Sums {}.minus(other)) }
@@ -34,6 +36,8 @@ fn Sums.minus(self, other: Sums) -> Sums {
     kilograms: @kilograms - other.kilograms,
     short: @short - other.short,
     short_cost: @short_cost - other.short_cost,
+    expenses: @expenses - other.expenses,
+    accrued: @accrued - other.accrued,
   }
 }
 
@@ -45,6 +49,8 @@ fn sums_of(figures: Figures) -> Sums {
     kilograms: fuel.tonnes.units,
     short: fuel.short_tonnes.units,
     short_cost: fuel.short_cost.units,
+    expenses: figures.expenses.units,
+    accrued: figures.accrued.units,
   }
 }
 
@@ -140,6 +146,12 @@ fn model_earned(events: [Event], code: Str, ship: Str, cutoff: Moment) -> Sums {
     if burn.voyage == code and burn.at <= cutoff { sums = sums.plus(priced) }
   }
 
+  for event in events {
+    if event is :expense(bill) and bill.voyage == code and bill.at <= cutoff {
+      sums.expenses += bill.amount.units
+    }
+  }
+
   sums
 }
 
@@ -152,11 +164,13 @@ fn model_subject(event: Event) -> Text {
     :freight(charge) => "{charge.voyage} was charged {charge.reference.upper_ascii()}"
     :burn(burn) => "{burn.voyage} burned at {burn.at.micros()}"
     :purchase(bought) => "{bought.ship} bought {bought.reference.upper_ascii()}"
+    :expense(bill) => "{bill.voyage}'s {bill.item} was billed {bill.reference.upper_ascii()}"
   }
 }
 
 // Some differ only in case, and some just look alike. `[` and `{` are as far apart as `A` and `a`.
 const references: List<Text> = ["Az", "aZ", "az", "B-1", "b-1", "B1", "B 1", "c[", "c\{", "R"]
+const items: List<Text> = ["SIN", "SIN-2"]
 
 // A small world has whole days and a few kilograms, so that times often tie and purchases often run
 // out exactly. A wide one has any microsecond, and amounts up to the largest that are allowed.
@@ -197,12 +211,18 @@ fn any_event(edit rng: random.Rng, scale: Scale) -> Event {
 
   tonnes = Tonnes.units(kilograms)
   cost = Money.units(cents)
-  match rng.below(9) {
+  item = items[rng.below(items.size)]
+
+  // In a small world, invoices and credits often cancel out.
+  billed = Money.units(if scale is :small { rng.below(5) - 2 } else { charge })
+  final = rng.below(4) == 0
+  match rng.below(12) {
     0 => :departure(Departure { voyage: code, at, expected_finish })
     1 => :estimate(Estimate { voyage: code, at, expected_finish })
     2 => :arrival(Arrival { voyage: code, at })
     3 => :freight(Freight { voyage: code, reference, amount: Money.units(charge) })
     4 | 5 => :purchase(Purchase { ship, reference, at, tonnes, cost })
+    6..=8 => :expense(Expense { voyage: code, item, reference, at, amount: billed, final })
     else => :burn(Burn { voyage: code, at, tonnes })
   }
 }
@@ -453,7 +473,7 @@ test "the books agree with the model, whatever is posted and whenever months clo
 ) {
   set_time_limit(120s)
   var world = World(scale), rng = random.new(seed)
-  for step in 0..50 {
+  for step in 0..75 {
     if rng.below(12) == 0 and world.open_index < month_ends.size {
       world.close()
     } else {

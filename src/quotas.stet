@@ -1,10 +1,12 @@
 // Limits that keep each change to the store well inside its CPU time.
 import error
 
-// Each post reads all of a voyage's terms, or all of a ship's purchases and burns. No two types
-// share a quota, so that a ship can't use up a clerk's room, or learn how much of it is taken.
+// Each post reads all of a voyage's terms or expenses, or all of a ship's purchases and burns. No
+// two types share a quota, so that a ship can't use up a clerk's room, or learn how much of it is
+// taken.
 pub const estimates_per_voyage = 5_000
 pub const charges_per_voyage = 5_000
+pub const expenses_per_voyage = 5_000
 pub const burns_per_ship = 50_000  // over a century of daily reports
 pub const purchases_per_ship = 50_000
 

@@ -1,7 +1,7 @@
 // Each test fills the tables to one short of a quota directly, since posting that much is slow.
 import time { YearMonth }
 import ./books
-import ./facts { Arrival, Burn, Departure, Estimate, Event, Fact, Freight, Purchase }
+import ./facts { Arrival, Burn, Departure, Estimate, Event, Expense, Fact, Freight, Purchase }
 import ./journal { Stamp }
 import ./state { Ship, State }
 import ./voyage { Terms, Voyage }
@@ -38,8 +38,19 @@ fn purchase(number: Int) -> Event {
   })
 }
 
+fn expense(number: Int) -> Event {
+  :expense(Expense {
+    voyage: "V",
+    item: "SIN",
+    reference: "{number}",
+    at: now() - 24h * number,
+    amount: 1_000_000_000,
+    final: false,
+  })
+}
+
 fn one_of_each(number: Int) -> List<Event> {
-  [estimate(number), charge("V", number), burn(number), purchase(number)]
+  [estimate(number), charge("V", number), burn(number), purchase(number), expense(number)]
 }
 
 fn fill(edit state: State, count: Int, event: fn(Int) -> Event) {
@@ -70,6 +81,13 @@ test "a voyage's charges are limited, and the largest add up" {
   fill(edit state, charges_per_voyage, number => charge("V", number))
   expect_full_after(edit state, charge("V", 1), charge("V", 0))
   expect state.voyages.get("V")?.terms.freight == 4_999_000_000_000.00
+}
+
+test "a voyage's expenses are limited, and the largest add up" {
+  var state = one_voyage()
+  fill(edit state, expenses_per_voyage, expense)
+  expect_full_after(edit state, expense(1), expense(0))
+  expect state.voyages.get("V")?.actual().expenses == 4_999_000_000_000.00
 }
 
 test "a ship's burns are limited, and the largest add up" {
@@ -105,6 +123,7 @@ test "no type of fact uses up the room for another" {
   fill(edit state, charges_per_voyage, number => charge("V", number))
   fill(edit state, burns_per_ship, burn)
   fill(edit state, purchases_per_ship, purchase)
+  fill(edit state, expenses_per_voyage, expense)
 
   departure = Departure { voyage: "V", at: now() - 24h, expected_finish: now() }
   dates: List<Event> = [:departure(departure), :arrival(Arrival { voyage: "V", at: now() })]

@@ -43,7 +43,10 @@ pub fn as_of(current: Books, now: Moment) -> Moment {
 // The entries that closing the months `first` to `last` would make for a voyage, as one.
 fn pending(code: Str, row: Voyage, first: YearMonth, last: YearMonth, until: Moment) -> Entry? {
   figures = row.earned(min(months.end(last), until)).minus(row.earned(months.start(first)))
-  if figures.is_zero() { none } else { Entry { voyage: code, figures } }
+
+  // Expenses that cancel out over the months still get a line, as they will once those are closed.
+  has_expenses = row.spent.any(part => first <= part.month <= last)
+  if figures.is_zero() and not has_expenses { none } else { Entry { voyage: code, figures } }
 }
 
 // Returns a line for each voyage that has an amount in `month`, in order.

@@ -142,3 +142,22 @@ pub fn purchase(ship: Str, reference: Str, at: Str, tonnes: Tonnes, cost: Money)
     .put("cost", cost)
     .finish()
 }
+
+pub fn expense(
+  voyage: Str,
+  item: Str,
+  reference: Str,
+  at: Str,
+  amount: Money,
+  final: Bool = false,
+) -> Text {
+  json.object()
+    .put("type", "expense")
+    .put("voyage", voyage)
+    .put("item", item)
+    .put("reference", reference)
+    .put("at", moment(at))
+    .put("amount", amount)
+    .put("final", final)
+    .finish()
+}

@@ -167,7 +167,7 @@ pub State is saved_state.Stored {
     proved require kept_own_ship
 
     tx.guard_rule(
-      "a voyage's freight and tonnes are those of its standing facts",
+      "a voyage's freight, invoices and tonnes are those of its standing facts",
       facts_add_up(before, after),
     )
 
@@ -264,6 +264,7 @@ spec fn has_no_hidden_character(event: Event) -> Bool {
   match event {
     :freight(charge) => every byte in charge.reference.bytes { 32 <= byte <= 126 }
     :purchase(bought) => every byte in bought.reference.bytes { 32 <= byte <= 126 }
+    :expense(invoice) => every byte in invoice.reference.bytes { 32 <= byte <= 126 }
     else => true
   }
 }
@@ -274,6 +275,9 @@ pub spec fn are_one_paper(a: Event, b: Event) -> Bool {
       x.voyage == y.voyage and x.reference.lower_ascii() == y.reference.lower_ascii()
     (:purchase(x), :purchase(y)) =>
       x.ship == y.ship and x.reference.lower_ascii() == y.reference.lower_ascii()
+    (:expense(x), :expense(y)) => x.voyage == y.voyage
+      and x.item == y.item
+      and x.reference.lower_ascii() == y.reference.lower_ascii()
     else => false
   }
 }
@@ -298,12 +302,12 @@ fn is_booked_to_date(before: State, after: State) -> Bool {
   books = after.books else return true
   cutoff = months.start(books.open_month)
   edited_are = after.voyages.all_changes(before.voyages, (_, _, now) => {
-    now is some(voyage) and voyage.booked == voyage.earned(cutoff)
+    now is some(voyage) and voyage.is_booked_to(cutoff)
   })
 
   if before.books?.open_month == books.open_month { return edited_are }
   unsettled = after.voyages.all_by(it => it.unsettled).values()
-  edited_are and unsettled.all(voyage => voyage.booked == voyage.earned(cutoff))
+  edited_are and unsettled.all(voyage => voyage.is_booked_to(cutoff))
 }
 
 inline fn entries_add_up(before: State, after: State, amount: pure fn(Figures) -> Int) -> Bool {
@@ -336,7 +340,21 @@ fn facts_add_up(before: State, after: State) -> Bool {
     total: voyage => voyage.terms.freight.units,
   )
 
+  same_invoices = after.facts.totals_match(
+    before.facts,
+    key: fact => fact.event.voyage() else "",
+    amount: fact => if fact.stands() and fact.event is :expense(invoice) {
+      invoice.amount.units
+    } else {
+      0
+    },
+    totals: after.voyages,
+    totals_before: before.voyages,
+    total: voyage => voyage.spent.sum(part => part.expenses.units - part.accrued.units),
+  )
+
   same_freight
+    and same_invoices
     and after.facts.totals_match(
       before.facts,
       key: fact => fact.event.voyage() else "",

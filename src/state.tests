@@ -1,7 +1,7 @@
 // These tests break each rule in `State.rules` on purpose. The routes never do, so nothing else
 // would notice if a rule were weakened or removed.
 import ./books
-import ./facts { Arrival, Burn, Departure, Freight }
+import ./facts { Arrival, Burn, Departure, Expense, Freight }
 import ./journal { Stamp }
 import ./months
 
@@ -97,7 +97,8 @@ test "the books are opened with no month closed" {
 }
 
 test "an entry has to be matched by what its voyage has booked" {
-  entry = Entry { voyage: "V", figures: Figures { revenue: 0.01 } }
+  figures = each(Figures { revenue: 0.01 }, Figures { expenses: 0.01 }, Figures { accrued: 0.01 })
+  entry = Entry { voyage: "V", figures }
   expect broken_rule("CORA", state => state.entries.put((february, 9), entry)).contains("add up")
 }
 
@@ -123,6 +124,9 @@ test "a late fact and a close both have to bring the books up to date" {
   })
 
   expect skipped.contains("up to the last close")
+  expect broken_rule("CHEN", state => {
+    _ = state.voyages.update("V", row => { row.has_unbooked_expenses = true })
+  }).contains("up to the last close")
 }
 
 test "a correction has to name a new fact" {
@@ -142,10 +146,18 @@ test "a fact has to be filed under its voyage's ship" {
     .contains("filed under")
 }
 
-test "a charge or a burn that is posted or retired has to reach its voyage's row" {
+test "a charge, a burn or an expense that is posted or retired has to reach its voyage's row" {
   event = each<Event>(
     :freight(Freight { voyage: "V", reference: "G", amount: 0.01 }),
     :burn(Burn { voyage: "V", at: months.end(february), tonnes: 0.001 }),
+    :expense(Expense {
+      voyage: "V",
+      item: "SIN",
+      reference: "G",
+      at: months.end(february),
+      amount: 0.01,
+      final: false,
+    }),
   )
 
   expect broken_rule("CHEN", state => file(edit state, "S", event)).contains("standing facts")

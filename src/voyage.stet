@@ -1,6 +1,7 @@
 // What is known about one voyage.
 import time { YearMonth }
 import ./amounts { Figures, Fuel, Measure, Money }
+import ./expenses { MonthExpenses }
 import ./facts { Event }
 import ./months
 import ./names { Code }
@@ -43,7 +44,7 @@ pub fn terms_of(events: [Event]) -> Terms {
       :estimate(estimate) => estimates.push((estimate.at, 1, estimate.expected_finish))
       :arrival(arrival) => terms.arrival = arrival.at
       :freight(freight) => terms.freight += freight.amount
-      :burn(_) | :purchase(_) => {}
+      :burn(_) | :purchase(_) | :expense(_) => {}
     }
   }
 
@@ -98,14 +99,19 @@ fn Terms.revenue_by(self, cutoff: Moment) -> Money {
 
 pub data MonthFuel { month: YearMonth, fuel: Fuel }
 
-// `terms` and `burned` are worked out from the facts, and `burned` is in order of month.
+// `terms`, `burned` and `spent` are worked out from the facts, and `burned` is in order of month.
 // `booked` is the sum of the voyage's entries in the books.
 pub data Voyage {
   ship: Code,
   route: Code,
   terms: Terms = Terms {},
   burned: List<MonthFuel> = [],
+  spent: List<MonthExpenses> = [],
   booked: Figures = Figures {},
+
+  // Whether some of `spent` is in an open month. `booked` can't tell, since an invoice in one month
+  // and a credit in another may cancel out.
+  has_unbooked_expenses: Bool = false,
 }
 
 // The voyage's totals, by all that has been posted.
@@ -115,11 +121,16 @@ pub fn Voyage.actual(self) -> Figures {
     result.fuel.units(measure) == @burned.sum(part => part.fuel.units(measure))
   }
 
-  Figures { revenue: @terms.freight, fuel: total(@burned) }
+  Figures {
+    revenue: @terms.freight,
+    fuel: total(@burned),
+    expenses: @spent.sum(part => part.expenses),
+    accrued: @spent.sum(part => part.accrued),
+  }
 }
 
-// What the voyage has earned by `cutoff`, and what it burned up to the end of that month. A month's
-// amount is the difference between two of these.
+// What the voyage has earned by `cutoff`, and what it burned and spent up to the end of that month.
+// A month's amount is the difference between two of these.
 pub fn Voyage.earned(self, cutoff: Moment) -> Figures {
   claim if @is_over_by(cutoff) { result == @actual() }
   claim every measure: Measure {
@@ -138,17 +149,25 @@ pub fn Voyage.earned(self, cutoff: Moment) -> Figures {
   }
 
   last_month = months.containing(cutoff)
+  spent = @spent.filter(part => part.month <= last_month)
   Figures {
     revenue: @terms.revenue_by(cutoff),
     fuel: total(@burned.filter(part => part.month <= last_month)),
+    expenses: spent.sum(part => part.expenses),
+    accrued: spent.sum(part => part.accrued),
   }
+}
+
+fn Voyage.spends_after(self, cutoff: Moment) -> Bool {
+  @spent.any(part => part.month > months.containing(cutoff))
 }
 
 // Brings what's booked up to `cutoff`, and returns the amount to enter in the books for that.
 pub fn Voyage.book(edit self, cutoff: Moment) -> Figures {
   claim @booked == (old @booked).plus(result)
-  claim @booked == @earned(cutoff)
-  claim self == Voyage { ..old self, booked: @booked }
+  claim @booked == @earned(cutoff) and @has_unbooked_expenses == @spends_after(cutoff)
+  claim self
+    == Voyage { ..old self, booked: @booked, has_unbooked_expenses: @has_unbooked_expenses }
 
   // Whatever was booked before, a finished voyage ends at its actual totals.
   claim if @is_over_by(cutoff) { @booked == @actual() }
@@ -156,16 +175,21 @@ pub fn Voyage.book(edit self, cutoff: Moment) -> Figures {
   earned = @earned(cutoff)
   change = earned.minus(@booked)
   @booked = earned
+  @has_unbooked_expenses = @spends_after(cutoff)
   change
 }
 
+pub fn Voyage.is_booked_to(self, cutoff: Moment) -> Bool {
+  @booked == @earned(cutoff) and @has_unbooked_expenses == @spends_after(cutoff)
+}
+
 // A settled voyage has nothing to add to a later month, unless another fact is posted.
-pub fn Voyage.is_settled(self) -> Bool { @booked == @actual() }
+pub fn Voyage.is_settled(self) -> Bool { @booked == @actual() and not @has_unbooked_expenses }
 
 // So a close and the open months' reports lose nothing by skipping one. `State.rules` keeps each
 // voyage booked up to the last close, and `fuel` proves that all it burned is paid for.
 pub proof fn settled_adds_nothing(row: Voyage, last_close: Moment, later: Moment) {
-  require row.is_settled(), row.booked == row.earned(last_close), last_close <= later
+  require row.is_settled(), row.is_booked_to(last_close), last_close <= later
   require every part in row.burned { part.fuel.is_paid_for() }
   claim row.earned(later) == row.booked
 
@@ -181,11 +205,12 @@ pub proof fn settled_adds_nothing(row: Voyage, last_close: Moment, later: Moment
   }
 }
 
-// Fuel may still be burned in port after the arrival.
+// Fuel may still be burned in port after the arrival, and services given.
 pub fn Voyage.is_over_by(self, cutoff: Moment) -> Bool {
   @terms.arrival is some(arrival)
     and arrival <= cutoff
     and @burned.all(part => part.month <= months.containing(cutoff))
+    and not @spends_after(cutoff)
 }
 
 pub type Status = not_departed | in_progress | finished
