@@ -67,7 +67,10 @@ pub fn is_controller(state: State, caller_id: Str) -> Bool {
 // For `State.rules`. It doesn't call `may_post`, so that a mistake there breaks the rule.
 pub fn speaks_for(state: State, caller_id: Str, fact: Fact) -> Bool {
   (_, key) = key_of(state.keys, caller_id) else return false
-  if fact.event is :freight(_) | :purchase(_) | :expense(_) { return key.role is :clerk }
+  if fact.event is :freight(_) | :purchase(_) | :accrual(_) | :expense(_) {
+    return key.role is :clerk
+  }
+
   key.role is :ship and key.ship == fact.ship
 }
 
@@ -98,7 +101,7 @@ pub fn Holder.may_post(self, event: Event, ship: Str) -> Bool {
 
   match event {
     :departure(_) | :estimate(_) | :arrival(_) | :burn(_) => @role is :ship and @ship == some(ship)
-    :freight(_) | :purchase(_) | :expense(_) => @role is :clerk
+    :freight(_) | :purchase(_) | :accrual(_) | :expense(_) => @role is :clerk
   }
 }
 
@@ -109,7 +112,8 @@ pub fn Holder.permit_posting(self, event: Event, ship: Str) {
 // A ship sees what it has posted, so that it can amend it, and never sees money.
 pub fn Holder.may_see(self, fact: Fact) -> Bool {
   claim if result and @role is :ship {
-    @ship == some(fact.ship) and fact.event is not :freight(_) | :purchase(_) | :expense(_)
+    @ship == some(fact.ship)
+      and fact.event is not :freight(_) | :purchase(_) | :accrual(_) | :expense(_)
   }
 
   may(@role, :see_figures) or @may_post(fact.event, fact.ship)
@@ -129,4 +133,6 @@ pub spec fn is_ship(state: State, caller_id: Str) -> Bool {
   key_of(state.keys, caller_id) is some((_, key)) and key.role is :ship
 }
 
-pub spec fn is_money(event: Event) -> Bool { event is :freight(_) | :purchase(_) | :expense(_) }
+pub spec fn is_money(event: Event) -> Bool {
+  event is :freight(_) | :purchase(_) | :accrual(_) | :expense(_)
+}

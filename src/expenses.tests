@@ -1,5 +1,6 @@
+import tasks
 import server/scenarios { Reply, TestClient, wait }
-import ./scene { arrival, departure, expense, freight, holder, post, replace, withdraw }
+import ./scene { accrual, arrival, departure, expense, freight, holder, post, replace, withdraw }
 
 with scenarios
 
@@ -121,5 +122,118 @@ test "an expense needs every field, within its limits" {
     for event in bad { expect office.clerk.post("/facts", event).status() == 400 }
     early = office.clerk.post("/facts", expense("V1", "SIN", "DA-2", "2027-03-02T09:00:00Z", 100))
     expect early.status() == 422 and early.text_at("error") == "in_the_future"
+  })
+}
+
+test "an item has one accrual, within its limits" {
+  with_voyages(office => {
+    _ = post(office.clerk, accrual("V1", "SIN", "2026-01-21", 100))
+    _ = post(office.clerk, expense("V1", "SIN", "DA-1", "2026-01-21", 100))
+    again = office.clerk.post("/facts", accrual("V1", "SIN", "2026-01-25", 100))
+    expect again.status() == 409 and again.text_at("error") == "duplicate"
+
+    amounts: List<Money> = [0, -1, 1_000_000_000.01]
+    for amount in amounts {
+      expect office.clerk.post("/facts", accrual("V1", "RTM", "2026-01-21", amount)).status() == 400
+    }
+
+    expect office.clerk.post("/facts", accrual("V1", "sin", "2026-01-21", 100)).status() == 400
+    early = office.clerk.post("/facts", accrual("V1", "RTM", "2027-03-02T09:00:00Z", 100))
+    expect early.status() == 422 and early.text_at("error") == "in_the_future"
+  })
+}
+
+test "a month closes on the estimate, and the final invoice corrects it while it stands" {
+  with_voyages(office => {
+    _ = post(office.clerk, accrual("V1", "SUEZ", "2026-01-28", 300_000))
+    office.close("2026-01")
+    january = office.analyst.get("/months/2026-01")
+    for line in ["voyages.0", "routes.0", "fleet"] {
+      expect january.json_at("{line}.total.revenue") == "500000.00"
+      expect costs(january, "{line}.total") == "300000.00 300000.00 200000.00"
+    }
+
+    invoice = post(office.clerk, expense("V1", "SUEZ", "DA-1", "2026-01-28", 320_000, final: true))
+    expect office.analyst.get("/months/2026-01").body == january.body
+    withdrawal = withdraw(office.clerk, invoice).text_at("id")
+    expect office.analyst.get("/months/2026-01").body == january.body
+    expect office.corrections("2026-02") == [
+      ("V1", "20000.00 -300000.00 -20000.00", invoice),
+      ("V1", "-20000.00 300000.00 20000.00", withdrawal),
+    ]
+  })
+}
+
+test "invoices take over from the estimate in parts, and a credit gives some back" {
+  with_voyages(office => {
+    _ = post(office.clerk, accrual("V1", "SIN", "2026-01-21", 50_000))
+    office.close("2026-01")
+    amounts: List<Money> = [20_000, 35_000, -10_000, 1000]
+    for at, amount in amounts {
+      _ = post(office.clerk, expense("V1", "SIN", "DA-{at}", "2026-01-21", amount, final: at == 3))
+    }
+
+    expect office.corrections("2026-02").map(correction => correction.1) == [
+      "0.00 -20000.00 0.00",
+      "5000.00 -30000.00 -5000.00",
+      "-5000.00 5000.00 5000.00",
+      "-4000.00 -5000.00 4000.00",
+    ]
+
+    expect costs(office.analyst.get("/voyages/V1"), "actual") == "46000.00 0.00 954000.00"
+  })
+}
+
+test "an invoice in a later month takes the accrual out of the closed one" {
+  with_voyages(office => {
+    _ = post(office.clerk, accrual("V1", "SUEZ", "2026-02-01", 300_000))
+    office.close("2026-01")
+    _ = post(office.clerk, expense("V1", "SUEZ", "DA-1", "2026-02-02", 280_000, final: true))
+    _ = post(office.ship, arrival("V1", "2026-02-11"))
+
+    february = office.analyst.get("/months/2026-02")
+    expect costs(february, "voyages.0.own") == "280000.00 0.00 220000.00"
+    expect costs(february, "voyages.0.corrections") == "-300000.00 -300000.00 300000.00"
+    report = office.analyst.get("/voyages/V1")
+    expect [0, 1].map(at => report.json_at("months.{at}.total.profit"))
+      == ["200000.00", "520000.00"]
+    for path in ["to_date", "actual"] { expect costs(report, path) == "280000.00 0.00 720000.00" }
+  })
+}
+
+test "moving a final invoice to another voyage brings back the accrual that it had ended" {
+  with_voyages(office => {
+    invoice = expense("V2", "SIN", "DA-1", "2025-12-15", 8000, final: true)
+    id = post(office.clerk, invoice)
+    _ = post(office.clerk, accrual("V2", "SIN", "2025-12-15", 9000))
+    _ = post(office.clerk, accrual("V1", "SIN", "2026-01-21", 9000))
+    expect office.corrections("2026-01") == [("V2", "8000.00 0.00 -8000.00", id)]
+    expect costs(office.analyst.get("/months/2026-01"), "fleet.total")
+      == "17000.00 9000.00 483000.00"
+    expect office.analyst.get("/voyages/V2").json_at("flags") == "[]"
+
+    office.close("2026-01")
+    moved = replace(office.clerk, id, invoice.replace("V2", "V1")).text_at("id")
+    expect office.corrections("2026-02")
+      == [("V1", "-1000.00 -9000.00 1000.00", moved), ("V2", "1000.00 9000.00 -1000.00", moved)]
+  })
+}
+
+test "an item costs the same however its facts race each other and a close" {
+  with_voyages(office => {
+    events = [
+      accrual("V1", "SIN", "2026-01-21", 500),
+      accrual("V1", "SIN", "2026-02-21", 500),
+      expense("V1", "SIN", "DA-1", "2026-01-21", 200),
+      expense("V1", "SIN", "da-1", "2026-02-21", 200),
+    ]
+
+    replies = simulate(only: [], () => tasks.map_index(5, at => match events.get(at) {
+      some(event) => office.clerk.post("/facts", event)
+      none => office.controller.post("/months/2026-01/close", "")
+    }))
+
+    expect replies.map(reply => reply.status()).sorted() == [200, 201, 201, 409, 409]
+    expect costs(office.analyst.get("/voyages/V1"), "to_date") == "500.00 300.00 999500.00"
   })
 }

@@ -11,6 +11,7 @@ pub type Event =
   | freight(Freight)
   | burn(Burn)
   | purchase(Purchase)
+  | accrual(Accrual)
   | expense(Expense)
 
 pub Event is Json { tag = :member("type") }
@@ -26,6 +27,8 @@ pub type Reference = Text
 
 // A negative charge is a credit note.
 pub type Charge = Money where -1_000_000_000 <= it <= 1_000_000_000
+
+pub type AccrualAmount = Money where 0.01 <= it <= 1_000_000_000
 
 // The largest ships carry about 16,000 tonnes.
 pub type Quantity = Tonnes where 0.001 <= it <= 50_000
@@ -58,6 +61,9 @@ pub data Expense {
   final: Bool,
 }
 
+// The estimate for an item, which stands in for its invoices until they have come.
+pub data Accrual { voyage: Code, item: Code, at: Instant, amount: AccrualAmount }
+
 // A new fact needs a slot in which no other stands, so one that's sent again isn't counted twice.
 pub type Slot = (Text, Text, Text)
 
@@ -69,6 +75,7 @@ pub fn Event.slot(self) -> Slot {
     :freight(freight) => ("freight", freight.voyage, freight.reference.lower_ascii())
     :burn(burn) => ("burn", burn.voyage, "{burn.at.micros()}")
     :purchase(purchase) => ("purchase", purchase.ship, purchase.reference.lower_ascii())
+    :accrual(accrual) => ("accrual", accrual.voyage, accrual.item)
 
     // An item has no space, so it can't run into the reference.
     :expense(expense) =>
@@ -84,6 +91,7 @@ pub fn Event.voyage(self) -> Code? {
     :arrival(arrival) => arrival.voyage
     :freight(freight) => freight.voyage
     :burn(burn) => burn.voyage
+    :accrual(accrual) => accrual.voyage
     :expense(expense) => expense.voyage
     :purchase(_) => none
   }
@@ -94,7 +102,7 @@ pub fn Event.reference(self) -> Reference? {
     :freight(freight) => freight.reference
     :purchase(purchase) => purchase.reference
     :expense(expense) => expense.reference
-    :departure(_) | :estimate(_) | :arrival(_) | :burn(_) => none
+    :departure(_) | :estimate(_) | :arrival(_) | :burn(_) | :accrual(_) => none
   }
 }
 
@@ -107,6 +115,7 @@ pub fn Event.at(self) -> Moment? {
     :freight(_) => none
     :burn(burn) => burn.at
     :purchase(purchase) => purchase.at
+    :accrual(accrual) => accrual.at
     :expense(expense) => expense.at
   }
 }
@@ -136,7 +145,7 @@ pub data FactIndexes {
   // The rest have only the facts that stand.
   slot: store.Index<Slot>,      // not unique, since old books may have both INV-1 and inv-1
   terms: store.Index<Text>,     // the facts that a voyage's Terms are made from
-  expenses: store.Index<Text>,  // a voyage's expenses
+  expenses: store.Index<Text>,  // a voyage's accruals and expenses
 
   // Each ship's purchases and burns, in the order that they're priced. Purchases go first in a tie,
   // and nothing depends on the order of posting.
@@ -156,6 +165,7 @@ pub FactIndexes is store.Indexes<Text, Fact> {
       :freight(freight) => @terms.add(freight.voyage)
       :purchase(purchase) => @fuel.add((fact.ship, purchase.at, 0, purchase.reference))
       :burn(burn) => @fuel.add((fact.ship, burn.at, 1, burn.voyage))
+      :accrual(accrual) => @expenses.add(accrual.voyage)
       :expense(expense) => @expenses.add(expense.voyage)
     }
   }
@@ -184,7 +194,7 @@ spec fn sets_terms(fact: Fact, voyage: Str) -> Bool {
     and fact.event is :departure(_) | :estimate(_) | :arrival(_) | :freight(_)
 }
 
-// Returns a voyage's standing expenses.
+// Returns a voyage's standing accruals and expenses.
 pub fn expense_events(facts: Facts, voyage: Str) -> List<Event> {
   facts.all_with_key(it => it.expenses, voyage).values().map(fact => fact.event)
 }

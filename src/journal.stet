@@ -126,7 +126,7 @@ fn refresh(edit state: State, fact: Fact) -> List<Text> {
 
   if fact.event is :burn(_) | :purchase(_) { return refresh_fuel(edit state, fact.ship) }
   code = fact.event.voyage() else panic("only a purchase has no voyage")
-  if fact.event is :expense(_) {
+  if fact.event is :accrual(_) | :expense(_) {
     refresh_expenses(edit state, code)
   } else {
     refresh_terms(edit state, code)
@@ -179,6 +179,8 @@ fn refresh_terms(edit state: State, code: Str) {
 
 fn refresh_expenses(edit state: State, code: Str) {
   events = facts.expense_events(state.facts, code)
+  accruals = events.count(event => event is :accrual(_))
+  quotas.check(accruals <= quotas.accruals_per_voyage, "the voyage has too many accruals")
   invoices = events.count(event => event is :expense(_))
   quotas.check(invoices <= quotas.expenses_per_voyage, "the voyage has too many expenses")
 

@@ -4,7 +4,7 @@
 import random
 import time { YearMonth }
 import ./amounts { Figures, Money, Tonnes }
-import ./facts { Arrival, Burn, Departure, Estimate, Expense, Freight, Purchase }
+import ./facts { Accrual, Arrival, Burn, Departure, Estimate, Expense, Freight, Purchase }
 import ./reports
 import ./state { Closing, Ship }
 
@@ -140,6 +140,11 @@ fn model_fuel(events: [Event], ship: Str) -> ModelFuel {
   ModelFuel { purchases, burns: priced, used }
 }
 
+fn model_bills(events: [Event], guess: Accrual) -> List<Expense> {
+  bills = events.filter_map(event => if event is :expense(bill) { some(bill) } else { none })
+  bills.filter(bill => bill.voyage == guess.voyage and bill.item == guess.item)
+}
+
 fn model_earned(events: [Event], code: Str, ship: Str, cutoff: Moment) -> Sums {
   var sums = Sums { revenue: model_revenue(events, code, cutoff) }
   for (burn, priced) in model_fuel(events, ship).burns {
@@ -149,6 +154,13 @@ fn model_earned(events: [Event], code: Str, ship: Str, cutoff: Moment) -> Sums {
   for event in events {
     if event is :expense(bill) and bill.voyage == code and bill.at <= cutoff {
       sums.expenses += bill.amount.units
+    }
+
+    if event is :accrual(guess) and guess.voyage == code and guess.at <= cutoff {
+      bills = model_bills(events, guess)
+      if bills.any(bill => bill.final) { continue }
+      left = max(guess.amount.units - bills.sum(bill => bill.amount.units), 0)
+      sums = sums.plus(Sums { expenses: left, accrued: left })
     }
   }
 
@@ -164,6 +176,7 @@ fn model_subject(event: Event) -> Text {
     :freight(charge) => "{charge.voyage} was charged {charge.reference.upper_ascii()}"
     :burn(burn) => "{burn.voyage} burned at {burn.at.micros()}"
     :purchase(bought) => "{bought.ship} bought {bought.reference.upper_ascii()}"
+    :accrual(guess) => "{guess.voyage}'s {guess.item} was accrued"
     :expense(bill) => "{bill.voyage}'s {bill.item} was billed {bill.reference.upper_ascii()}"
   }
 }
@@ -216,13 +229,15 @@ fn any_event(edit rng: random.Rng, scale: Scale) -> Event {
   // In a small world, invoices and credits often cancel out.
   billed = Money.units(if scale is :small { rng.below(5) - 2 } else { charge })
   final = rng.below(4) == 0
-  match rng.below(12) {
+  guessed = Money.units(max(billed.units.abs(), 1))
+  match rng.below(14) {
     0 => :departure(Departure { voyage: code, at, expected_finish })
     1 => :estimate(Estimate { voyage: code, at, expected_finish })
     2 => :arrival(Arrival { voyage: code, at })
     3 => :freight(Freight { voyage: code, reference, amount: Money.units(charge) })
     4 | 5 => :purchase(Purchase { ship, reference, at, tonnes, cost })
     6..=8 => :expense(Expense { voyage: code, item, reference, at, amount: billed, final })
+    9 | 10 => :accrual(Accrual { voyage: code, item, at, amount: guessed })
     else => :burn(Burn { voyage: code, at, tonnes })
   }
 }
@@ -473,7 +488,7 @@ test "the books agree with the model, whatever is posted and whenever months clo
 ) {
   set_time_limit(120s)
   var world = World(scale), rng = random.new(seed)
-  for step in 0..75 {
+  for step in 0..80 {
     if rng.below(12) == 0 and world.open_index < month_ends.size {
       world.close()
     } else {

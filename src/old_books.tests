@@ -112,5 +112,15 @@ test "months and corrections from before there were expenses show them as zero" 
     expect clerk.get("/months/2026-01").body.bytes == old_reply(before_expenses, "january.json")
     expect clerk.get("/months/2026-02/corrections").body.bytes
       == old_reply(before_expenses, "corrections.json")
+
+    _ = post(clerk, scene.accrual("V1", "SUEZ", "2026-01-28", 300_000))
+    kill()
+    start([])
+    expect corrections(clerk, "profit") == ["50000.00", "-300000.00"]
+    for amount in ["expenses", "accrued"] {
+      expect corrections(clerk, amount) == ["0.00", "300000.00"]
+    }
+
+    expect clerk.get("/months/2026-01").body.bytes == old_reply(before_expenses, "january.json")
   })
 }

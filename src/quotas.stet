@@ -6,6 +6,7 @@ import error
 // taken.
 pub const estimates_per_voyage = 5_000
 pub const charges_per_voyage = 5_000
+pub const accruals_per_voyage = 5_000
 pub const expenses_per_voyage = 5_000
 pub const burns_per_ship = 50_000  // over a century of daily reports
 pub const purchases_per_ship = 50_000

@@ -1,7 +1,9 @@
 // Each test fills the tables to one short of a quota directly, since posting that much is slow.
 import time { YearMonth }
 import ./books
-import ./facts { Arrival, Burn, Departure, Estimate, Event, Expense, Fact, Freight, Purchase }
+import ./facts {
+  Accrual, Arrival, Burn, Departure, Estimate, Event, Expense, Fact, Freight, Purchase,
+}
 import ./journal { Stamp }
 import ./state { Ship, State }
 import ./voyage { Terms, Voyage }
@@ -38,6 +40,15 @@ fn purchase(number: Int) -> Event {
   })
 }
 
+fn accrual(number: Int) -> Event {
+  :accrual(Accrual {
+    voyage: "V",
+    item: "{number}",
+    at: now() - 24h * number,
+    amount: 1_000_000_000,
+  })
+}
+
 fn expense(number: Int) -> Event {
   :expense(Expense {
     voyage: "V",
@@ -50,7 +61,14 @@ fn expense(number: Int) -> Event {
 }
 
 fn one_of_each(number: Int) -> List<Event> {
-  [estimate(number), charge("V", number), burn(number), purchase(number), expense(number)]
+  [
+    estimate(number),
+    charge("V", number),
+    burn(number),
+    purchase(number),
+    accrual(number),
+    expense(number),
+  ]
 }
 
 fn fill(edit state: State, count: Int, event: fn(Int) -> Event) {
@@ -81,6 +99,13 @@ test "a voyage's charges are limited, and the largest add up" {
   fill(edit state, charges_per_voyage, number => charge("V", number))
   expect_full_after(edit state, charge("V", 1), charge("V", 0))
   expect state.voyages.get("V")?.terms.freight == 4_999_000_000_000.00
+}
+
+test "a voyage's accruals are limited, and the largest add up" {
+  var state = one_voyage()
+  fill(edit state, accruals_per_voyage, accrual)
+  expect_full_after(edit state, accrual(1), accrual(0))
+  expect state.voyages.get("V")?.actual().accrued == 4_999_000_000_000.00
 }
 
 test "a voyage's expenses are limited, and the largest add up" {
@@ -123,6 +148,7 @@ test "no type of fact uses up the room for another" {
   fill(edit state, charges_per_voyage, number => charge("V", number))
   fill(edit state, burns_per_ship, burn)
   fill(edit state, purchases_per_ship, purchase)
+  fill(edit state, accruals_per_voyage, accrual)
   fill(edit state, expenses_per_voyage, expense)
 
   departure = Departure { voyage: "V", at: now() - 24h, expected_finish: now() }

@@ -143,6 +143,16 @@ pub fn purchase(ship: Str, reference: Str, at: Str, tonnes: Tonnes, cost: Money)
     .finish()
 }
 
+pub fn accrual(voyage: Str, item: Str, at: Str, amount: Money) -> Text {
+  json.object()
+    .put("type", "accrual")
+    .put("voyage", voyage)
+    .put("item", item)
+    .put("at", moment(at))
+    .put("amount", amount)
+    .finish()
+}
+
 pub fn expense(
   voyage: Str,
   item: Str,

@@ -44,7 +44,7 @@ pub fn terms_of(events: [Event]) -> Terms {
       :estimate(estimate) => estimates.push((estimate.at, 1, estimate.expected_finish))
       :arrival(arrival) => terms.arrival = arrival.at
       :freight(freight) => terms.freight += freight.amount
-      :burn(_) | :purchase(_) | :expense(_) => {}
+      :burn(_) | :purchase(_) | :accrual(_) | :expense(_) => {}
     }
   }
 
