@@ -237,3 +237,26 @@ test "an item costs the same however its facts race each other and a close" {
     expect costs(office.analyst.get("/voyages/V1"), "to_date") == "500.00 300.00 999500.00"
   })
 }
+
+test "only a clerk posts accruals and expenses, and a ship sees neither" {
+  with_voyages(office => {
+    events = [
+      accrual("V1", "SIN", "2026-01-21", 100),
+      expense("V1", "SIN", "DA-1", "2026-01-21", 100),
+    ]
+    for event in events {
+      id = post(office.clerk, event)
+      for client in [office.ship, office.analyst, office.controller] {
+        expect client.post("/facts", event).status() == 403
+      }
+
+      expect office.ship.get("/facts/{id}").status() == 404
+      expect replace(office.ship, id, event).status() == 404
+      expect withdraw(office.ship, id).status() == 404
+      for list in ["/ships/A/facts", "/voyages/V1/facts"] {
+        expect office.ship.get(list).int_at("items.size") == 1  // its departure
+        expect office.analyst.get(list).text_at("items.0.id") == id
+      }
+    }
+  })
+}

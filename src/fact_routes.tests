@@ -136,9 +136,14 @@ test "the office sees every fact, and a ship sees only its own reports" {
 
 // The ship has reports on both sides of the secret, so a list, a cursor or an id could give it
 // away.
-test "a ship can't tell that a charge or a purchase was posted" {
+test "a ship can't tell that a fact about money was posted" {
   set_time_limit(5m)
-  secret = each(freight("V1", "F1", 100), purchase("MERLION", "B1", "2027-01-20", 100, 50_000))
+  secret = each(
+    freight("V1", "F1", 100),
+    purchase("MERLION", "B1", "2027-01-20", 100, 50_000),
+    scene.accrual("V1", "SIN", "2027-01-21", 100),
+    scene.expense("V1", "SIN", "DA-1", "2027-01-21", 100),
+  )
   two_worlds.run(with_server, worlds => {
     line = set_up_line()
     _ = scene.post(line.merlion, departure("V1", "2027-01-22", "2027-02-11"))

@@ -131,9 +131,11 @@ fn set_up_people(name: Str) -> Customer {
   _ = post(clerk, purchase("S-{code}", "B1", "2026-11-20", 2, 1000))
   _ = post(ship, scene.estimate(voyage, "2026-12-05", "2027-02-01"))
   charge = post(clerk, freight(voyage, "F1", 100))
+  _ = post(clerk, scene.accrual(voyage, "SUEZ", "2026-11-28", 300))
   month = controller.get("/books").text_at("open_month")
   _ = controller.post("/months/{month}/close", "")
   _ = scene.replace(clerk, charge, freight(voyage, "F1", 120))
+  _ = post(clerk, scene.expense(voyage, "SUEZ", "DA-1", "2027-01-05", 200))
   _ = scene.withdraw(ship, post(ship, burn(voyage, "2026-11-24", 1)))
   _ = post(ship, burn(voyage, "2026-11-25", 3))
 
