@@ -28,6 +28,8 @@ fn Office.close(self, month: Str) {
   expect @controller.post("/months/{month}/close", "").status() == 200
 }
 
+fn Office.flags(self, voyage: Str) -> Text { @analyst.get("/voyages/{voyage}").json_at("flags") }
+
 // Returns the expenses, the accrued part and the profit at `path`.
 fn costs(reply: Reply, path: Str) -> Text {
   ["expenses", "accrued", "profit"].map(name => reply.json_at("{path}.{name}")).join(" ")
@@ -210,7 +212,7 @@ test "moving a final invoice to another voyage brings back the accrual that it h
     expect office.corrections("2026-01") == [("V2", "8000.00 0.00 -8000.00", id)]
     expect costs(office.analyst.get("/months/2026-01"), "fleet.total")
       == "17000.00 9000.00 483000.00"
-    expect office.analyst.get("/voyages/V2").json_at("flags") == "[]"
+    expect office.flags("V2") == "[]"
 
     office.close("2026-01")
     moved = replace(office.clerk, id, invoice.replace("V2", "V1")).text_at("id")
@@ -258,5 +260,41 @@ test "only a clerk posts accruals and expenses, and a ship sees neither" {
         expect office.analyst.get(list).text_at("items.0.id") == id
       }
     }
+  })
+}
+
+// Returns the id of the accrual for SUEZ.
+fn Office.post_three_items(self) -> Text {
+  suez = post(@clerk, accrual("V1", "SUEZ", "2026-01-21", 300_000))
+  _ = post(@clerk, accrual("V1", "SIN", "2026-01-21", 50_000))
+  _ = post(@clerk, expense("V1", "SIN", "DA-1", "2026-01-21", 60_000))
+  _ = post(@clerk, expense("V2", "AGENT", "DA-1", "2026-01-21", 700))
+  suez
+}
+
+test "a voyage that has arrived is flagged while any item is awaited" {
+  with_voyages(office => {
+    suez = office.post_three_items()
+    expect office.flags("V1") == `["overdue"]`
+    _ = post(office.ship, arrival("V1", "2026-02-11"))
+    expect office.flags("V1") == `["invoice_awaited"]`
+    found = office.analyst.get("/voyages?flag=invoice_awaited")
+    expect found.int_at("items.size") == 1 and found.text_at("items.0.voyage") == "V1"
+    expect found.text_at("items.0.status") == "finished"
+    office.close("2026-01")
+
+    _ = post(office.clerk, expense("V1", "SIN", "DA-2", "2026-01-21", 0, final: true))
+    expect office.flags("V1") == `["invoice_awaited"]`
+    expect withdraw(office.clerk, suez).status() == 201
+    expect office.flags("V1") == "[]"
+  })
+}
+
+test "an item with nothing left accrued is still awaited, and its flag comes last" {
+  with_voyages(office => {
+    _ = post(office.clerk, accrual("V2", "SIN", "2026-01-21", 100))
+    _ = post(office.clerk, expense("V2", "SIN", "DA-1", "2026-01-21", 100))
+    _ = post(office.ship, arrival("V2", "2026-02-11"))
+    expect office.flags("V2") == `["departure_missing","invoice_awaited"]`
   })
 }

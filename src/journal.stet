@@ -184,10 +184,10 @@ fn refresh_expenses(edit state: State, code: Str) {
   invoices = events.count(event => event is :expense(_))
   quotas.check(invoices <= quotas.expenses_per_voyage, "the voyage has too many expenses")
 
-  spent = expenses.by_month(events)
-  if not state.voyages.update(code, row => { row.spent = spent }) {
-    panic("a fact's voyage is registered")
-  }
+  items = expenses.by_item(events)
+  has_awaited_item = items.any((_, item) => item.is_awaited())
+  row = state.voyages.get(code) else panic("a fact's voyage is registered")
+  state.voyages.put(code, Voyage { ..row, spent: expenses.by_month(events), has_awaited_item })
 }
 
 // What no fact changes in a voyage's row, until its correction is entered.

@@ -434,6 +434,12 @@ fn World.check_flags(self) {
       == (start is none and (arrived else expected) is not none)
     expect row.has_flag(:freight_unearned, now())
       == (start is none and arrived is none and model_freight(events, code) != 0)
+    awaits = events.any(
+      event => event is :accrual(guess)
+        and guess.voyage == code
+        and not model_bills(events, guess).any(bill => bill.final)
+    )
+    expect row.has_flag(:invoice_awaited, now()) == (awaits and arrived is not none)
     if expected is some(finish) {
       expect not row.has_flag(:overdue, finish)
       expect row.has_flag(:overdue, finish + 1us) == (arrived is none)

@@ -99,14 +99,15 @@ fn Terms.revenue_by(self, cutoff: Moment) -> Money {
 
 pub data MonthFuel { month: YearMonth, fuel: Fuel }
 
-// `terms`, `burned` and `spent` are worked out from the facts, and `burned` is in order of month.
-// `booked` is the sum of the voyage's entries in the books.
+// `terms`, `burned`, `spent` and `has_awaited_item` are worked out from the facts, and `burned` is
+// in order of month. `booked` is the sum of the voyage's entries in the books.
 pub data Voyage {
   ship: Code,
   route: Code,
   terms: Terms = Terms {},
   burned: List<MonthFuel> = [],
   spent: List<MonthExpenses> = [],
+  has_awaited_item: Bool = false,
   booked: Figures = Figures {},
 
   // Whether some of `spent` is in an open month. `booked` can't tell, since an invoice in one month
@@ -221,7 +222,7 @@ pub fn Voyage.status(self, now: Moment) -> Status {
 }
 
 // What somebody should look into.
-pub type Flag = fuel_shortfall | overdue | departure_missing | freight_unearned
+pub type Flag = fuel_shortfall | overdue | departure_missing | freight_unearned | invoice_awaited
 
 pub fn Voyage.has_flag(self, flag: Flag, now: Moment) -> Bool {
   claim if flag is :fuel_shortfall and @burned.all(part => part.fuel.is_paid_for()) {
@@ -234,6 +235,7 @@ pub fn Voyage.has_flag(self, flag: Flag, now: Moment) -> Bool {
     :departure_missing => @terms.departure is none
       and (@terms.arrival is not none or @terms.expected_finish is not none)
     :freight_unearned => @terms.departure is none and @terms.arrival is none and @terms.freight != 0
+    :invoice_awaited => @terms.arrival is not none and @has_awaited_item
   }
 }
 
