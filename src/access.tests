@@ -35,6 +35,7 @@ fn every_request(fact: Str) -> List<(Text, Text, Text)> {
     "/ships/MERLION/facts",
     "/ships/MERLION/fuel",
     "/facts/{fact}",
+    "/expenses",
     "/voyages",
     "/voyages/V1",
     "/voyages/V1/facts",

@@ -260,7 +260,20 @@ test "only a clerk posts accruals and expenses, and a ship sees neither" {
         expect office.analyst.get(list).text_at("items.0.id") == id
       }
     }
+
+    expect office.ship.get("/expenses").status() == 403
   })
+}
+
+// Reads every page of the items, and returns the JSON at `path` in each.
+fn Office.listed(self, query: Str, path: Str = "") -> List<Text> {
+  var lines = List<Text>(), cursor = ""
+  loop {
+    page = @analyst.get("/expenses?cursor={cursor}&{query}")
+    lines.append(List.filled_by(page.int_at("items.size"), at => page.json_at("items.{at}{path}")))
+    if not page.contains(`"next"`) { return lines }
+    cursor = page.text_at("next")
+  }
 }
 
 // Returns the id of the accrual for SUEZ.
@@ -287,6 +300,7 @@ test "a voyage that has arrived is flagged while any item is awaited" {
     expect office.flags("V1") == `["invoice_awaited"]`
     expect withdraw(office.clerk, suez).status() == 201
     expect office.flags("V1") == "[]"
+    expect office.listed("", ".item") == [`"SIN"`, `"AGENT"`]
   })
 }
 
@@ -296,5 +310,47 @@ test "an item with nothing left accrued is still awaited, and its flag comes las
     _ = post(office.clerk, expense("V2", "SIN", "DA-1", "2026-01-21", 100))
     _ = post(office.ship, arrival("V2", "2026-02-11"))
     expect office.flags("V2") == `["departure_missing","invoice_awaited"]`
+  })
+}
+
+test "the office lists the items, in pages, by voyage or by whether they are awaited" {
+  with_voyages(office => {
+    _ = office.post_three_items()
+    lines: List<Text> = [
+      `{"voyage":"V1","item":"SIN","accrual":50000.00,"invoiced":60000.00,`
+        + `"accrued":0.00,"expenses":60000.00,"awaited":true}`,
+      `{"voyage":"V1","item":"SUEZ","accrual":300000.00,"invoiced":0.00,`
+        + `"accrued":300000.00,"expenses":300000.00,"awaited":true}`,
+      `{"voyage":"V2","item":"AGENT","accrual":0.00,"invoiced":700.00,`
+        + `"accrued":0.00,"expenses":700.00,"awaited":false}`,
+    ]
+
+    for limit in ["", "limit=1"] {
+      expect office.listed(limit) == lines
+      for query in ["awaited=true", "voyage=V1"] {
+        expect office.listed("{query}&{limit}") == lines[..2]
+      }
+
+      for query in ["awaited=false", "voyage=V2"] {
+        expect office.listed("{query}&{limit}") == lines[2..]
+      }
+    }
+
+    for query in ["voyage=V", "voyage=V2&awaited=true"] { expect office.listed(query).is_empty() }
+    for query in ["awaited=maybe", "limit=501"] {
+      expect office.analyst.get("/expenses?{query}").status() == 400
+    }
+  })
+}
+
+test "items are listed by the bytes of their voyage, and then of their name" {
+  with_voyages(office => {
+    expect office.clerk.post("/voyages", `{"voyage":"V1-","ship":"A","route":"R"}`).status() == 201
+    in_order = [("V1", "10"), ("V1", "9"), ("V1", "A"), ("V1", "A-"), ("V1", "_"), ("V1-", "-")]
+    for at, (voyage, item) in reverse in_order {
+      _ = post(office.clerk, expense(voyage, item, "DA-1", "2026-01-21", Money.units(at)))
+    }
+
+    expect office.listed("limit=4", ".invoiced") == ["0.00", "0.01", "0.02", "0.03", "0.04", "0.05"]
   })
 }

@@ -106,6 +106,14 @@ pub fn Event.reference(self) -> Reference? {
   }
 }
 
+pub fn Event.item(self) -> Code? {
+  match self {
+    :accrual(accrual) => accrual.item
+    :expense(expense) => expense.item
+    :departure(_) | :estimate(_) | :arrival(_) | :freight(_) | :burn(_) | :purchase(_) => none
+  }
+}
+
 // When it happened. Freight has no time of its own, since it's spread over the voyage.
 pub fn Event.at(self) -> Moment? {
   match self {

@@ -126,8 +126,8 @@ fn refresh(edit state: State, fact: Fact) -> List<Text> {
 
   if fact.event is :burn(_) | :purchase(_) { return refresh_fuel(edit state, fact.ship) }
   code = fact.event.voyage() else panic("only a purchase has no voyage")
-  if fact.event is :accrual(_) | :expense(_) {
-    refresh_expenses(edit state, code)
+  if fact.event.item() is some(item) {
+    refresh_expenses(edit state, code, item)
   } else {
     refresh_terms(edit state, code)
   }
@@ -177,7 +177,8 @@ fn refresh_terms(edit state: State, code: Str) {
   }
 }
 
-fn refresh_expenses(edit state: State, code: Str) {
+// `name` is the item whose facts have changed.
+fn refresh_expenses(edit state: State, code: Str, name: Str) {
   events = facts.expense_events(state.facts, code)
   accruals = events.count(event => event is :accrual(_))
   quotas.check(accruals <= quotas.accruals_per_voyage, "the voyage has too many accruals")
@@ -185,6 +186,11 @@ fn refresh_expenses(edit state: State, code: Str) {
   quotas.check(invoices <= quotas.expenses_per_voyage, "the voyage has too many expenses")
 
   items = expenses.by_item(events)
+  match items.get(name) {
+    some(item) => state.items.put((code, name), item)
+    none => state.items.remove((code, name))
+  }
+
   has_awaited_item = items.any((_, item) => item.is_awaited())
   row = state.voyages.get(code) else panic("a fact's voyage is registered")
   state.voyages.put(code, Voyage { ..row, spent: expenses.by_month(events), has_awaited_item })

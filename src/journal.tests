@@ -449,6 +449,32 @@ fn World.check_flags(self) {
   }
 }
 
+// No cost counts twice. This adds up each item as a whole, and doesn't use the model of the months.
+fn World.check_items(self, code: Str) {
+  var total = 0
+  for item in items {
+    var guess: Int? = none, bills = List<Expense>()
+    for _, event in @standing {
+      match event {
+        :accrual(it) if it.voyage == code and it.item == item => guess = it.amount.units
+        :expense(it) if it.voyage == code and it.item == item => bills.push(it)
+        else => {}
+      }
+    }
+
+    expect @state.items.has((code, item)) == (guess is not none or not bills.is_empty())
+    row = @state.items.get((code, item)) else continue
+    billed = bills.sum(bill => bill.amount.units)
+    is_awaited = guess is not none and not bills.any(bill => bill.final)
+    cost = if is_awaited and guess is some(cents) { max(cents, billed) } else { billed }
+    expect (row.accrual.units, row.invoiced.units, row.accrued().units, row.is_awaited())
+      == (guess else 0, billed, cost - billed, is_awaited)
+    total += cost
+  }
+
+  expect reports.sum(reports.by_month(@state, code, now())).total().expenses.units == total
+}
+
 fn World.id_of(self, event: Event) -> Text {
   @standing.keys().first_where(id => @standing[id] == event) else panic("the event stands")
 }
@@ -506,5 +532,6 @@ test "the books agree with the model, whatever is posted and whenever months clo
     world.check_reports(first, first + rng.below(6 - first))
     world.check_flags()
     for ship in ["A", "B"] { world.check_fuel(ship) }
+    for (code, _) in fleet { world.check_items(code) }
   }
 }

@@ -7,6 +7,7 @@ import server/http
 import server/saved_state
 import ./access
 import ./book_routes
+import ./expense_routes
 import ./fact_routes
 import ./fleet_routes
 import ./key_routes
@@ -21,6 +22,7 @@ fn add_routes(edit router: http.Router<Text>) {
   book_routes.add_routes(edit router)
   report_routes.add_routes(edit router)
   voyage_routes.add_routes(edit router)
+  expense_routes.add_routes(edit router)
   router.health("/healthz", () => true)
 }
 

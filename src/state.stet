@@ -4,6 +4,7 @@ import server/saved_state { Tx }
 import server/store
 import ./access { Role }
 import ./amounts { Figures, PricePerTonne }
+import ./expenses { Item }
 import ./facts { Event, Fact, FactIndexes }
 import ./journal
 import ./months
@@ -60,6 +61,9 @@ pub type State {
 
   // By month, and then in the order that they were entered.
   pub entries: store.Table<(YearMonth, Int), Entry, store.InMemory, EntryIndexes> = store.Table(),
+
+  // By voyage and item. These are worked out from the facts, for each item that has one standing.
+  pub items: store.Table<(Text, Text), Item> = store.Table(),
 }
 
 pub State is store.Tables
@@ -75,7 +79,7 @@ pub State is saved_state.Stored {
 
   fn rules(before: State, after: State, edit tx: Tx) {
     // A new table won't compile until it's listed here.
-    State { keys, ships, voyages, facts, books, closings, entries } = after
+    State { keys, ships, voyages, facts, books, closings, entries, items: _ } = after
 
     by_admin = keys.all_changes(before.keys, (_, _, _) => tx.role == access.admin_level)
     tx.guard_rule("only an admin issues or revokes a key", by_admin)
