@@ -1,6 +1,7 @@
 // Opens the books, closes their months, and enters corrections.
 import error
 import time { YearMonth }
+import ./expenses { MonthExpenses }
 import ./months
 import ./state { Books, Closing, Entry, State }
 import ./voyage { MonthFuel, Terms }
@@ -92,7 +93,10 @@ spec fn only_books(before: State, after: State) -> Bool {
   every code: Text { unbooked(after, code) == unbooked(before, code) }
 }
 
-spec fn unbooked(state: State, code: Text) -> (Text, Terms, List<MonthFuel>)? {
+spec fn unbooked(
+  state: State,
+  code: Text,
+) -> (Text, Terms, List<MonthFuel>, List<MonthExpenses>, Bool)? {
   row = try state.voyages.row(code)
-  (row.ship, row.terms, row.burned)
+  (row.ship, row.terms, row.burned, row.spent, row.has_awaited_item)
 }

@@ -14,10 +14,31 @@ pub fn Item.accrued(self) -> Money {
   if @is_awaited() and @accrual > @invoiced { @accrual - @invoiced } else { 0 }
 }
 
+// `accrued` is the part of `expenses` that comes from accruals.
+pub data MonthExpenses { month: YearMonth, expenses: Money, accrued: Money }
+
+pub data Spending { items: Map<Text, Item>, months: List<MonthExpenses>, has_awaited_item: Bool }
+
 // Here and below, `events` are those that stand for one voyage.
-pub fn by_item(events: [Event]) -> Map<Text, Item> {
+pub fn spending_of(events: [Event]) -> Spending {
+  claim are_items_of(result.items, events)
+
+  // Each accrual and each expense counts once, in the month of its own `at`.
+  claim are_months_of(result.months, events, events)
+  claim result.has_awaited_item == any name: Text { is_awaited(events, name) }
+
+  items = by_item(events)
+  has_awaited_item = items.any((_, item) => item.is_awaited())
+  Spending { months: by_month(events, items), has_awaited_item, items }
+}
+
+fn by_item(events: [Event]) -> Map<Text, Item> {
+  claim are_items_of(result, events)
+
   var items = Map<Text, Item>()
-  for event in events {
+  for done, event in events {
+    invariant are_items_of(items, events[..done])
+
     match event {
       :accrual(accrual) => items.get_or_insert(accrual.item, Item {}).accrual += accrual.amount
       :expense(expense) => {
@@ -32,14 +53,28 @@ pub fn by_item(events: [Event]) -> Map<Text, Item> {
   items
 }
 
-// `accrued` is the part of `expenses` that comes from accruals.
-pub data MonthExpenses { month: YearMonth, expenses: Money, accrued: Money }
+// Whether just the items that have events are there, each with the sums of its own.
+spec fn are_items_of(items: Map<Text, Item>, events: [Event]) -> Bool {
+  every name: Text {
+    item = items.get(name) else Item {}
+    items.has(name) == events.any(event => is_for(event, name))
+      and item.accrual.units == estimated(events, name)
+      and item.accrual >= 0
+      and (item.accrual > 0) == events.any(event => is_accrual_for(event, name))
+      and item.invoiced.units == invoiced(events, name)
+      and item.has_final == events.any(event => is_final_for(event, name))
+  }
+}
 
 // Returns a part for each month that has an amount.
-pub fn by_month(events: [Event]) -> List<MonthExpenses> {
-  items = by_item(events)
+fn by_month(events: [Event], items: Map<Text, Item>) -> List<MonthExpenses> {
+  proved require are_items_of(items, events)
+  claim are_months_of(result, events, events)
+
   var parts = List<MonthExpenses>()
-  for event in events {
+  for done, event in events {
+    invariant are_months_of(parts, events[..done], events)
+
     match event {
       :accrual(accrual) => {
         accrued = items[accrual.item].accrued()
@@ -54,8 +89,106 @@ pub fn by_month(events: [Event]) -> List<MonthExpenses> {
 }
 
 fn add(edit parts: List<MonthExpenses>, month: YearMonth, expenses: Money, accrued: Money) {
+  claim every last: YearMonth {
+    expenses_through(parts, last)
+        == expenses_through(old parts, last) + (if month <= last { expenses.units } else { 0 })
+      and accrued_through(parts, last)
+        == accrued_through(old parts, last) + (if month <= last { accrued.units } else { 0 })
+  }
+
   at = parts.find_where(part => part.month == month)
     else return parts.push(MonthExpenses { month, expenses, accrued })
   parts[at].expenses += expenses
   parts[at].accrued += accrued
+}
+
+pub spec fn expenses_through(parts: [MonthExpenses], last: YearMonth) -> Int {
+  parts.sum(part => if part.month <= last { part.expenses.units } else { 0 })
+}
+
+pub spec fn accrued_through(parts: [MonthExpenses], last: YearMonth) -> Int {
+  parts.sum(part => if part.month <= last { part.accrued.units } else { 0 })
+}
+
+// Whether `parts` has, up to each month, what `counted` count for among all of the `events`.
+spec fn are_months_of(parts: [MonthExpenses], counted: [Event], events: [Event]) -> Bool {
+  every last: YearMonth {
+    expenses_through(parts, last) == counted.sum(event => if is_dated_by(event, last) {
+      counts_for(event, events)
+    } else {
+      0
+    })
+      and accrued_through(parts, last)
+        == counted.sum(event => if event is :accrual(_) and is_dated_by(event, last) {
+          counts_for(event, events)
+        } else {
+          0
+        })
+  }
+}
+
+spec fn is_dated_by(event: Event, last: YearMonth) -> Bool {
+  event.at() is some(at) and months.containing(at) <= last
+}
+
+// What one of a voyage's `events` adds to its expenses, in cents.
+spec fn counts_for(event: Event, events: [Event]) -> Int {
+  match event {
+    :expense(expense) => expense.amount.units
+    :accrual(accrual) => left_accrued(events, accrual.item)
+    else => 0
+  }
+}
+
+spec fn left_accrued(events: [Event], name: Text) -> Int {
+  if events.any(event => is_final_for(event, name)) { return 0 }
+  max(estimated(events, name) - invoiced(events, name), 0)
+}
+
+// No cost counts twice, and the order of the events plays no part. `State.rules` refuses an item's
+// second accrual.
+pub proof fn item_costs_once(events: [Event], name: Text) {
+  require events.count(event => is_accrual_for(event, name)) <= 1
+  claim events.sum(event => if is_for(event, name) { counts_for(event, events) } else { 0 })
+    == whole_cost(events, name)
+
+  // The item's line in the list says the same.
+  claim if spending_of(events).items.get(name) is some(item) {
+    item.invoiced.units + item.accrued().units == whole_cost(events, name)
+      and item.is_awaited() == is_awaited(events, name)
+  }
+
+  // The item's expenses count in full, and each of its accruals for what is left.
+  left = left_accrued(events, name)
+  prove events.sum(event => if is_for(event, name) { counts_for(event, events) } else { 0 })
+    == invoiced(events, name)
+      + events.sum(event => if is_accrual_for(event, name) { left } else { 0 })
+}
+
+spec fn whole_cost(events: [Event], name: Text) -> Int {
+  billed = invoiced(events, name)
+  if is_awaited(events, name) { max(billed, estimated(events, name)) } else { billed }
+}
+
+spec fn is_awaited(events: [Event], name: Text) -> Bool {
+  events.any(event => is_accrual_for(event, name))
+    and not events.any(event => is_final_for(event, name))
+}
+
+spec fn estimated(events: [Event], name: Text) -> Int {
+  events.sum(event => if event is :accrual(it) and it.item == name { it.amount.units } else { 0 })
+}
+
+spec fn invoiced(events: [Event], name: Text) -> Int {
+  events.sum(event => if event is :expense(it) and it.item == name { it.amount.units } else { 0 })
+}
+
+spec fn is_for(event: Event, name: Text) -> Bool { event.item() == some(name) }
+
+spec fn is_accrual_for(event: Event, name: Text) -> Bool {
+  event is :accrual(accrual) and accrual.item == name
+}
+
+spec fn is_final_for(event: Event, name: Text) -> Bool {
+  event is :expense(expense) and expense.item == name and expense.final
 }

@@ -204,7 +204,21 @@ spec fn sets_terms(fact: Fact, voyage: Str) -> Bool {
 
 // Returns a voyage's standing accruals and expenses.
 pub fn expense_events(facts: Facts, voyage: Str) -> List<Event> {
+  claim every id: Text {
+    if facts.row(id) is some(fact) and sets_expenses(fact, voyage) { result.has(fact.event) }
+  }
+
+  claim every event in result {
+    any id: Text {
+      facts.row(id) is some(fact) and sets_expenses(fact, voyage) and fact.event == event
+    }
+  }
+
   facts.all_with_key(it => it.expenses, voyage).values().map(fact => fact.event)
+}
+
+spec fn sets_expenses(fact: Fact, voyage: Str) -> Bool {
+  fact.stands() and fact.event.voyage() == some(voyage) and fact.event is :accrual(_) | :expense(_)
 }
 
 // Returns a ship's standing purchases and burns with their ids, in the order that they're priced.

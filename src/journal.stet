@@ -3,7 +3,7 @@
 import error
 import ./amounts { Figures }
 import ./books
-import ./expenses
+import ./expenses { Spending }
 import ./facts { Amendment, Event, Fact, Facts, Reason }
 import ./fuel
 import ./names { Code }
@@ -119,7 +119,7 @@ fn retire(edit state: State, id: Str, amended_by: Str) -> Fact {
 
 // Works out again whatever `fact` has a part in, and returns the voyages that may have changed.
 fn refresh(edit state: State, fact: Fact) -> List<Text> {
-  claim identical(state, State { ..old state, voyages: state.voyages })
+  claim identical(state, State { ..old state, voyages: state.voyages, items: state.items })
   claim every code: Text { kept_in(state, code) == kept_in(old state, code) }
   claim only_to_fresh(old state, state)
   claim if succeeds { is_counted(state, fact) }
@@ -185,15 +185,14 @@ fn refresh_expenses(edit state: State, code: Str, name: Str) {
   invoices = events.count(event => event is :expense(_))
   quotas.check(invoices <= quotas.expenses_per_voyage, "the voyage has too many expenses")
 
-  items = expenses.by_item(events)
+  Spending { items, months: spent, has_awaited_item } = expenses.spending_of(events)
   match items.get(name) {
     some(item) => state.items.put((code, name), item)
     none => state.items.remove((code, name))
   }
 
-  has_awaited_item = items.any((_, item) => item.is_awaited())
   row = state.voyages.get(code) else panic("a fact's voyage is registered")
-  state.voyages.put(code, Voyage { ..row, spent: expenses.by_month(events), has_awaited_item })
+  state.voyages.put(code, Voyage { ..row, spent, has_awaited_item })
 }
 
 // What no fact changes in a voyage's row, until its correction is entered.
@@ -202,8 +201,9 @@ spec fn kept_in(state: State, code: Text) -> (Text, Text, Figures)? {
   (row.ship, row.route, row.booked)
 }
 
-// Whether a change leaves each voyage's `terms` and `burned` as the standing facts give them. They
-// only change to that, and they're worked out again whenever a fact that they depend on changes.
+// Whether a change leaves each item, and each voyage's terms, fuel and expenses, as the standing
+// facts give them. They only change to that, and they're worked out again whenever a fact that they
+// depend on changes.
 pub spec fn keeps_rows_fresh(before: State, after: State) -> Bool {
   only_to_fresh(before, after) and every id: Text {
     if after.facts.row(id) is some(fact) and before.facts.row(id) != some(fact) {
@@ -213,11 +213,17 @@ pub spec fn keeps_rows_fresh(before: State, after: State) -> Bool {
 }
 
 spec fn only_to_fresh(before: State, after: State) -> Bool {
-  every code: Text {
+  same_or_fresh_items = every key: (Text, Text) {
+    after.items.row(key) == before.items.row(key) or has_fresh_item(after, key)
+  }
+
+  same_or_fresh_items and every code: Text {
     if after.voyages.row(code) is some(row) {
       was = before.voyages.row(code) else Voyage { ship: row.ship, route: row.route }
       (row.terms == was.terms or has_fresh_terms(after, code))
         and (row.burned == was.burned or has_fresh_fuel(after, code))
+        and ((row.spent == was.spent and row.has_awaited_item == was.has_awaited_item)
+          or has_fresh_expenses(after, code))
     }
   }
 }
@@ -230,7 +236,11 @@ spec fn is_counted(state: State, fact: Fact) -> Bool {
     }
   }
 
-  fact.event.voyage() is some(code) and has_fresh_terms(state, code)
+  code = fact.event.voyage() else return false
+  if fact.event is not :accrual(_) | :expense(_) { return has_fresh_terms(state, code) }
+  has_fresh_expenses(state, code)
+    and fact.event.item() is some(item)
+    and has_fresh_item(state, (code, item))
 }
 
 spec fn has_fresh_terms(state: State, code: Text) -> Bool {
@@ -244,6 +254,18 @@ spec fn has_fresh_fuel(state: State, code: Text) -> Bool {
     and row.burned == (standing_fuel(state.ships, state.facts, row.ship).get(code) else [])
 }
 
+spec fn has_fresh_expenses(state: State, code: Text) -> Bool {
+  row = state.voyages.row(code) else return false
+  standing_spending(state.facts, code) returns _
+    and row.spent == standing_spending(state.facts, code).months
+    and row.has_awaited_item == standing_spending(state.facts, code).has_awaited_item
+}
+
+spec fn has_fresh_item(state: State, key: (Text, Text)) -> Bool {
+  standing_spending(state.facts, key.0) returns _
+    and state.items.row(key) == standing_spending(state.facts, key.0).items.get(key.1)
+}
+
 // A fresh row is flagged just when one of the voyage's burns went beyond the ship's purchases, and
 // none of its fuel is free.
 pub proof fn fresh_row_is_flagged(state: State, code: Text, row: Voyage, now: Moment) {
@@ -254,9 +276,13 @@ pub proof fn fresh_row_is_flagged(state: State, code: Text, row: Voyage, now: Mo
   }
 }
 
-// Only the claims above call these two, to say what working a row out again would give.
+// Only the claims above call these three, to say what working a row out again would give.
 fn standing_terms(all: Facts, code: Str) -> Terms { voyage.terms_of(facts.term_events(all, code)) }
 
 fn standing_fuel(ships: Ships, all: Facts, ship: Str) -> Map<Text, List<MonthFuel>> {
   fuel.history(ships, all, ship).by_voyage()
+}
+
+fn standing_spending(all: Facts, code: Str) -> Spending {
+  expenses.spending_of(facts.expense_events(all, code))
 }

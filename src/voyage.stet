@@ -118,6 +118,8 @@ pub data Voyage {
 // The voyage's totals, by all that has been posted.
 pub fn Voyage.actual(self) -> Figures {
   claim result.revenue == @terms.freight
+  claim result.expenses.units == @spent.sum(part => part.expenses.units)
+  claim result.accrued.units == @spent.sum(part => part.accrued.units)
   claim every measure: Measure {
     result.fuel.units(measure) == @burned.sum(part => part.fuel.units(measure))
   }
@@ -134,6 +136,8 @@ pub fn Voyage.actual(self) -> Figures {
 // A month's amount is the difference between two of these.
 pub fn Voyage.earned(self, cutoff: Moment) -> Figures {
   claim if @is_over_by(cutoff) { result == @actual() }
+  claim result.expenses.units == expenses.expenses_through(@spent, months.containing(cutoff))
+  claim result.accrued.units == expenses.accrued_through(@spent, months.containing(cutoff))
   claim every measure: Measure {
     result.fuel.units(measure) == @burned.sum(part => if part.month <= months.containing(cutoff) {
       part.fuel.units(measure)
@@ -228,6 +232,8 @@ pub fn Voyage.has_flag(self, flag: Flag, now: Moment) -> Bool {
   claim if flag is :fuel_shortfall and @burned.all(part => part.fuel.is_paid_for()) {
     result == (@burned.sum(part => part.fuel.short_tonnes.units) > 0)
   }
+
+  claim if flag is :invoice_awaited { result == (@terms.arrival is not none and @has_awaited_item) }
 
   match flag {
     :fuel_shortfall => @burned.any(part => part.fuel.short_tonnes > 0)
