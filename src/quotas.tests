@@ -5,7 +5,7 @@ import ./facts {
   Accrual, Arrival, Burn, Departure, Estimate, Event, Expense, Fact, Freight, Purchase,
 }
 import ./journal { Stamp }
-import ./state { Ship, State }
+import ./state { Closing, Ship, State }
 import ./voyage { Terms, Voyage }
 
 fn now() -> Moment { Moment.from_seconds(1_800_000_000) }
@@ -131,6 +131,18 @@ test "the voyages that a close has to enter are limited" {
   }
 
   expect_full_after(edit state, charge("V", 1), charge("W", 1))
+}
+
+test "an awaited item takes a place among those voyages only until its month has closed" {
+  var state = one_voyage()
+  _ = journal.post(edit state, Stamp { id: "new", by: "X", now: now() }, accrual(1))
+  expect state.voyages.all_by(it => it.unsettled).count() == 1
+  books.close(
+    edit state,
+    YearMonth { year: 2027, month: 1 },
+    Closing { by: "X", at: now() + 24h * 30 },
+  )
+  expect state.voyages.all_by(it => it.unsettled).count() == 0
 }
 
 test "a voyage with as many estimates as it may have can still arrive and be charged" {

@@ -1,6 +1,6 @@
 // Runs the built server at its largest close: one ship with as many unsettled voyages as the quotas
-// allow, each with the largest freight. The next month gets a million corrections. The server is
-// killed afterward, and has to show the same months again.
+// allow, each with the largest freight and accrual. The next month gets a million corrections. The
+// server is killed afterward, and has to show the same months again.
 import exec
 import json { Json }
 import settings
@@ -15,7 +15,7 @@ const workers = 20
 data Issued is Json { key: Text }
 
 // Starts the server, and waits until it says that it's ready.
-fn start() -> exec.Child {
+pub fn start() -> exec.Child {
   program = settings.program("PROGRAM") else panic("PROGRAM isn't set")
   options = exec.Start {
     output: :pipe,
@@ -33,11 +33,11 @@ fn client(token: Str) -> web.Client {
   web.Client { site: web.site(url), auth: web.bearer_from_secret(copy token, url) }
 }
 
-fn holder(body: json.Whole) -> web.Client {
+pub fn holder(body: json.Whole) -> web.Client {
   client(client(admin_token).post_json<Issued>("/keys", body).key)
 }
 
-fn post(by: web.Client, path: Url, body: json.Whole) { _ = by.post(path, :json(body)) }
+pub fn post(by: web.Client, path: Url, body: json.Whole) { _ = by.post(path, :json(body)) }
 
 fn new_voyage(number: Int, ship: Str = "S") -> Text {
   json.object().put("voyage", "V{number}").put("ship", ship).put("route", "R{number % 50}").finish()
@@ -103,6 +103,13 @@ fn main() {
         .put("reference", "F")
         .put("amount", 1_000_000_000)
       post(clerk, "/facts", freight.finish())
+      accrual = json.object()
+        .put("type", "accrual")
+        .put("voyage", "V{number}")
+        .put("item", "SUEZ")
+        .put("at", "2024-01-28T00:00:00+08:00")
+        .put("amount", 1_000_000_000)
+      post(clerk, "/facts", accrual.finish())
     }
   })
 
@@ -114,6 +121,10 @@ fn main() {
   january = controller.get("/months/2024-01")
   if not january.text().contains(`"fleet":{"own":{"revenue":5000000000000.00,`) {
     panic("January doesn't have half of the freight")
+  }
+
+  if not january.text().contains(`"expenses":10000000000000.00,"accrued":10000000000000.00,`) {
+    panic("January doesn't have all of the accruals")
   }
 
   // All of the purchases have been burned, at 500 to 2,499 each.
