@@ -2,6 +2,7 @@
 
 An HTTP service that spreads a shipping line's revenue and fuel costs over its voyages, month by
 month. Freight is earned by elapsed voyage time, and fuel is priced from the oldest purchase aboard.
+Port and canal expenses count at their estimate until the invoices take over.
 A fact that arrives after its month has closed becomes a correction in the first open month, which
 names that fact. NOTES.md has the choices that were made where SPEC.md is silent.
 
@@ -69,7 +70,8 @@ is the `next` of the page before. A write may carry an `idempotency-key` header.
 | `GET /months/:month` | office | Profit by voyage and by route. An open month is provisional |
 | `GET /routes?from=2026-01&to=2026-03` | office | Profit by route over several months |
 | `GET /voyages/:voyage` | office | A voyage's months, beside its actual totals |
-| `GET /voyages?ship=&route=&flag=` | office | Voyages and their totals. A flag is `fuel_shortfall`, `overdue`, `departure_missing` or `freight_unearned` |
+| `GET /voyages?ship=&route=&flag=` | office | Voyages and their totals. A flag is `fuel_shortfall`, `overdue`, `departure_missing`, `freight_unearned` or `invoice_awaited` |
+| `GET /expenses?voyage=&awaited=` | office | Each item that has a standing fact, by voyage and then item, as `{voyage, item, accrual, invoiced, accrued, expenses, awaited}` |
 | `GET /months/:month/corrections`, `/voyages/:voyage/corrections` | office | Each correction, with the fact that caused it |
 | `GET /ships/:ship/fuel` | office | The purchases still aboard, and each burn that went beyond them |
 | `GET /books`, `GET /ships` | office | The first open month, and the ships |
@@ -82,15 +84,24 @@ is the `next` of the page before. A write may carry an `idempotency-key` header.
 | `burn` | the voyage's ship | `voyage`, `at`, `tonnes` since the last report |
 | `freight` | a clerk | `voyage`, `reference`, `amount`, which is negative for a credit |
 | `purchase` | a clerk | `ship`, `reference`, `at` (when it came aboard), `tonnes`, `cost` in all |
+| `accrual` | a clerk | `voyage`, `item`, `at` (when the service was given), `amount`, which is the estimate |
+| `expense` | a clerk | `voyage`, `item`, `reference`, `at`, `amount`, which is negative for a credit, and `final` |
 
 A `reference` is the number of an invoice or a delivery note. It's 1 to 80 characters of printable ASCII,
 from space to `~`, with no space at either end, and it's shown as it was typed. `INV-1` and `inv-1` are
-one reference, so a voyage's second charge or a ship's second purchase with it gets 409 `duplicate`.
-Nothing else is guessed: `INV-1` and `INV1` are two invoices.
+one reference, so a voyage's second charge, a ship's second purchase or an item's second expense with it
+gets 409 `duplicate`. Nothing else is guessed: `INV-1` and `INV1` are two invoices.
 
 A report's line has the month's `own` amounts, the `corrections` to earlier months, and their `total`.
 `short_tonnes` is the fuel that no purchase covers, and `short_cost` is its estimated part of
-`fuel_cost`. Money has two decimal places, and tonnes have three.
+`fuel_cost`. `accrued` is the estimated part of `expenses`, and `profit` is revenue less fuel cost less
+expenses. Money has two decimal places, and tonnes have three.
+
+An `item` is a name, such as `SUEZ`, for one call or service within a voyage, and needs no registering.
+It may have one accrual, which counts for whatever the item's expenses haven't yet covered. The item is
+*awaited* from then until an expense with `final` set to true stands, which ends the accrual. A voyage
+that has arrived has the flag `invoice_awaited` while any item is awaited. If the last invoice has
+already been posted, post a final expense of 0.
 
 A voyage with no standing departure or arrival earns nothing, and has the flag `freight_unearned` if its
 standing charges don't add up to zero. The flag changes no amount, and doesn't hold up a close. If the
@@ -112,14 +123,14 @@ amounts and flags below into a reply. The numbers are those of NOTES.md's rules.
 
 **2. Totals**
 - Proved: whenever a fact is posted, replaced or withdrawn, each voyage that it bears on gets the
-  dates, freight and fuel that the standing facts give, and nothing else changes those.
+  dates, freight, fuel and expenses that the standing facts give, and nothing else changes those.
 - Proved: a voyage's entries add up to what it has booked, and booking a finished voyage brings that to
   its actual totals exactly. A settled voyage that's booked up to the last close has nothing to add
   later, so a close and the open months' reports lose nothing by skipping it.
 - Proved: a closed month has a line for just the voyages with entries in it. Each line's own amounts and
   corrections are the sums of those entries.
 - Checked on every write: each voyage that changes, and at a close each unsettled one, is booked up to
-  the last close. A voyage's freight and tonnes move by just what its standing facts do.
+  the last close. A voyage's freight, invoices and tonnes move by just what its standing facts do.
 - Only tested: the sums by route, for the fleet, for a period and in a voyage's own report, and an open
   month's amounts.
 
@@ -153,28 +164,29 @@ amounts and flags below into a reply. The numbers are those of NOTES.md's rules.
 **6. Facts**
 - Proved: no route removes or rewrites a fact, and one stops counting just when a new one amends it.
   Each is filed under the ship that it's about.
-- Proved: no route adds a charge or a purchase that counts, if its reference has anything but printable
-  ASCII, or differs at most in case from one that stands for the same voyage or ship.
+- Proved: no route adds a charge, a purchase or an expense that counts, if its reference has anything
+  but printable ASCII, or differs at most in case from one of its type that stands for the same voyage,
+  ship or item.
 - Checked on every write: a new fact of any type is no duplicate of one that stands.
 - Only tested: that a fact is saved with the event, the reason and the poster of its request, and that
   references which differ in more than case are both accepted.
 
 **7. Who may write**
 - Proved: a ship's key posts and amends only that ship's reports, and only a clerk's does so for a
-  charge or a purchase.
+  charge, a purchase, an accrual or an expense.
 - Checked on every write: only a controller closes a month, and only an admin changes keys.
 - Only tested: signing in, refusing a key that's revoked during a request, and the other permissions.
 
 **8. What a ship learns**
 - Proved: every read of the figures gives a ship the same refusal, whatever is stored. A ship that
-  reads, replaces or withdraws a charge or a purchase gets the same 404 as for an unknown id, and its
-  lists of facts have none.
-- Only tested, by running the server with and without a charge or a purchase: that nothing else which a
+  reads, replaces or withdraws a charge, a purchase, an accrual or an expense gets the same 404 as for
+  an unknown id, and its lists of facts have none.
+- Only tested, by running the server with and without each of those four: that nothing else which a
   ship is sent differs, such as a cursor, an id or the reply to its own post.
 - Not hidden: how long a reply takes, and a refusal at the fleet's quota (NOTES.md, Quotas).
 
 **9. Old books**
-- Only tested, on data that the earlier server saved: it opens with the same figures and takes new facts,
+- Only tested, on data that earlier servers saved: it opens with the same figures and takes new facts,
   and its twins and odd references can be withdrawn and replaced.
 
 **10. Unearned freight**
@@ -183,6 +195,20 @@ amounts and flags below into a reply. The numbers are those of NOTES.md's rules.
   further fact.
 - Only tested: finding voyages by that flag, and its place among the others.
 
+**11. Expenses**
+- Proved: a voyage's expenses come from all of its standing accruals and expenses and no others. Each
+  counts in its own month: an expense in full, and an accrual for what the item's expenses leave of it,
+  or for nothing while a final one stands.
+- Proved: given that an item has at most one accrual, its facts together count for the sum of its
+  expenses, or for its accrual if that's larger and the item is awaited, whatever their order.
+- Proved: whenever one of an item's facts changes, what's kept for `GET /expenses` gets those same
+  amounts, or is removed if no fact stands. A voyage has the flag `invoice_awaited` just when it has an
+  arrival and an awaited item.
+- Checked on every write: an item gets no second accrual.
+- Only tested: that a month with nothing in it gets no line, the list's order, pages and filters, and
+  finding voyages by the flag.
+
 The amounts, flags and fuel reports are tested against a slow model of the rules, with times to the
 microsecond and amounts up to the largest allowed. Races, crashes, retries and quotas are only tested,
-and so is reading a month that has a million corrections.
+and so is reading a month that has a million corrections. slow/full_voyage.stet fills a voyage with
+accruals and expenses on the built server, and is run by hand, as its first lines say.
