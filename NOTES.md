@@ -1,10 +1,14 @@
 # Notes
 
 ## Open questions about the spec
-None.
+- Should a change of route also move what a voyage earned and spent in months that have already closed?
+  The ticket counts a voyage's amounts toward the new route, but rule 1 says that a closed month's figures
+  never change, and profit by route is one of them. For now rule 1 wins, so a wrong route that's noticed
+  after a close stays in that month (see Routes). A correction in the first open month could move those
+  amounts, but the old route would then have a line with no voyage, and the correction would have no fact.
 
 ## Rules that must always hold
-1. A closed month's figures never change.
+1. A closed month's figures never change. That goes for its profit by route too.
 2. A finished voyage's monthly amounts, with its corrections, add up to its actual totals to the cent.
    That goes for `expenses` and `accrued` too.
 3. Fuel burned beyond recorded purchases is flagged, and is never priced as free.
@@ -20,6 +24,9 @@ None.
 10. Freight that waits for a voyage to sail is always flagged.
 11. No cost counts twice. Over all months, an item costs the sum of its expenses, or its accrual if that's
     larger and the item is awaited, in whatever order the facts came.
+12. Changing a route never changes what a voyage or the fleet has earned or spent.
+13. In every report the routes add up to the fleet, so no amount counts under two routes or under none.
+14. Only a clerk changes a route.
 
 ## Other rules
 Scope
@@ -68,6 +75,15 @@ Port and canal expenses
 - A voyage that has arrived is `finished` even if an item is awaited. As with a burn, it isn't while it has
   an amount in a month that hasn't begun.
 
+Routes
+- A change of route applies to every open month, even one that has ended. A closed month keeps each
+  voyage under the route that it had at the close, and the change makes no correction.
+- A correction counts under the route of the month that it's entered in, and not of the month it corrects.
+- `GET /routes` adds up the months' own lines by route, so one voyage may count under one route for a
+  closed month and under another for a later one.
+- A voyage's own report and the search by route have only the route that it has now.
+- A change of route is refused with 403 first, then 404, then 400.
+
 Facts
 - A duplicate is refused with 409. That's a voyage's second departure or arrival, its second burn or
   estimate at one instant, its second charge with one reference, or a ship's second purchase with one
@@ -83,7 +99,7 @@ Facts
 - A purchase or a burn is 0.001 to 50,000 tonnes, and a price is 10 to 100,000 a tonne, so even one
   kilogram costs a cent.
 - Names are 1 to 40 capital letters, digits, `-` or `_`.
-- A ship's fallback price and a voyage's ship and route are fixed. To mend a voyage's, register another
+- A ship's fallback price and a voyage's ship are fixed. To mend a voyage's ship, register another
   voyage and move the facts to it by replacing them.
 - A fact that the caller may not see is 404, whether they read, replace or withdraw it.
 - A key that's revoked while its request is arriving gets 401. A new key with the same name is another
