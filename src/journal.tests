@@ -11,7 +11,8 @@ import ./state { Closing, Ship }
 // The model counts days from the start of 2027 in Singapore. The books begin in February.
 const month_ends = [31, 59, 90, 120, 151]
 const fleet: List<(Text, Text)> = [("V1", "A"), ("V2", "A"), ("V3", "B")]
-const routes: List<(Text, List<Text>)> = [("EAST", ["V2"]), ("WEST", ["V1", "V3"])]
+const routes: List<Code> = ["CAPE", "EAST", "WEST"]
+const first_routes: List<(Text, Code)> = [("V1", "WEST"), ("V2", "EAST"), ("V3", "WEST")]
 const fallback_cents_per_tonne = 70_055
 
 fn day(number: Int) -> Moment { Moment.from_seconds(1_798_732_800) + 24h * number }
@@ -278,6 +279,10 @@ type World {
   standing: Map<Text, Event> = Map(),
   open_index: Int = 1,
   closed_reports: List<List<(Text, reports.Line)>> = [],
+
+  // Each voyage's route as it is now, and as it was at each close.
+  routes: Map<Text, Code> = Map.of_pairs(first_routes),
+  closed_routes: List<Map<Text, Code>> = [],
 }
 
 // This is in June, so that the last open month hasn't ended.
@@ -287,8 +292,7 @@ fn World.new(scale: Scale) -> World {
   var state = State {}
   for (code, ship) in fleet {
     state.ships.put(ship, Ship { fallback_price: Money.units(fallback_cents_per_tonne) })
-    route = routes.first_where(route => route.1.has(code)) else panic("each voyage has a route")
-    state.voyages.put(code, Voyage { ship, route: route.0 })
+    state.voyages.put(code, Voyage { ship, route: Map.of_pairs(first_routes)[code] })
   }
 
   books.open(edit state, month(1), now())
@@ -360,6 +364,17 @@ fn World.change_a_fact(edit self, edit rng: random.Rng, id: Str) {
   @entries.append(changes(before, @earned(@open_index - 1), @open_index, true))
 }
 
+fn World.change_a_route(edit self, edit rng: random.Rng) {
+  (code, _) = fleet[rng.below(fleet.size)]
+  route = routes[rng.below(routes.size)]
+  books.change_route(edit @state, code, route)
+  @routes[code] = route
+}
+
+fn World.route_of(self, code: Str, month_index: Int) -> Code {
+  if month_index < @open_index { @closed_routes[month_index - 1][code] } else { @routes[code] }
+}
+
 fn World.report(self, index: Int) -> List<(Text, reports.Line)> {
   reports.of_month(@state, month(index), now())
 }
@@ -374,6 +389,7 @@ fn World.close(edit self) {
 
   books.close(edit @state, month(@open_index), Closing { by: "X", at: now() })
   @closed_reports.push(preview)
+  @closed_routes.push(@routes)
   @entries.append(@own_entries(@open_index))
   @open_index += 1
 }
@@ -384,27 +400,37 @@ fn World.check(self) {
     to_date = sums_of(reports.sum(reports.by_month(@state, code, now())).total())
     expect to_date == model_earned(@standing.values(), code, ship, now())
     row = reports.voyage_of(@state, code)
+    expect row.route == @routes[code]
     if row.terms.arrival is not none { expect to_date == sums_of(row.actual()) }
   }
 }
 
-// Checks the reports for some months together, by voyage and by route, and each voyage's months.
+fn World.route_lines(self, entries: [ModelEntry]) -> List<(Text, ModelLine)> {
+  routes.filter_map(route => {
+    on_route = entries.filter(entry => @route_of(entry.voyage, entry.month_index) == route)
+    (route, try model_line(on_route))
+  })
+}
+
+// Checks the reports for some months, one by one and together, and each voyage's months.
 fn World.check_reports(self, first: Int, last: Int) {
   var entries = copy @entries
   for index in @open_index..=month_ends.size { entries.append(@own_entries(index)) }
   in_period = entries.filter(entry => first <= entry.month_index <= last)
 
-  lines = reports.of_months(@state, month(first), month(last), now())
-  if first == last { expect @report(first) == lines }
-  expect seen(lines) == fleet.filter_map(((code, _)) => {
-    (code, try model_line(in_period.filter(entry => entry.voyage == code)))
-  })
+  for index in first..=last {
+    (lines, in_month) = (@report(index), entries.filter(entry => entry.month_index == index))
+    expect seen(lines) == fleet.filter_map(((code, _)) => {
+      (code, try model_line(in_month.filter(entry => entry.voyage == code)))
+    })
 
-  by_route = reports.by_route(reports.with_routes(@state, lines))
-  expect seen(by_route) == routes.filter_map(((route, codes)) => {
-    (route, try model_line(in_period.filter(entry => codes.has(entry.voyage))))
-  })
+    voyages = reports.with_routes(@state, month(index), lines)
+    expect voyages.all(it => it.route == @route_of(it.voyage, index))
+    expect seen(reports.by_route(voyages)) == @route_lines(in_month)
+  }
 
+  by_route = reports.of_months(@state, month(first), month(last), now())
+  expect seen(by_route) == @route_lines(in_period)
   expect seen([("", reports.sum(by_route))])[0].1 == (model_line(in_period) else ModelLine {})
 
   for (code, _) in fleet {
@@ -527,6 +553,7 @@ test "the books agree with the model, whatever is posted and whenever months clo
       world.change_a_fact(edit rng, "{step}")
     }
 
+    if rng.below(4) == 0 { world.change_a_route(edit rng) }
     world.check()
     first = 1 + rng.below(5)
     world.check_reports(first, first + rng.below(6 - first))

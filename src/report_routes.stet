@@ -56,7 +56,7 @@ fn show_month(caller: SignedIn<Text>, request: Request, month: YearMonth) -> Mon
 fn month_report(state: State, month: YearMonth, now: Moment) -> MonthReport {
   claim if state.is_closed(month) { succeeds }
 
-  voyages = reports.with_routes(state, reports.of_month(state, month, now))
+  voyages = reports.with_routes(state, month, reports.of_month(state, month, now))
   report_of(month, state.closings.get(month), voyages)
 }
 
@@ -88,13 +88,13 @@ pub proof fn closed_report_is_fixed(
   }
 
   reports.closed_lines_are_fixed(before, after, month, now, later)
-  if reports.of_month(before, month, now) returns lines { same_routes(before, after, lines) }
+  if reports.of_month(before, month, now) returns lines { same_routes(before, after, month, lines) }
 }
 
-proof fn same_routes(before: State, after: State, lines: [(Text, Line)]) {
-  require keeps_closed_months(before, after)
-  claim if reports.with_routes(before, lines) returns was
-      and reports.with_routes(after, lines) returns now {
+proof fn same_routes(before: State, after: State, month: YearMonth, lines: [(Text, Line)]) {
+  require before.is_closed(month), keeps_closed_months(before, after)
+  claim if reports.with_routes(before, month, lines) returns was
+      and reports.with_routes(after, month, lines) returns now {
     identical(was, now)
   }
 }
@@ -121,13 +121,13 @@ fn show_routes(caller: SignedIn<Text>, request: Request, period: Period) -> Rout
   now = Clock.now()
   access.read_as_office(caller, request, state => {
     error.check(period.from <= period.to, "`from` can't be after `to`")
-    lines = reports.of_months(state, period.from, period.to, now)
+    routes = reports.of_months(state, period.from, period.to, now)
     RoutesReport {
       from: period.from,
       to: period.to,
       is_closed: period.to < books.of(state).open_month,
-      fleet: views.line(reports.sum(lines)),
-      routes: route_lines(reports.by_route(reports.with_routes(state, lines))),
+      fleet: views.line(reports.sum(routes)),
+      routes: route_lines(routes),
     }
   })
 }

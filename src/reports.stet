@@ -69,7 +69,8 @@ pub fn of_month(state: State, month: YearMonth, now: Moment) -> List<(Text, Line
   in_order(add_up(entered(state, month), unentered(state, month, month, now)))
 }
 
-// The same for the months `first` to `last` together.
+// Returns a line for each route that has one in the months `first` to `last`, in order. A voyage
+// may be on another route in each of them.
 pub fn of_months(
   state: State,
   first: YearMonth,
@@ -77,9 +78,13 @@ pub fn of_months(
   now: Moment,
 ) -> List<(Text, Line)> {
   check_covered(state, first, last, now)
-  var lines = Map<Text, Line>()
-  for month in first.through(last) { lines = add_up(lines, in_order(entered(state, month))) }
-  in_order(add_up(lines, unentered(state, first, last, now)))
+  var routes = Map<Text, Line>()
+  for month in first.through(last) {
+    routes = add_up(routes, by_route(with_routes(state, month, in_order(entered(state, month)))))
+  }
+
+  // A voyage has the same route in every open month.
+  in_order(add_up(routes, by_route(with_routes(state, last, unentered(state, first, last, now)))))
 }
 
 fn check_covered(state: State, first: YearMonth, last: YearMonth, now: Moment) {
@@ -241,16 +246,17 @@ pub fn by_month(state: State, code: Str, now: Moment) -> List<(YearMonth, Line)>
 
 pub data VoyageLine { voyage: Text, ship: Text, route: Text, line: Line }
 
-pub fn with_routes(state: State, lines: [(Text, Line)]) -> List<VoyageLine> {
+pub fn with_routes(state: State, month: YearMonth, lines: [(Text, Line)]) -> List<VoyageLine> {
   claim result.size == lines.size
   claim every at, (code, line) in lines {
     state.voyages.row(code) is some(row)
-      and result[at] == VoyageLine { voyage: code, ship: row.ship, route: row.route, line }
+      and result[at]
+        == VoyageLine { voyage: code, ship: row.ship, route: row.route_in(month), line }
   }
 
   lines.map(((code, line)) => {
     row = voyage_of(state, code)
-    VoyageLine { voyage: code, ship: row.ship, route: row.route, line }
+    VoyageLine { voyage: code, ship: row.ship, route: row.route_in(month), line }
   })
 }
 

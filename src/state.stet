@@ -132,10 +132,13 @@ pub State is saved_state.Stored {
 
     same_voyages = voyages.all_changes(before.voyages, (_, was, now) => {
       earlier = was else return true
-      now is some(later) and later.ship == earlier.ship and later.route == earlier.route
+      now is some(later)
+        and later.ship == earlier.ship
+        and keeps_closed_routes(before, earlier, later)
     })
 
-    kept_same_voyages = tx.keeps_rule("a voyage keeps its ship and its route", same_voyages)
+    kept_same_voyages =
+      tx.keeps_rule("a voyage keeps its ship, and its route in each closed month", same_voyages)
     proved require kept_same_voyages
 
     // That is all that `report_routes.closed_report_is_fixed` needs.
@@ -230,7 +233,9 @@ pub spec fn keeps_closed_months(before: State, after: State) -> Bool {
 
   same_voyages = every code: Text {
     if before.voyages.row(code) is some(was) {
-      after.voyages.row(code) is some(now) and now.ship == was.ship and now.route == was.route
+      after.voyages.row(code) is some(now) and now.ship == was.ship and every month: YearMonth {
+        if before.is_closed(month) { now.route_in(month) == was.route_in(month) }
+      }
     }
   }
 
@@ -299,6 +304,14 @@ inline fn closes_one_month(before: State, after: State) -> Bool {
     and after.closings.all_changes(before.closings, (closed, _, _) => closed == month)
     and after.closings.get(month) is some(closing)
     and closing.at > months.end(month)
+}
+
+inline fn keeps_closed_routes(before: State, was: Voyage, now: Voyage) -> Bool {
+  if now.route == was.route and now.past_routes == was.past_routes { return true }
+  books = before.books else return true
+  books.first_month.through(books.open_month).all(month => {
+    month >= books.open_month or now.route_in(month) == was.route_in(month)
+  })
 }
 
 // With `entries_add_up`, this is what makes a finished voyage's entries equal its actual totals.

@@ -4,6 +4,7 @@ import ./books
 import ./facts { Arrival, Burn, Departure, Expense, Freight }
 import ./journal { Stamp }
 import ./months
+import ./voyage { PastRoute }
 
 const january = YearMonth { year: 2027, month: 1 }
 const february = YearMonth { year: 2027, month: 2 }
@@ -61,6 +62,15 @@ test "nothing that a closed month's report reads can change" {
   expect broken_rule("CORA", state => {
     _ = state.voyages.update("V", row => { row.route = "X" })
   }).contains("its route")
+
+  expect broken_rule("CHEN", state => {
+    _ = state.voyages.update("V", row => row.past_routes.push(PastRoute {
+      route: "X",
+      until: february,
+    }))
+  }).contains("its route")
+
+  expect broken_rule("CHEN", state => books.change_route(edit state, "V", "X")) == ""
 }
 
 test "the open month moves on by one, once it has ended, and only it gets a closing" {
