@@ -51,6 +51,7 @@ fn every_request(fact: Str) -> List<(Text, Text, Text)> {
     ("POST", "/months/2027-01/close", `{}`),
     ("POST", "/ships", `{"ship":"NEW","fallback_price":700}`),
     ("POST", "/voyages", `{"voyage":"NEW","ship":"MERLION","route":"R"}`),
+    ("POST", "/voyages/V1/route", `{"route":"R"}`),
     ("POST", "/facts", charge),
     ("POST", "/facts/{fact}/replace", `{"reason":"why","event":EVENT}`.replace("EVENT", charge)),
     ("POST", "/facts/{fact}/withdraw", `{"reason":"why"}`),

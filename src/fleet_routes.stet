@@ -1,9 +1,11 @@
-// Clerks register the ships and the voyages that facts are about.
+// Clerks register the ships and the voyages that facts are about, and change a voyage's route.
+import error
 import json { Json }
 import server/http { Created, Reply, Request, Response, SignedIn }
 import server/verbs { Verbs }
 import ./access
 import ./amounts { PricePerTonne }
+import ./books
 import ./names { Code }
 import ./paging { Page, Wanted }
 import ./quotas
@@ -15,6 +17,7 @@ pub fn add_routes(edit router: http.Router<Text>) {
   router.write("POST /ships", add_ship)
   router.read("GET /ships", list_ships)
   router.write("POST /voyages", add_voyage)
+  router.write("POST /voyages/:voyage/route", change_route)
 }
 
 data NamedShip is Json { ship: Code, fallback_price: PricePerTonne }
@@ -38,9 +41,9 @@ fn list_ships(caller: SignedIn<Text>, request: Request, wanted: Wanted) -> Page<
   })
 }
 
-data NewVoyage is Json { voyage: Code, ship: Code, route: Code }
+data NamedVoyage is Json { voyage: Code, ship: Code, route: Code }
 
-fn add_voyage(caller: SignedIn<Text>, request: Request, new: NewVoyage) -> Response {
+fn add_voyage(caller: SignedIn<Text>, request: Request, new: NamedVoyage) -> Response {
   database.write(request, caller, (state, tx) => {
     access.holder(state, tx.user_id).permit(:register)
     if not state.ships.has(new.ship) { fail refusals.unknown_ship() }
@@ -49,5 +52,24 @@ fn add_voyage(caller: SignedIn<Text>, request: Request, new: NewVoyage) -> Respo
     quotas.check(count < quotas.voyages_per_ship, "the ship has too many voyages")
     state.voyages.insert(new.voyage, Voyage { ship: new.ship, route: new.route })
     Created(new).respond()
+  })
+}
+
+data NewRoute is Json { route: Code }
+
+// The name and the body are looked at last, so that anyone but a clerk gets 403 whatever they send.
+fn change_route(
+  caller: SignedIn<Text>,
+  request: Request,
+  voyage: Str,
+  new: http.Later<NewRoute>,
+) -> Response {
+  database.write(request, caller, (state, tx) => {
+    access.holder(state, tx.user_id).permit(:register)
+    code = error.found(Code.of(voyage))
+    ship = error.found(state.voyages.get(code)).ship
+    route = new.read().route
+    books.change_route(edit state, code, route)
+    http.json_of(200, NamedVoyage { voyage: code, ship, route })
   })
 }

@@ -134,6 +134,7 @@ fn set_up_people(name: Str) -> Customer {
   _ = post(clerk, scene.accrual(voyage, "SUEZ", "2026-11-28", 300))
   month = controller.get("/books").text_at("open_month")
   _ = controller.post("/months/{month}/close", "")
+  _ = scene.change_route(clerk, voyage, "CAPE-{code}")
   _ = scene.replace(clerk, charge, freight(voyage, "F1", 120))
   _ = post(clerk, scene.expense(voyage, "SUEZ", "DA-1", "2027-01-05", 200))
   _ = scene.withdraw(ship, post(ship, burn(voyage, "2026-11-24", 1)))

@@ -88,6 +88,10 @@ pub fn withdraw(client: TestClient, id: Str) -> Reply {
   client.post("/facts/{id}/withdraw", `{"reason":"sent by mistake"}`)
 }
 
+pub fn change_route(client: TestClient, voyage: Str, route: Str) -> Reply {
+  client.post("/voyages/{voyage}/route", json.object().put("route", route).finish())
+}
+
 // A date stands for the midnight at which it begins in Singapore.
 fn moment(date: Str) -> Text {
   if date.size == 10 { "{date}T00:00:00+08:00" } else { date }

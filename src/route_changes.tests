@@ -1,0 +1,172 @@
+import server/scenarios { Reply, TestClient, anonymous, kill, start }
+import ./scene { accrual, arrival, burn, change_route, departure, expense, freight, holder, post }
+
+with scenarios
+
+data Office { clerk: TestClient, controller: TestClient, analyst: TestClient, ship: TestClient }
+
+// The ship A has V1 and V2 on the route SUEZ. The books aren't open yet.
+fn register() -> Office {
+  (clerk, controller) = (holder("CHEN", "clerk"), holder("CORA", "controller"))
+  expect clerk.post("/ships", `{"ship":"A","fallback_price":700}`).status() == 201
+  for voyage in ["V1", "V2"] {
+    body = `{"voyage":"NAME","ship":"A","route":"SUEZ"}`.replace("NAME", voyage)
+    expect clerk.post("/voyages", body).status() == 201
+  }
+
+  Office { clerk, controller, analyst: holder("ANA", "analyst"), ship: scene.ship_holder("A", "A") }
+}
+
+// The books begin in January 2026, which has half of V1's 1,000,000 and all of V2's 200,000.
+fn Office.sail(self) {
+  expect @controller.post("/books", `{"first_month":"2026-01"}`).status() == 201
+  _ = post(@ship, departure("V1", "2026-01-22", "2026-02-11"))
+  _ = post(@clerk, freight("V1", "F1", 1_000_000))
+  _ = post(@ship, departure("V2", "2026-01-02", "2026-01-12"))
+  _ = post(@ship, arrival("V2", "2026-01-12"))
+  _ = post(@clerk, freight("V2", "F1", 200_000))
+}
+
+fn with_voyages(run: fn(Office)) {
+  scene.with_server(() => {
+    office = register()
+    office.sail()
+    run(office)
+  })
+}
+
+fn Office.move(self, voyage: Str, route: Str) {
+  expect change_route(@clerk, voyage, route).status() == 200
+}
+
+fn Office.close(self, month: Str) {
+  expect @controller.post("/months/{month}/close", "").status() == 200
+}
+
+// Returns one field of each item in a reply's list.
+fn column(reply: Reply, list: Str, field: Str) -> List<Text> {
+  List.filled_by(reply.int_at("{list}.size"), at => reply.text_at("{list}.{at}.{field}"))
+}
+
+// Returns each route in a report, with one of its fields.
+fn routes(report: Reply, field: Str = "total.revenue") -> List<Text> {
+  List.filled_by(report.int_at("routes.size"), at => {
+    report.text_at("routes.{at}.route") + " " + report.json_at("routes.{at}.{field}")
+  })
+}
+
+// Moves V1 to CAPE, in books that are as `sail` leaves them.
+fn expect_move_to_cape(clerk: TestClient) {
+  reply = change_route(clerk, "V1", "CAPE")
+  expect reply.status() == 200 and reply.body == `{"voyage":"V1","ship":"A","route":"CAPE"}`
+  expect clerk.get("/voyages/V1").text_at("route") == "CAPE"
+  expect column(clerk.get("/voyages?route=CAPE"), "items", "voyage") == ["V1"]
+  expect column(clerk.get("/voyages?route=SUEZ"), "items", "voyage") == ["V2"]
+
+  january = clerk.get("/months/2026-01")
+  expect column(january, "voyages", "route") == ["CAPE", "SUEZ"]
+  expect routes(january) == ["CAPE 500000.00", "SUEZ 200000.00"]
+  expect january.json_at("fleet.total.revenue") == "700000.00"
+  expect routes(clerk.get("/routes?from=2026-01&to=2026-02"))
+    == ["CAPE 1000000.00", "SUEZ 200000.00"]
+}
+
+test "a voyage shows, is found and counts under its new route" {
+  with_voyages(office => expect_move_to_cape(office.clerk))
+}
+
+test "fuel, expenses and a shortfall go with a voyage, which keeps its totals and its facts" {
+  with_voyages(office => {
+    _ = post(office.ship, burn("V1", "2026-01-25", 10))
+    _ = post(office.clerk, accrual("V1", "SIN", "2026-01-21", 50_000))
+    paths = ["/months/2026-01", "/voyages/V1", "/voyages/V1/facts"]
+    was = paths.map(path => office.analyst.get(path))
+    office.move("V1", "CAPE")
+
+    now = paths.map(path => office.analyst.get(path))
+    expect routes(now[0], "total.fuel_cost") == ["CAPE 7000.00", "SUEZ 0.00"]
+    expect routes(now[0], "total.expenses") == ["CAPE 50000.00", "SUEZ 0.00"]
+    expect routes(now[0], "total.accrued") == ["CAPE 50000.00", "SUEZ 0.00"]
+    expect routes(now[0], "total.profit") == ["CAPE 443000.00", "SUEZ 200000.00"]
+    expect routes(now[0], "has_shortfall") == ["CAPE true", "SUEZ false"]
+    expect now[0].json_at("fleet") == was[0].json_at("fleet")
+    expect now[1].body == was[1].body.replace("SUEZ", "CAPE")
+    expect now[2].body == was[2].body
+  })
+}
+
+test "an open month's corrections go with a voyage, and are listed as they were" {
+  with_voyages(office => {
+    _ = post(office.clerk, expense("V1", "SIN", "DA-1", "2025-12-15", 8000, final: true))
+    listed = office.analyst.get("/months/2026-01/corrections")
+    expect listed.int_at("items.size") == 1
+    office.move("V1", "CAPE")
+
+    january = office.analyst.get("/months/2026-01")
+    expect column(january, "voyages", "voyage") == ["V1", "V2"]
+    expect routes(january, "corrections.expenses") == ["CAPE 8000.00", "SUEZ 0.00"]
+    expect routes(january, "total.profit") == ["CAPE 492000.00", "SUEZ 200000.00"]
+    expect office.analyst.get("/months/2026-01/corrections").body == listed.body
+  })
+}
+
+test "a route that's left with no voyage has no line, and a change can be repeated or undone" {
+  with_voyages(office => {
+    at_first = office.analyst.get("/months/2026-01")
+    for voyage in ["V1", "V2"] { office.move(voyage, "CAPE") }
+    moved = office.analyst.get("/months/2026-01")
+    expect routes(moved) == ["CAPE 700000.00"]
+
+    expect change_route(office.clerk, "V1", "CAPE").body
+      == `{"voyage":"V1","ship":"A","route":"CAPE"}`
+    expect office.analyst.get("/months/2026-01").body == moved.body
+    for voyage in ["V1", "V2"] { office.move(voyage, "SUEZ") }
+    expect office.analyst.get("/months/2026-01").body == at_first.body
+  })
+}
+
+test "a month closes on the new route, which outlasts a crash" {
+  with_voyages(office => {
+    office.move("V1", "CAPE")
+    office.close("2026-01")
+    kill()
+    start([])
+    expect routes(office.analyst.get("/months/2026-01")) == ["CAPE 500000.00", "SUEZ 200000.00"]
+    expect routes(office.analyst.get("/months/2026-02")) == ["CAPE 500000.00"]
+  })
+}
+
+test "a route can be changed before the books are opened" {
+  scene.with_server(() => {
+    office = register()
+    office.move("V1", "CAPE")
+    office.sail()
+    office.close("2026-01")
+    expect routes(office.analyst.get("/months/2026-01")) == ["CAPE 500000.00", "SUEZ 200000.00"]
+  })
+}
+
+test "only a clerk changes a route, of a known voyage and to a good name" {
+  with_voyages(office => {
+    for client in [office.ship, office.controller, office.analyst, scene.admin()] {
+      for voyage in ["V1", "V9", "v9"] {
+        for route in ["CAPE", "cape"] { expect change_route(client, voyage, route).status() == 403 }
+      }
+    }
+
+    expect change_route(anonymous(), "V1", "CAPE").status() == 401
+    for voyage in ["V9", "v1"] {
+      expect change_route(office.clerk, voyage, "CAPE").status() == 404
+    }
+
+    for route in ["cape", "", "A".repeat(41)] {
+      expect change_route(office.clerk, "V1", route).status() == 400
+    }
+
+    for body in [`{}`, `{"route":"CAPE","ship":"A"}`, `{"route":null}`, ""] {
+      expect office.clerk.post("/voyages/V1/route", body).status() == 400
+    }
+
+    expect office.analyst.get("/voyages/V1").text_at("route") == "SUEZ"
+  })
+}
