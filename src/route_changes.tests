@@ -1,3 +1,4 @@
+import tasks
 import server/scenarios { Reply, TestClient, anonymous, kill, start }
 import ./scene { accrual, arrival, burn, change_route, departure, expense, freight, holder, post }
 
@@ -168,5 +169,73 @@ test "only a clerk changes a route, of a known voyage and to a good name" {
     }
 
     expect office.analyst.get("/voyages/V1").text_at("route") == "SUEZ"
+  })
+}
+
+test "a closed month keeps the route that it had, and later months get the new one" {
+  with_voyages(office => {
+    office.close("2026-01")
+    _ = post(office.ship, burn("V2", "2026-01-05", 10))
+    closed = ["/months/2026-01", "/routes?from=2026-01&to=2026-01"]
+    was = closed.map(path => office.analyst.get(path).body)
+    for route in ["PANAMA", "CAPE"] {
+      for voyage in ["V1", "V2"] { office.move(voyage, route) }
+    }
+
+    kill()
+    start([])
+    expect closed.map(path => office.analyst.get(path).body) == was
+    expect column(office.analyst.get("/voyages?route=CAPE"), "items", "voyage") == ["V1", "V2"]
+    expect office.analyst.get("/voyages?route=SUEZ").int_at("items.size") == 0
+
+    // V2's burn was in January, but it's corrected in February.
+    expect routes(office.analyst.get("/months/2026-02"), "total.profit") == ["CAPE 493000.00"]
+    both = office.analyst.get("/routes?from=2026-01&to=2026-02")
+    expect routes(both, "total.profit") == ["CAPE 493000.00", "SUEZ 700000.00"]
+    expect routes(both, "has_shortfall") == ["CAPE true", "SUEZ false"]
+    expect both.json_at("fleet.total.profit") == "1193000.00"
+
+    office.close("2026-02")
+    office.move("V1", "SUEZ")
+    expect closed.map(path => office.analyst.get(path).body) == was
+    expect office.analyst.get("/routes?from=2026-01&to=2026-02").json_at("routes")
+      == both.json_at("routes")
+  })
+}
+
+test "a repeated request gets its first reply, and doesn't undo a later change" {
+  with_voyages(office => {
+    keyed = office.clerk.with_header("idempotency-key", "one")
+    first = change_route(keyed, "V1", "CAPE")
+    office.move("V1", "PANAMA")
+    kill()
+    start([])
+
+    again = change_route(keyed, "V1", "CAPE")
+    expect again.status() == 200 and again.body == first.body
+    expect change_route(keyed, "V1", "SUEZ").status() == 409
+    expect office.analyst.get("/voyages/V1").text_at("route") == "PANAMA"
+  })
+}
+
+test "changes that race each other, a charge and a close leave each month on one route" {
+  with_voyages(office => {
+    replies = simulate(only: [], () => tasks.map_index(4, i => match i {
+      0 => change_route(office.clerk, "V1", "CAPE")
+      1 => change_route(office.clerk, "V1", "PANAMA")
+      2 => office.clerk.post("/facts", freight("V1", "F2", 100))
+      else => {
+        office.close("2026-01")
+        office.analyst.get("/months/2026-01")
+      }
+    }))
+
+    expect replies.map(reply => reply.status()) == [200, 200, 201, 200]
+    expect office.analyst.get("/months/2026-01").body == replies[3].body
+    route = office.analyst.get("/voyages/V1").text_at("route")
+    expect route is "CAPE" | "PANAMA"
+    expect column(office.analyst.get("/months/2026-02"), "routes", "route") == [route]
+    both = office.analyst.get("/routes?from=2026-01&to=2026-02")
+    expect both.json_at("fleet.total.revenue") == "1200100.00"
   })
 }
