@@ -124,3 +124,17 @@ test "months and corrections from before there were expenses show them as zero" 
     expect clerk.get("/months/2026-01").body.bytes == old_reply(before_expenses, "january.json")
   })
 }
+
+test "a month that an old server closed keeps its routes when they are changed" {
+  with_old_books(clerk => {
+    for voyage in ["V1", "V2"] {
+      expect scene.change_route(clerk, voyage, "CAPE").status() == 200
+    }
+
+    kill()
+    start([])
+    expect_old_reply(clerk, "/months/2026-01", "january.json")
+    february = clerk.get("/months/2026-02")
+    expect february.int_at("routes.size") == 1 and february.text_at("routes.0.route") == "CAPE"
+  })
+}

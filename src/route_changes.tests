@@ -76,6 +76,20 @@ test "a voyage shows, is found and counts under its new route" {
   with_voyages(office => expect_move_to_cape(office.clerk))
 }
 
+// The last server that couldn't change a route saved this, after the steps of `with_voyages`. It
+// has that server's report of January too. Don't make it again.
+const old_books = embed "../test/books_before_route_changes/"
+
+test "a route can be changed in books that were saved before it could be" {
+  scene.with_server_on(old_books, () => {
+    clerk = holder("DEV", "clerk")
+    (_, january) =
+      old_books.first_where(file => file.0 == "january.json") else panic("it was saved")
+    expect clerk.get("/months/2026-01").body.bytes == january.trim()
+    expect_move_to_cape(clerk)
+  })
+}
+
 test "fuel, expenses and a shortfall go with a voyage, which keeps its totals and its facts" {
   with_voyages(office => {
     _ = post(office.ship, burn("V1", "2026-01-25", 10))

@@ -1,0 +1,2 @@
+
+4073185759 4915 17 2 3051
