@@ -1,9 +1,8 @@
-// Opens the books, closes their months, enters corrections, and moves voyages between routes.
+// Opens the books, closes their months, and enters corrections.
 import error
 import time { YearMonth }
 import ./expenses { MonthExpenses }
 import ./months
-import ./names { Code }
 import ./state { Books, Closing, Entry, State }
 import ./voyage { MonthFuel, Terms }
 
@@ -52,13 +51,6 @@ pub fn close(edit state: State, month: YearMonth, closing: Closing) {
 
   state.closings.insert(month, closing)
   state.books = Books { ..books, open_month: months.next(month) }
-}
-
-// Closed months keep the route that they had, so this has nothing to correct.
-pub fn change_route(edit state: State, code: Str, route: Code) {
-  var row = state.voyages.get(code) else panic("the voyage is registered")
-  row.change_route(route, state.books?.open_month)
-  state.voyages.put(code, row)
 }
 
 // Call this once the fact `cause` has changed some voyages. If the closed months would now have

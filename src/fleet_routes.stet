@@ -5,11 +5,11 @@ import server/http { Created, Reply, Request, Response, SignedIn }
 import server/verbs { Verbs }
 import ./access
 import ./amounts { PricePerTonne }
-import ./books
 import ./names { Code }
 import ./paging { Page, Wanted }
 import ./quotas
 import ./refusals
+import ./route_changes
 import ./state { database, Ship }
 import ./voyage { Voyage }
 
@@ -69,7 +69,7 @@ fn change_route(
     code = error.found(Code.of(voyage))
     ship = error.found(state.voyages.get(code)).ship
     route = new.read().route
-    books.change_route(edit state, code, route)
+    route_changes.change(edit state, code, route)
     http.json_of(200, NamedVoyage { voyage: code, ship, route })
   })
 }

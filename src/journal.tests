@@ -6,6 +6,7 @@ import time { YearMonth }
 import ./amounts { Figures, Money, Tonnes }
 import ./facts { Accrual, Arrival, Burn, Departure, Estimate, Expense, Freight, Purchase }
 import ./reports
+import ./route_changes
 import ./state { Closing, Ship }
 
 // The model counts days from the start of 2027 in Singapore. The books begin in February.
@@ -367,7 +368,7 @@ fn World.change_a_fact(edit self, edit rng: random.Rng, id: Str) {
 fn World.change_a_route(edit self, edit rng: random.Rng) {
   (code, _) = fleet[rng.below(fleet.size)]
   route = routes[rng.below(routes.size)]
-  books.change_route(edit @state, code, route)
+  route_changes.change(edit @state, code, route)
   @routes[code] = route
 }
 

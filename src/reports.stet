@@ -5,6 +5,7 @@ import time { YearMonth }
 import ./amounts { Amount, Figures }
 import ./books
 import ./months
+import ./route_changes { past_route_in, route_in }
 import ./state { Books, Entry, State, keeps_closed_months }
 import ./voyage { Voyage }
 
@@ -78,13 +79,21 @@ pub fn of_months(
   now: Moment,
 ) -> List<(Text, Line)> {
   check_covered(state, first, last, now)
-  var routes = Map<Text, Line>()
+
+  // Looking up a voyage is slow, so what counts under its present route is first added up by
+  // voyage.
+  var routes = Map<Text, Line>(), voyages = Map<Text, Line>()
   for month in first.through(last) {
-    routes = add_up(routes, by_route(with_routes(state, month, in_order(entered(state, month)))))
+    for code, line in entered(state, month) {
+      match past_route_in(state, code, month) {
+        some(route) => routes.get_or_insert(route, Line {}).add(line)
+        none => voyages.get_or_insert(code, Line {}).add(line)
+      }
+    }
   }
 
-  // A voyage has the same route in every open month.
-  in_order(add_up(routes, by_route(with_routes(state, last, unentered(state, first, last, now)))))
+  lines = in_order(add_up(voyages, unentered(state, first, last, now)))
+  in_order(add_up(routes, by_route(with_routes(state, last, lines))))
 }
 
 fn check_covered(state: State, first: YearMonth, last: YearMonth, now: Moment) {
@@ -251,12 +260,12 @@ pub fn with_routes(state: State, month: YearMonth, lines: [(Text, Line)]) -> Lis
   claim every at, (code, line) in lines {
     state.voyages.row(code) is some(row)
       and result[at]
-        == VoyageLine { voyage: code, ship: row.ship, route: row.route_in(month), line }
+        == VoyageLine { voyage: code, ship: row.ship, route: route_in(state, code, month), line }
   }
 
   lines.map(((code, line)) => {
     row = voyage_of(state, code)
-    VoyageLine { voyage: code, ship: row.ship, route: row.route_in(month), line }
+    VoyageLine { voyage: code, ship: row.ship, route: route_in(state, code, month), line }
   })
 }
 

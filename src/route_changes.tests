@@ -1,6 +1,8 @@
 import tasks
 import server/scenarios { Reply, TestClient, anonymous, kill, start }
 import ./scene { accrual, arrival, burn, change_route, departure, expense, freight, holder, post }
+import ./state { Books }
+import ./months
 
 with scenarios
 
@@ -252,4 +254,22 @@ test "changes that race each other, a charge and a close leave each month on one
     both = office.analyst.get("/routes?from=2026-01&to=2026-02")
     expect both.json_at("fleet.total.revenue") == "1200100.00"
   })
+}
+
+test "a voyage keeps one past route for each close, however often its route is changed" {
+  january = YearMonth { year: 2027, month: 1 }
+  (february, march) = (months.next(january), months.next(months.next(january)))
+  var state = State {}
+  state.voyages.put("V", Voyage { ship: "S", route: "A" })
+  change(edit state, "V", "B")
+  state.books = Books { first_month: january, open_month: february }
+  change(edit state, "V", "B")
+  expect not state.past_routes.has("V")
+
+  names: List<Code> = ["C", "B", "D"]
+  for name in names { change(edit state, "V", name) }
+  state.books = Books { first_month: january, open_month: march }
+  change(edit state, "V", "E")
+  expect state.past_routes.get("V")?.size == 2
+  expect [january, february, march].map(month => route_in(state, "V", month)) == ["B", "D", "E"]
 }

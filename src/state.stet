@@ -10,6 +10,7 @@ import ./journal
 import ./months
 import ./names { Code }
 import ./refusals
+import ./route_changes { PastRoute, route_in }
 import ./voyage { Voyage }
 
 // `ship` is the ship that the key speaks for, if its role is `:ship`.
@@ -64,6 +65,10 @@ pub type State {
 
   // By voyage and item. These are worked out from the facts, for each item that has one standing.
   pub items: store.Table<(Text, Text), Item> = store.Table(),
+
+  // By voyage, oldest first, with at most one for each month. They aren't in the voyage's row,
+  // since a close would have to copy them.
+  pub past_routes: store.Table<Text, List<PastRoute>> = store.Table(),
 }
 
 pub State is store.Tables
@@ -79,7 +84,7 @@ pub State is saved_state.Stored {
 
   fn rules(before: State, after: State, edit tx: Tx) {
     // A new table won't compile until it's listed here.
-    State { keys, ships, voyages, facts, books, closings, entries, items: _ } = after
+    State { keys, ships, voyages, facts, books, closings, entries, items: _, past_routes } = after
 
     by_admin = keys.all_changes(before.keys, (_, _, _) => tx.role == access.admin_level)
     tx.guard_rule("only an admin issues or revokes a key", by_admin)
@@ -130,12 +135,15 @@ pub State is saved_state.Stored {
 
     proved require kept_closings_in_step
 
-    same_voyages = voyages.all_changes(before.voyages, (_, was, now) => {
+    same_voyages = voyages.all_changes(before.voyages, (code, was, now) => {
       earlier = was else return true
       now is some(later)
         and later.ship == earlier.ship
-        and keeps_closed_routes(before, earlier, later)
+        and (later.route == earlier.route or keeps_closed_routes(before, after, code))
     })
+      and past_routes.all_changes(before.past_routes, (code, _, _) => {
+        keeps_closed_routes(before, after, code)
+      })
 
     kept_same_voyages =
       tx.keeps_rule("a voyage keeps its ship, and its route in each closed month", same_voyages)
@@ -234,7 +242,9 @@ pub spec fn keeps_closed_months(before: State, after: State) -> Bool {
   same_voyages = every code: Text {
     if before.voyages.row(code) is some(was) {
       after.voyages.row(code) is some(now) and now.ship == was.ship and every month: YearMonth {
-        if before.is_closed(month) { now.route_in(month) == was.route_in(month) }
+        if before.is_closed(month) {
+          route_in(after, code, month) == route_in(before, code, month)
+        }
       }
     }
   }
@@ -306,11 +316,10 @@ inline fn closes_one_month(before: State, after: State) -> Bool {
     and closing.at > months.end(month)
 }
 
-inline fn keeps_closed_routes(before: State, was: Voyage, now: Voyage) -> Bool {
-  if now.route == was.route and now.past_routes == was.past_routes { return true }
+inline fn keeps_closed_routes(before: State, after: State, code: Str) -> Bool {
   books = before.books else return true
   books.first_month.through(books.open_month).all(month => {
-    month >= books.open_month or now.route_in(month) == was.route_in(month)
+    month >= books.open_month or route_in(after, code, month) == route_in(before, code, month)
   })
 }
 

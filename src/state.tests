@@ -4,7 +4,6 @@ import ./books
 import ./facts { Arrival, Burn, Departure, Expense, Freight }
 import ./journal { Stamp }
 import ./months
-import ./voyage { PastRoute }
 
 const january = YearMonth { year: 2027, month: 1 }
 const february = YearMonth { year: 2027, month: 2 }
@@ -64,13 +63,10 @@ test "nothing that a closed month's report reads can change" {
   }).contains("its route")
 
   expect broken_rule("CHEN", state => {
-    _ = state.voyages.update("V", row => row.past_routes.push(PastRoute {
-      route: "X",
-      until: february,
-    }))
+    state.past_routes.put("V", [PastRoute { route: "X", until: february }])
   }).contains("its route")
 
-  expect broken_rule("CHEN", state => books.change_route(edit state, "V", "X")) == ""
+  expect broken_rule("CHEN", state => route_changes.change(edit state, "V", "X")) == ""
 }
 
 test "the open month moves on by one, once it has ended, and only it gets a closing" {

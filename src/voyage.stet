@@ -99,9 +99,6 @@ fn Terms.revenue_by(self, cutoff: Moment) -> Money {
 
 pub data MonthFuel { month: YearMonth, fuel: Fuel }
 
-// A voyage was on `route` until a clerk changed it, when the first open month was `until`.
-pub data PastRoute { route: Code, until: YearMonth }
-
 // `terms`, `burned`, `spent` and `has_awaited_item` are worked out from the facts, and `burned` is
 // in order of month. `booked` is the sum of the voyage's entries in the books.
 pub data Voyage {
@@ -116,26 +113,6 @@ pub data Voyage {
   // Whether some of `spent` is in an open month. `booked` can't tell, since an invoice in one month
   // and a credit in another may cancel out.
   has_unbooked_expenses: Bool = false,
-
-  // Oldest first, for the closed months' reports. It has at most one for each month.
-  past_routes: List<PastRoute> = [],
-}
-
-// The route that the voyage counts under in `month`'s report.
-pub fn Voyage.route_in(self, month: YearMonth) -> Code {
-  @past_routes.first_where(past => month < past.until)?.route else @route
-}
-
-// Puts the voyage on `route` from the first open month on, which is none until the books are open.
-pub fn Voyage.change_route(edit self, route: Code, open_month: YearMonth?) {
-  if route == @route { return }
-
-  // A route that came and went between two closes is in no closed month.
-  if open_month is some(until) and not @past_routes.any(past => past.until == until) {
-    @past_routes.push(PastRoute { route: @route, until })
-  }
-
-  @route = route
 }
 
 // The voyage's totals, by all that has been posted.

@@ -45,18 +45,3 @@ test "fuel counts in the month in which it was burned" {
   expect row.earned(months.end(january)).fuel == Fuel { tonnes: 2, cost: 1000 }
   expect row.earned(months.end(february)).fuel == Fuel { tonnes: 3, cost: 1500 }
 }
-
-test "a voyage keeps one past route for each close, however often its route is changed" {
-  month = YearMonth { year: 2027, month: 2 }
-  var row = Voyage { ship: "S", route: "A" }
-  row.change_route("B", none)
-  row.change_route("B", month)
-  expect row == Voyage { ship: "S", route: "B" }
-
-  routes: List<Code> = ["C", "B", "D"]
-  for route in routes { row.change_route(route, month) }
-  row.change_route("E", months.next(month))
-  expect row.past_routes.size == 2
-  expect [months.previous(month), month, months.next(month)].map(it => row.route_in(it))
-    == ["B", "D", "E"]
-}
