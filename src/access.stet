@@ -64,6 +64,10 @@ pub fn is_controller(state: State, caller_id: Str) -> Bool {
   key_of(state.keys, caller_id) is some((_, key)) and key.role is :controller
 }
 
+pub fn is_clerk(state: State, caller_id: Str) -> Bool {
+  key_of(state.keys, caller_id) is some((_, key)) and key.role is :clerk
+}
+
 // For `State.rules`. It doesn't call `may_post`, so that a mistake there breaks the rule.
 pub fn speaks_for(state: State, caller_id: Str, fact: Fact) -> Bool {
   (_, key) = key_of(state.keys, caller_id) else return false

@@ -154,6 +154,24 @@ pub State is saved_state.Stored {
       proved require keeps_closed_months(before, after)
     }
 
+    keeps_routes = past_routes.all_changes(before.past_routes, (_, _, _) => false)
+      and voyages.all_changes(
+        before.voyages,
+        (_, was, now) => was is none or now?.route == was?.route,
+      )
+
+    kept_by_clerk = tx.keeps_rule(
+      "only a clerk changes a route",
+      keeps_routes or access.is_clerk(before, tx.user_id),
+    )
+    proved require kept_by_clerk
+
+    kept_same_amounts = tx.keeps_rule(
+      "changing a route changes no amount",
+      keeps_routes or keeps_amounts(before, after),
+    )
+    proved require kept_same_amounts
+
     adds_up = entries_add_up(before, after, figures => figures.revenue.units)
       and entries_add_up(before, after, figures => figures.fuel.cost.units)
       and entries_add_up(before, after, figures => figures.fuel.tonnes.units)
@@ -321,6 +339,19 @@ inline fn keeps_closed_routes(before: State, after: State, code: Str) -> Bool {
   books.first_month.through(books.open_month).all(month => {
     month >= books.open_month or route_in(after, code, month) == route_in(before, code, month)
   })
+}
+
+// Whether all that a report's amounts and flags come from is as it was.
+inline fn keeps_amounts(before: State, after: State) -> Bool {
+  after.books == before.books
+    and after.entries.all_changes(before.entries, (_, _, _) => false)
+    and after.facts.all_changes(before.facts, (_, _, _) => false)
+    and after.items.all_changes(before.items, (_, _, _) => false)
+    and after.voyages.all_changes(before.voyages, (_, was, now) => {
+      was is some(earlier)
+        and now is some(later)
+        and Voyage { ..later, route: earlier.route } == earlier
+    })
 }
 
 // With `entries_add_up`, this is what makes a finished voyage's entries equal its actual totals.

@@ -65,8 +65,23 @@ test "nothing that a closed month's report reads can change" {
   expect broken_rule("CHEN", state => {
     state.past_routes.put("V", [PastRoute { route: "X", until: february }])
   }).contains("its route")
+}
 
-  expect broken_rule("CHEN", state => route_changes.change(edit state, "V", "X")) == ""
+test "only a clerk changes a route" {
+  holder = each("CHEN", "CORA", "S", "NOBODY")
+  broken = broken_rule(holder, state => route_changes.change(edit state, "V", "X"))
+  expect if holder == "CHEN" { broken == "" } else { broken.contains("only a clerk") }
+}
+
+test "changing a route can't change an amount too" {
+  expect broken_rule("CHEN", state => {
+    route_changes.change(edit state, "V", "X")
+    match each(0..3) {
+      0 => _ = state.voyages.update("V", row => { row.terms.freight = 200 })
+      1 => state.entries.put((february, 9), Entry { voyage: "V", figures: Figures {} })
+      else => state.items.put(("V", "SIN"), Item { accrual: 1 })
+    }
+  }).contains("no amount")
 }
 
 test "the open month moves on by one, once it has ended, and only it gets a closing" {
