@@ -1,8 +1,10 @@
 // Opens the books, closes their months, and enters corrections.
 import error
 import time { YearMonth }
+import ./amounts { Amount }
 import ./expenses { MonthExpenses }
 import ./months
+import ./route_changes { keeps_routes }
 import ./state { Books, Closing, Entry, State }
 import ./voyage { MonthFuel, Terms }
 
@@ -29,6 +31,8 @@ pub fn open(edit state: State, first_month: YearMonth, now: Moment) {
 pub fn close(edit state: State, month: YearMonth, closing: Closing) {
   claim only_adds_to(month, old state, state)
   claim if succeeds { (old state).books?.open_month == month }
+  claim keeps_routes(old state, state)
+  claim enters_what_it_books(old state, state)
 
   books = of(state)
   if month < books.open_month {
@@ -44,7 +48,8 @@ pub fn close(edit state: State, month: YearMonth, closing: Closing) {
   }
 
   for code in state.voyages.all_by(it => it.unsettled).keys() {
-    invariant only_adds_to(month, old state, state)
+    invariant only_adds_to(month, old state, state) and keeps_routes(old state, state)
+    invariant enters_what_it_books(old state, state)
 
     enter(edit state, month, code, months.end(month), none)
   }
@@ -58,10 +63,12 @@ pub fn close(edit state: State, month: YearMonth, closing: Closing) {
 pub fn correct(edit state: State, voyages: [Text], cause: Str) {
   claim if (old state).books is some(books) { only_adds_to(books.open_month, old state, state) }
   claim only_books(old state, state)
+  claim enters_what_it_books(old state, state)
 
   month = of(state).open_month
   for code in voyages {
     invariant only_adds_to(month, old state, state) and only_books(old state, state)
+    invariant enters_what_it_books(old state, state)
 
     enter(edit state, month, code, months.start(month), some(cause))
   }
@@ -70,6 +77,7 @@ pub fn correct(edit state: State, voyages: [Text], cause: Str) {
 // Enters in `month` whatever it takes to bring a voyage's books up to `cutoff`.
 fn enter(edit state: State, month: YearMonth, code: Str, cutoff: Moment, cause: Text?) {
   claim only_adds_to(month, old state, state)
+  claim enters_what_it_books(old state, state)
 
   var row = state.voyages.get(code) else panic("the voyage is registered")
   had_unbooked = row.has_unbooked_expenses
@@ -88,6 +96,26 @@ pub spec fn only_adds_to(month: YearMonth, before: State, after: State) -> Bool 
   }
 }
 
+// Whether each voyage's new entries add up to what it has newly booked. `State.rules` tests that,
+// and is too slow to prove unless the functions that book claim it.
+pub spec fn enters_what_it_books(before: State, after: State) -> Bool {
+  every amount: Amount { adds_up(before, after, amount) }
+}
+
+pub spec fn adds_up(before: State, after: State, amount: Amount) -> Bool {
+  after.voyages.has_same_origin(before.voyages) and every code: Text {
+    added = after.entries.sum_change(before.entries, entry => {
+      if entry.voyage == code { entry.figures.units(amount) } else { 0 }
+    })
+
+    added == some(booked(after, code, amount) - booked(before, code, amount))
+  }
+}
+
+spec fn booked(state: State, code: Text, amount: Amount) -> Int {
+  if state.voyages.row(code) is some(row) { row.booked.units(amount) } else { 0 }
+}
+
 // Whether the voyages are as they were, apart from what they have booked.
 spec fn only_books(before: State, after: State) -> Bool {
   every code: Text { unbooked(after, code) == unbooked(before, code) }
@@ -96,7 +124,7 @@ spec fn only_books(before: State, after: State) -> Bool {
 spec fn unbooked(
   state: State,
   code: Text,
-) -> (Text, Terms, List<MonthFuel>, List<MonthExpenses>, Bool)? {
+) -> (Text, Text, Terms, List<MonthFuel>, List<MonthExpenses>, Bool)? {
   row = try state.voyages.row(code)
-  (row.ship, row.terms, row.burned, row.spent, row.has_awaited_item)
+  (row.ship, row.route, row.terms, row.burned, row.spent, row.has_awaited_item)
 }

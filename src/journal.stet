@@ -9,6 +9,7 @@ import ./fuel
 import ./names { Code }
 import ./quotas
 import ./refusals
+import ./route_changes { keeps_routes }
 import ./state { Ships, State, are_one_paper }
 import ./voyage { MonthFuel, Terms, Voyage }
 
@@ -39,18 +40,25 @@ pub fn replace(edit state: State, stamp: Stamp, id: Str, reason: Reason, event: 
 }
 
 pub fn withdraw(edit state: State, stamp: Stamp, id: Str, reason: Reason) -> Fact {
+  claim if succeeds { keeps_rows_fresh(old state, state) }
+  claim keeps_routes(old state, state)
+  claim if succeeds { books.enters_what_it_books(old state, state) }
+
   Fact { ship, event, .. } = retire(edit state, id, stamp.id)
   if ship_of(state, event) != ship { panic("a fact is filed under the ship that it's about") }
   amends = Amendment { fact: id, reason, is_withdrawal: true }
   fact = Fact { ship, event, posted_by: stamp.by, posted_at: stamp.now, amends }
   state.facts.insert(stamp.id, fact)
   changed = refresh(edit state, fact)
+  prove books.enters_what_it_books(old state, state)
   correct_books(edit state, changed, stamp.id)
   fact
 }
 
 fn record(edit state: State, stamp: Stamp, event: Event, amends: Amendment?) -> Fact {
   claim if succeeds { keeps_rows_fresh(old state, state) }
+  claim keeps_routes(old state, state)
+  claim if succeeds { books.enters_what_it_books(old state, state) }
 
   _ = books.of(state)
   ship = ship_of(state, event)
@@ -74,6 +82,7 @@ fn record(edit state: State, stamp: Stamp, event: Event, amends: Amendment?) -> 
   prove if amended is some(earlier) { is_counted(state, earlier) }
   prove every code: Text { kept_in(state, code) == kept_in(old state, code) }
   prove identical(state.entries, (old state).entries)
+  prove books.enters_what_it_books(old state, state)
   correct_books(edit state, changed.keys(), stamp.id)
   prove only_to_fresh(old state, state)
   prove is_counted(state, fact)
@@ -122,6 +131,7 @@ fn refresh(edit state: State, fact: Fact) -> List<Text> {
   claim identical(state, State { ..old state, voyages: state.voyages, items: state.items })
   claim every code: Text { kept_in(state, code) == kept_in(old state, code) }
   claim only_to_fresh(old state, state)
+  claim state.voyages.has_same_origin((old state).voyages)
   claim if succeeds { is_counted(state, fact) }
 
   if fact.event is :burn(_) | :purchase(_) { return refresh_fuel(edit state, fact.ship) }

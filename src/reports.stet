@@ -21,6 +21,16 @@ pub type Line {
 
 pub fn Line.total(self) -> Figures { @own.plus(@corrections) }
 
+// Lets one claim speak of each of a line's amounts.
+pub type Column = own(Amount) | corrections(Amount)
+
+pub spec fn Line.units(self, column: Column) -> Int {
+  match column {
+    :own(amount) => @own.units(amount)
+    :corrections(amount) => @corrections.units(amount)
+  }
+}
+
 pub fn Line.add(edit self, other: Line) {
   @own = @own.plus(other.own)
   @corrections = @corrections.plus(other.corrections)
@@ -228,6 +238,22 @@ fn add_up(take lines: Map<Text, Line>, parts: [(Text, Line)]) -> Map<Text, Line>
       == (is_flagged(old lines, name) or parts.any(part => part.0 == name and part.1.has_shortfall))
   }
 
+  claim every name: Text {
+    result.has(name) == ((old lines).has(name) or parts.any(part => part.0 == name))
+  }
+
+  claim every name: Text, column: Column {
+    (result.get(name) else Line {}).units(column)
+      == ((old lines).get(name) else Line {}).units(column)
+        + parts.sum(part => if part.0 == name { part.1.units(column) } else { 0 })
+  }
+
+  claim every column: Column {
+    result.values().sum(line => line.units(column))
+      == (old lines).values().sum(line => line.units(column))
+        + parts.sum(part => part.1.units(column))
+  }
+
   for (name, part) in parts { lines.get_or_insert(name, Line {}).add(part) }
   lines
 }
@@ -274,7 +300,23 @@ pub fn by_route(voyages: [VoyageLine]) -> List<(Text, Line)> {
     if it.line.has_shortfall { has_flag_for(result, it.route) }
   }
 
-  in_order(add_up(Map(), voyages.map(it => (it.route, it.line))))
+  // Just the voyages' routes have lines, and each has the sums of its own voyages.
+  claim every it in voyages { result.any(line => line.0 == it.route) }
+  claim every (route, line) in result {
+    voyages.any(it => it.route == route) and every column: Column {
+      line.units(column)
+        == voyages.sum(it => if it.route == route { it.line.units(column) } else { 0 })
+    }
+  }
+
+  // No amount counts under two routes, or under none.
+  claim every column: Column {
+    result.sum(it => it.1.units(column)) == voyages.sum(it => it.line.units(column))
+  }
+
+  routes = add_up(Map(), voyages.map(it => (it.route, it.line)))
+  prove every it in voyages { routes.has(it.route) }
+  in_order(routes)
 }
 
 pub fn voyage_of(state: State, code: Str) -> Voyage {
@@ -283,6 +325,9 @@ pub fn voyage_of(state: State, code: Str) -> Voyage {
 
 pub fn sum<K>(lines: [(K, Line)]) -> Line {
   claim result.has_shortfall == lines.any(line => line.1.has_shortfall)
+  claim every column: Column {
+    result.units(column) == lines.sum(line => line.1.units(column))
+  }
 
   var total = Line {}
   for (_, line) in lines { total.add(line) }
@@ -294,9 +339,13 @@ fn in_order(lines: Map<Text, Line>) -> List<(Text, Line)> {
     if is_flagged(lines, name) { has_flag_for(result, name) }
   }
 
+  claim every name: Text { lines.has(name) == result.any(line => line.0 == name) }
   claim every (name, line) in result { lines.get(name) == line }
   claim every name, line in lines { result.has((name, line)) }
   claim result.strictly_sorted((a, b) => a.0 < b.0)
+  claim every column: Column {
+    result.sum(it => it.1.units(column)) == lines.values().sum(line => line.units(column))
+  }
 
   lines.map((name, line) => (name, line)).sorted_by(((name, _)) => name[..])
 }

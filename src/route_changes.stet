@@ -10,6 +10,8 @@ pub data PastRoute { route: Code, until: YearMonth }
 
 // The route that the voyage `code` counts under in `month`'s report.
 pub fn route_in(state: State, code: Str, month: YearMonth) -> Code {
+  claim counts_under(state, code, month) == some(result)
+
   past_route_in(state, code, month)
     else state.voyages.read(code, row => row.route)
     else panic("a voyage is never removed")
@@ -21,6 +23,14 @@ pub fn past_route_in(state: State, code: Str, month: YearMonth) -> Code? {
 }
 
 pub fn change(edit state: State, code: Str, route: Code) {
+  claim state.voyages.row(code)?.route == route
+  claim every other: Text {
+    if other != code {
+      state.voyages.row(other) == (old state).voyages.row(other)
+        and state.past_routes.row(other) == (old state).past_routes.row(other)
+    }
+  }
+
   row = state.voyages.get(code) else panic("the voyage is registered")
   if route == row.route { return }
 
@@ -31,4 +41,33 @@ pub fn change(edit state: State, code: Str, route: Code) {
   }
 
   state.voyages.put(code, Voyage { ..row, route })
+}
+
+// What `route_in` returns, or none for a voyage that isn't registered.
+pub spec fn counts_under(state: State, code: Text, month: YearMonth) -> Code? {
+  past = state.past_routes.row(code) else []
+  past.first_where(it => month < it.until)?.route else state.voyages.row(code)?.route
+}
+
+// Whether no past route reaches into an open month. Books from before there were any have none.
+pub spec fn are_all_closed(state: State) -> Bool {
+  every code: Text {
+    if state.past_routes.row(code) is some(past) {
+      state.books is some(books) and every it in past { it.until <= books.open_month }
+    }
+  }
+}
+
+// `State.rules` keeps that true. So a month that isn't closed has each voyage on its present route.
+pub proof fn open_month_has_present_route(state: State, code: Text, month: YearMonth) {
+  require are_all_closed(state), state.books is some(books) and month >= books.open_month
+  claim counts_under(state, code, month) == state.voyages.row(code)?.route
+}
+
+// Whether each voyage has the ship and the routes that it had.
+pub spec fn keeps_routes(before: State, after: State) -> Bool {
+  identical(after.past_routes, before.past_routes) and every code: Text {
+    after.voyages.row(code)?.ship == before.voyages.row(code)?.ship
+      and after.voyages.row(code)?.route == before.voyages.row(code)?.route
+  }
 }

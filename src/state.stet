@@ -3,15 +3,16 @@ import time { YearMonth }
 import server/saved_state { Tx }
 import server/store
 import ./access { Role }
-import ./amounts { Figures, PricePerTonne }
+import ./amounts { Amount, Figures, PricePerTonne }
 import ./expenses { Item }
 import ./facts { Event, Fact, FactIndexes }
 import ./journal
 import ./months
 import ./names { Code }
 import ./refusals
-import ./route_changes { PastRoute, route_in }
+import ./route_changes { PastRoute, counts_under, route_in }
 import ./voyage { Voyage }
+import ./books
 
 // `ship` is the ship that the key speaks for, if its role is `:ship`.
 pub data Key { role: Role, ship: Code?, hash: Text }
@@ -149,12 +150,18 @@ pub State is saved_state.Stored {
       tx.keeps_rule("a voyage keeps its ship, and its route in each closed month", same_voyages)
     proved require kept_same_voyages
 
-    // That is all that `report_routes.closed_report_is_fixed` needs.
-    if not tx.skips_proof {
-      proved require keeps_closed_months(before, after)
-    }
+    adds_up = entries_add_up(before, after, :revenue)
+      and entries_add_up(before, after, :fuel(:cost))
+      and entries_add_up(before, after, :fuel(:tonnes))
+      and entries_add_up(before, after, :fuel(:short_cost))
+      and entries_add_up(before, after, :fuel(:short_tonnes))
+      and entries_add_up(before, after, :expenses)
+      and entries_add_up(before, after, :accrued)
 
-    keeps_routes = past_routes.all_changes(before.past_routes, (_, _, _) => false)
+    kept_adds_up = tx.keeps_rule("a voyage's entries add up to what it has booked", adds_up)
+    proved require kept_adds_up
+
+    same_routes = past_routes.all_changes(before.past_routes, (_, _, _) => false)
       and voyages.all_changes(
         before.voyages,
         (_, was, now) => was is none or now?.route == was?.route,
@@ -162,26 +169,15 @@ pub State is saved_state.Stored {
 
     kept_by_clerk = tx.keeps_rule(
       "only a clerk changes a route",
-      keeps_routes or access.is_clerk(before, tx.user_id),
+      same_routes or access.is_clerk(before, tx.user_id),
     )
     proved require kept_by_clerk
 
     kept_same_amounts = tx.keeps_rule(
       "changing a route changes no amount",
-      keeps_routes or keeps_amounts(before, after),
+      same_routes or keeps_amounts(before, after),
     )
     proved require kept_same_amounts
-
-    adds_up = entries_add_up(before, after, figures => figures.revenue.units)
-      and entries_add_up(before, after, figures => figures.fuel.cost.units)
-      and entries_add_up(before, after, figures => figures.fuel.tonnes.units)
-      and entries_add_up(before, after, figures => figures.fuel.short_cost.units)
-      and entries_add_up(before, after, figures => figures.fuel.short_tonnes.units)
-      and entries_add_up(before, after, figures => figures.expenses.units)
-      and entries_add_up(before, after, figures => figures.accrued.units)
-
-    kept_adds_up = tx.keeps_rule("a voyage's entries add up to what it has booked", adds_up)
-    proved require kept_adds_up
 
     tx.guard_rule("each voyage is booked up to the last close", is_booked_to_date(before, after))
 
@@ -238,6 +234,13 @@ pub State is saved_state.Stored {
     if not tx.skips_proof {
       proved require journal.keeps_rows_fresh(before, after)
     }
+
+    // This is all that `report_routes.closed_report_is_fixed` needs. These two come last, since the
+    // proofs above get slower if they can use them.
+    if not tx.skips_proof {
+      proved require keeps_closed_months(before, after)
+      proved require if route_changes.are_all_closed(before) { route_changes.are_all_closed(after) }
+    }
   }
 }
 
@@ -259,11 +262,13 @@ pub spec fn keeps_closed_months(before: State, after: State) -> Bool {
 
   same_voyages = every code: Text {
     if before.voyages.row(code) is some(was) {
-      after.voyages.row(code) is some(now) and now.ship == was.ship and every month: YearMonth {
-        if before.is_closed(month) {
-          route_in(after, code, month) == route_in(before, code, month)
-        }
-      }
+      after.voyages.row(code) is some(now) and now.ship == was.ship
+    }
+  }
+
+  same_routes = every code: Text, month: YearMonth {
+    if before.voyages.row(code) is not none and before.is_closed(month) {
+      counts_under(after, code, month) == counts_under(before, code, month)
     }
   }
 
@@ -273,7 +278,7 @@ pub spec fn keeps_closed_months(before: State, after: State) -> Bool {
     }
   }
 
-  same_months and same_entries and same_voyages and same_facts
+  same_months and same_entries and same_voyages and same_routes and same_facts
 }
 
 // So it holds across any number of changes.
@@ -367,15 +372,29 @@ fn is_booked_to_date(before: State, after: State) -> Bool {
   edited_are and unsettled.all(voyage => voyage.is_booked_to(cutoff))
 }
 
-inline fn entries_add_up(before: State, after: State, amount: pure fn(Figures) -> Int) -> Bool {
+fn entries_add_up(before: State, after: State, amount: Amount) -> Bool {
+  claim if books.adds_up(before, after, amount) { result }
+
   after.entries.totals_match(
     before.entries,
     key: entry => entry.voyage,
-    amount: entry => amount(entry.figures),
+    amount: entry => units_of(entry.figures, amount),
     totals: after.voyages,
     totals_before: before.voyages,
-    total: voyage => amount(voyage.booked),
+    total: voyage => units_of(voyage.booked, amount),
   )
+}
+
+fn units_of(figures: Figures, amount: Amount) -> Int {
+  match amount {
+    :revenue => figures.revenue.units
+    :fuel(:cost) => figures.fuel.cost.units
+    :fuel(:tonnes) => figures.fuel.tonnes.units
+    :fuel(:short_cost) => figures.fuel.short_cost.units
+    :fuel(:short_tonnes) => figures.fuel.short_tonnes.units
+    :expenses => figures.expenses.units
+    :accrued => figures.accrued.units
+  }
 }
 
 fn State.ship_of(self, event: Event) -> Text? {
