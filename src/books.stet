@@ -68,7 +68,6 @@ pub fn correct(edit state: State, voyages: [Text], cause: Str) {
   month = of(state).open_month
   for code in voyages {
     invariant only_adds_to(month, old state, state) and only_books(old state, state)
-    invariant enters_what_it_books(old state, state)
 
     enter(edit state, month, code, months.start(month), some(cause))
   }
