@@ -5,7 +5,7 @@ import time { YearMonth }
 import ./amounts { Amount, Figures }
 import ./books
 import ./months
-import ./route_changes { past_route_in, route_in }
+import ./route_changes { counts_under, past_route_in }
 import ./state { Books, Entry, State, keeps_closed_months }
 import ./voyage { Voyage }
 
@@ -285,13 +285,14 @@ pub fn with_routes(state: State, month: YearMonth, lines: [(Text, Line)]) -> Lis
   claim result.size == lines.size
   claim every at, (code, line) in lines {
     state.voyages.row(code) is some(row)
-      and result[at]
-        == VoyageLine { voyage: code, ship: row.ship, route: route_in(state, code, month), line }
+      and counts_under(state, code, month) is some(route)
+      and result[at] == VoyageLine { voyage: code, ship: row.ship, route, line }
   }
 
   lines.map(((code, line)) => {
     row = voyage_of(state, code)
-    VoyageLine { voyage: code, ship: row.ship, route: route_in(state, code, month), line }
+    route = past_route_in(state, code, month) else row.route
+    VoyageLine { voyage: code, ship: row.ship, route, line }
   })
 }
 

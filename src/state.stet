@@ -4,6 +4,7 @@ import server/saved_state { Tx }
 import server/store
 import ./access { Role }
 import ./amounts { Amount, Figures, PricePerTonne }
+import ./books
 import ./expenses { Item }
 import ./facts { Event, Fact, FactIndexes }
 import ./journal
@@ -12,7 +13,6 @@ import ./names { Code }
 import ./refusals
 import ./route_changes { PastRoute, counts_under, route_in }
 import ./voyage { Voyage }
-import ./books
 
 // `ship` is the ship that the key speaks for, if its role is `:ship`.
 pub data Key { role: Role, ship: Code?, hash: Text }
