@@ -1,6 +1,7 @@
 // Runs the built server at its largest close: one ship with as many unsettled voyages as the quotas
-// allow, each with the largest freight and accrual. The next month gets a million corrections. The
-// server is killed afterward, and has to show the same months again.
+// allow, each with the largest freight and accrual. Each then moves to a route of its own, and the
+// next month gets a million corrections. The server is killed afterward, and has to show the same
+// months again.
 import exec
 import json { Json }
 import settings
@@ -125,6 +126,18 @@ fn main() {
 
   if not january.text().contains(`"expenses":10000000000000.00,"accrued":10000000000000.00,`) {
     panic("January doesn't have all of the accruals")
+  }
+
+  _ = tasks.map_index(workers, worker => {
+    for number in worker..voyages by workers {
+      route = json.object().put("route", number.zero_pad(40)).finish()
+      post(clerk, "/voyages/V{number}/route", route)
+    }
+  })
+
+  // January keeps its 50 routes, and February has the new ones.
+  if controller.get("/routes?from=2024-01&to=2024-02").text().count(`"route":`) != 50 + voyages {
+    panic("the two months don't have the old routes and the new")
   }
 
   // All of the purchases have been burned, at 500 to 2,499 each.
