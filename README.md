@@ -63,6 +63,7 @@ is the `next` of the page before. A write may carry an `idempotency-key` header.
 | `POST /months/:month/close` | controller | Closes the first open month, once it has ended |
 | `POST /ships` | clerk | Registers `{ship, fallback_price}`, where the price is for a tonne |
 | `POST /voyages` | clerk | Registers `{voyage, ship, route}` |
+| `POST /voyages/:voyage/route` | clerk | Puts the voyage on `{route}` in every month that isn't closed, and replies with `{voyage, ship, route}` |
 | `POST /facts` | see below | Posts an event |
 | `POST /facts/:id/replace` | whoever may post both | Puts `{reason, event}` in a wrong fact's place |
 | `POST /facts/:id/withdraw` | whoever may post it | Takes a fact back, with `{reason}` |
@@ -109,6 +110,10 @@ voyage did sail, the ship posts its departure. To earn a cancellation fee, the s
 the time of the cancellation. The fee is then earned all at once, and the flag gives way to
 `departure_missing`.
 
+A change of route takes the voyage's revenue, fuel, expenses, corrections and shortfall to the new route's
+line in each open month. A closed month keeps the route that the voyage had at its close, in `GET /routes`
+too, so mend a wrong route before closing the month.
+
 ## What's proved, and what isn't
 The proofs trust the library's store, as that an index gives each row once, and are about calls that
 don't panic or run out of memory or time. Those about routes say what each change keeps true, and don't
@@ -116,8 +121,9 @@ read data that's already saved. That a valid request is accepted is only tested,
 amounts and flags below into a reply. The numbers are those of NOTES.md's rules.
 
 **1. Closed months**
-- Proved: no route changes a closed month's report, as `GET /months/:month` builds it, or what a
-  correction in it shows. Months close one at a time, each with a closing dated after its end.
+- Proved: no request changes a closed month's report, as `GET /months/:month` builds it, or what a
+  correction in it shows. That includes the route that each voyage counts under. Months close one at a
+  time, each with a closing dated after its end.
 - Only tested: writing the report as JSON, paging its corrections, and closed months as they appear in
   `GET /routes` and `GET /voyages/:voyage`.
 
@@ -131,8 +137,7 @@ amounts and flags below into a reply. The numbers are those of NOTES.md's rules.
   corrections are the sums of those entries.
 - Checked on every write: each voyage that changes, and at a close each unsettled one, is booked up to
   the last close. A voyage's freight, invoices and tonnes move by just what its standing facts do.
-- Only tested: the sums by route, for the fleet, for a period and in a voyage's own report, and an open
-  month's amounts.
+- Only tested: the sums for a period and in a voyage's own report, and an open month's amounts.
 
 **3. Shortfalls**
 - Proved: a burn is short by exactly what the purchases delivered by then, less earlier burns, don't
@@ -187,7 +192,7 @@ amounts and flags below into a reply. The numbers are those of NOTES.md's rules.
 
 **9. Old books**
 - Only tested, on data that earlier servers saved: it opens with the same figures and takes new facts,
-  and its twins and odd references can be withdrawn and replaced.
+  its routes can be changed, and its twins and odd references can be withdrawn and replaced.
 
 **10. Unearned freight**
 - Proved: a voyage has the flag `freight_unearned` just when it has no standing departure or arrival and
@@ -208,7 +213,17 @@ amounts and flags below into a reply. The numbers are those of NOTES.md's rules.
 - Only tested: that a month with nothing in it gets no line, the list's order, pages and filters, and
   finding voyages by the flag.
 
-The amounts, flags and fuel reports are tested against a slow model of the rules, with times to the
+**12 to 14. Changing a route**
+- Proved: only a clerk's key changes a voyage's route. A write that does so changes no fact, entry or
+  item, and nothing else about any voyage, so all that the amounts and flags come from stays as it was.
+- Proved: in a month that isn't closed, each voyage counts under the route that it has now.
+- Proved: given a month's lines by voyage, just their routes get lines, and each has the sums of its own
+  voyages. The routes add up to the same as the voyages, and the function that gives the fleet's line
+  adds up just what it's given.
+- Only tested: that `GET /routes` puts each month's amounts under that month's route, the search by route,
+  the order of the refusals, and that the voyage and the route are those of the request.
+
+The amounts, routes, flags and fuel reports are tested against a slow model of the rules, with times to the
 microsecond and amounts up to the largest allowed. Races, crashes, retries and quotas are only tested,
 and so is reading a month that has a million corrections. slow/full_voyage.stet fills a voyage with
 accruals and expenses on the built server, and is run by hand, as its first lines say.
