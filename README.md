@@ -115,10 +115,17 @@ line in each open month. A closed month keeps the route that the voyage had at i
 too, so mend a wrong route before closing the month.
 
 ## What's proved, and what isn't
-The proofs trust the library's store, as that an index gives each row once, and are about calls that
-don't panic or run out of memory or time. Those about routes say what each change keeps true, and don't
-read data that's already saved. That a valid request is accepted is only tested, and so is copying the
-amounts and flags below into a reply. The numbers are those of NOTES.md's rules.
+The numbers are those of NOTES.md's rules. A fact *stands* until it's replaced or withdrawn. An *entry* is
+an amount in the books for one voyage and month, made by a close or as a correction. If a rule is *checked
+on every write*, a write that would break it is refused.
+
+These gaps apply throughout:
+- The proofs trust the library's store, and are about calls that don't panic or run out of memory or time.
+  They say what each write keeps true, and don't look at data that's already saved.
+- It's proved that the amounts come from all of the standing facts and no others, but not that each fact
+  is read just once. That's checked on every write for charges, expenses and burns, and is only tested for
+  purchases and accruals.
+- That a valid request is accepted is only tested, and so is copying the amounts and flags into a reply.
 
 **1. Closed months**
 - Proved: no request changes a closed month's report, as `GET /months/:month` builds it, or what a
@@ -130,21 +137,23 @@ amounts and flags below into a reply. The numbers are those of NOTES.md's rules.
 **2. Totals**
 - Proved: whenever a fact is posted, replaced or withdrawn, each voyage that it bears on gets the
   dates, freight, fuel and expenses that the standing facts give, and nothing else changes those.
-- Proved: a voyage's entries add up to what it has booked, and booking a finished voyage brings that to
-  its actual totals exactly. A settled voyage that's booked up to the last close has nothing to add
-  later, so a close and the open months' reports lose nothing by skipping it.
+- Proved: bringing a voyage's entries up to a time when it had finished makes them add up to its actual
+  totals, to the cent. A close and the open months' reports skip a voyage whose amounts are all entered,
+  and lose nothing by that.
 - Proved: a closed month has a line for just the voyages with entries in it. Each line's own amounts and
   corrections are the sums of those entries.
-- Checked on every write: each voyage that changes, and at a close each unsettled one, is booked up to
-  the last close. A voyage's freight, invoices and tonnes move by just what its standing facts do.
+- Checked on every write: each voyage that changes, and at a close each one that isn't skipped, has its
+  entries brought up to the end of the last closed month.
 - Only tested: the sums for a period and in a voyage's own report, and an open month's amounts.
 
 **3. Shortfalls**
-- Proved: a burn is short by exactly what the purchases delivered by then, less earlier burns, don't
-  cover. Every burn costs more than nothing, and so does its short part.
+- Proved: a burn is short by exactly what it needs beyond the purchased fuel that's still aboard at its
+  time. Every burn costs more than nothing, and so does its short part.
 - Proved: a voyage has the flag `fuel_shortfall` just when one of its burns is short, and the ship's
-  fuel report lists just those burns. No report's line shows short fuel without `has_shortfall`. An
-  entry that adds short fuel flags its voyage's and its route's line in that month's report.
+  fuel report lists just those burns.
+- Proved: a report's line has `has_shortfall` if its `short_tonnes` are above zero. An entry that adds short
+  tonnes flags its voyage's and its route's line in that month's report. A correction that only reprices
+  a shortfall shows a `short_cost` without the flag.
 - Only tested: that a line isn't flagged without cause, finding voyages by flag, and `overdue` and
   `departure_missing`.
 
@@ -167,11 +176,11 @@ amounts and flags below into a reply. The numbers are those of NOTES.md's rules.
 - Only tested: the amount of each correction.
 
 **6. Facts**
-- Proved: no route removes or rewrites a fact, and one stops counting just when a new one amends it.
+- Proved: no request removes or rewrites a fact, and one stops counting just when a new one amends it.
   Each is filed under the ship that it's about.
-- Proved: no route adds a charge, a purchase or an expense that counts, if its reference has anything
-  but printable ASCII, or differs at most in case from one of its type that stands for the same voyage,
-  ship or item.
+- Proved: a new charge, purchase or expense has a reference of printable ASCII, which differs in more than
+  case from those of the voyage's standing charges, the ship's standing purchases or the item's standing
+  expenses. One invoice that's posted under two voyages or two items still counts twice.
 - Checked on every write: a new fact of any type is no duplicate of one that stands.
 - Only tested: that a fact is saved with the event, the reason and the poster of its request, and that
   references which differ in more than case are both accepted.
@@ -196,8 +205,8 @@ amounts and flags below into a reply. The numbers are those of NOTES.md's rules.
 
 **10. Unearned freight**
 - Proved: a voyage has the flag `freight_unearned` just when it has no standing departure or arrival and
-  its standing charges don't add up to zero. Any other voyage earns all of its freight in time, with no
-  further fact.
+  its standing charges don't add up to zero. Any other voyage has earned all of its freight by its arrival,
+  or without one by its expected finish. A finish that's mistyped as years away gets no flag.
 - Only tested: finding voyages by that flag, and its place among the others.
 
 **11. Expenses**
@@ -217,11 +226,11 @@ amounts and flags below into a reply. The numbers are those of NOTES.md's rules.
 - Proved: only a clerk's key changes a voyage's route. A write that does so changes no fact, entry or
   item, and nothing else about any voyage, so all that the amounts and flags come from stays as it was.
 - Proved: in a month that isn't closed, each voyage counts under the route that it has now.
-- Proved: given a month's lines by voyage, just their routes get lines, and each has the sums of its own
-  voyages. The routes add up to the same as the voyages, and the function that gives the fleet's line
-  adds up just what it's given.
-- Only tested: that `GET /routes` puts each month's amounts under that month's route, the search by route,
-  the order of the refusals, and that the voyage and the route are those of the request.
+- Proved: grouping a month's voyages by route gives a line for just their routes, each the sum of its own
+  voyages. So the routes add up to the same as the voyages.
+- Only tested: that a report shows those lines and has their sum as the fleet's, that `GET /routes` puts each
+  month's amounts under that month's route, the search by route, the order of the refusals, and that the
+  voyage and the route are those of the request.
 
 The amounts, routes, flags and fuel reports are tested against a slow model of the rules, with times to the
 microsecond and amounts up to the largest allowed. Races, crashes, retries and quotas are only tested,
