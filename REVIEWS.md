@@ -49,3 +49,47 @@ Each is deliberate or open in the spec, but could hurt a user. The worst are fir
    and an admin, and 404 for B, as rule 7 demands. A has to withdraw each report, and B to post it again.
 8. **Missing reports aren't always flagged.** A voyage that sails and arrives with no burn is `finished`,
    with no fuel cost and no flag. One with only a burn, or only an accrual, has no flag either.
+
+## 2027-01-08, at baa5a0d
+**No bug found.** This review looked where the one above didn't. The clock was moved in a simulated test,
+and the rest was tried on the built server.
+
+### What was tried
+- **Upgrades.** 100 random books went through up to four earlier releases (9cb0c7d, 93acefd, 271bf5b and
+  9e18517), with 383 kills during startup. Every figure and fact was kept, and withdrawing every fact then
+  brought the fleet to zero with closed months unchanged. An older release refuses data that it would lose.
+  Only 9cb0c7d's idempotency keys weren't honored afterward, and those repeats were all refused.
+- **A ship at its quotas,** with 10,000 voyages, 50,000 burns, 50,000 purchases and 324 closes. A late purchase
+  took 0.16 s. Fuel and every voyage added up to the cent, and 300 withdrawals at once didn't hold up a clerk.
+- **A larger close,** of 10,000 voyages with expenses in 312 months each. It took 0.9 s, which is near the
+  second or so that the store allows a change, but that's 3 million facts.
+- **Reading during writes.** 20,000 period reports all added up, amid 43,000 replacements, 16,000 route
+  changes, 57 closes and 600 stalled uploads. Paging skipped and repeated nothing.
+- **No room.** With the data file's size capped, writes got 507 and saved nothing, and worked again once
+  the cap was lifted. README.md's steps for a full memory brought the fleet's figures back.
+- **The clock.** Facts dated ahead across a month's end, a close seconds after midnight, a charge and a route
+  change with the clock set back into a closed month, and a jump to 2040.
+- Control characters in reasons, doubled JSON names, a leap second, the year 9999, and repeats of issuing and
+  revoking a key.
+
+### More gaps for the owner to decide
+Each is deliberate or open in the spec, but could hurt a user. The worst are first. Dates are in 2026.
+
+9. **A delivery note that's posted under two ships hides a shortfall.** Post `BDN-7`, of 100 tonnes for
+   60,000, for ship A and again for ship B. Both get 201. B, which took on nothing, burns 100 tonnes with no flag.
+10. **A withdrawn report comes back if the ship sends it again.** Post a burn of 400 tonnes with an idempotency
+    key, and withdraw it. The same request changes nothing 23 hours later, but after 26 hours it's a new fact
+    that costs 280,000. README.md doesn't say that an idempotency key lasts only a day.
+11. **An accrual for a second call at a port can count for nothing, with no flag.** Post a final expense of
+    8,000 for `SIN` on 2 March, and accrue 50,000 for `SIN` on the return, 20 April. That gets 201, but the
+    voyage arrives with expenses of 8,000 and no `invoice_awaited`. The clerk has to name a new item.
+12. **A departure with a mistyped year brings revenue forward, and no flag points to it.** A voyage with freight
+    of 1,000,000 sails from 22 March to 11 April, but its departure says 2006. March gets 998,634.81 in all,
+    where it should have 500,000.
+13. **A close ignores its body, and can't be undone.** `POST /months/2026-01/close` with `{"dry_run":true}`
+    gets 200 and closes January. A fact with an unknown field gets 400.
+14. **A full memory can stop a close too,** though it didn't in gap 2. With `STET_MEMORY=256M`, 1,000 voyages
+    and about 2,200 late burns, the close got 507. It worked after a restart with more memory. README.md
+    names only posts and withdrawals.
+15. **A token purchase sets the price of a later shortfall.** A ship buys fuel at 600 a tonne and burns it all.
+    A clerk posts an adjustment of 0.001 tonnes for 0.01, and the next 1,000 tonnes cost 10,000. They're flagged.
