@@ -36,10 +36,11 @@ pub data Company {
   orchid: TestClient,
 }
 
-// The books begin in January 2027. The ship MERLION has the voyages V1 and V2, and ORCHID has V3.
-pub fn set_up_line() -> Company {
+// The books begin in `first_month`. The ship MERLION has the voyages V1 and V2, and ORCHID has V3.
+pub fn set_up_line(first_month: Str = "2027-01") -> Company {
   (clerk, controller) = (holder("CHEN", "clerk"), holder("CORA", "controller"))
-  expect controller.post("/books", `{"first_month":"2027-01"}`).status() == 201
+  books = json.object().put("first_month", first_month).finish()
+  expect controller.post("/books", books).status() == 201
   for ship in ["MERLION", "ORCHID"] {
     body = json.object().put("ship", ship).put("fallback_price", 700).finish()
     expect clerk.post("/ships", body).status() == 201
@@ -71,6 +72,12 @@ pub fn Company.close(self, month: Str) {
 // Returns a voyage's flags, as JSON.
 pub fn Company.flags(self, voyage: Str) -> Text {
   @analyst.get("/voyages/{voyage}").json_at("flags")
+}
+
+// Returns the voyages that the search by `flag` finds.
+pub fn flagged(client: TestClient, flag: Str) -> List<Text> {
+  page = client.get("/voyages?flag={flag}")
+  List.filled_by(page.int_at("items.size"), at => page.text_at("items.{at}.voyage"))
 }
 
 // Posts a fact that has to be accepted, and returns its id.
