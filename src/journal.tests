@@ -8,6 +8,7 @@ import ./facts { Accrual, Arrival, Burn, Departure, Estimate, Expense, Freight, 
 import ./reports
 import ./route_changes
 import ./state { Closing, Ship }
+import ./voyage { Flag }
 
 // The model counts days from the start of 2027 in Singapore. The books begin in February.
 const month_ends = [31, 59, 90, 120, 151]
@@ -202,13 +203,13 @@ fn any_size(edit rng: random.Rng, most: Int) -> Int {
   if rng.below(6) == 0 { most } else { 1 + rng.below(max(most >> (4 * rng.below(4)), 1)) }
 }
 
-// Days are few, and often fall on a month's end.
+// Days are few, and often fall on a month's end, or just as far apart as a flag allows.
 fn any_event(edit rng: random.Rng, scale: Scale) -> Event {
   (code, ship) = fleet[rng.below(fleet.size)]
-  days = [10, 31, 40, 41, 59, 60, 77, 90, 100, 120, 140]
+  days = [-80, 10, 31, 40, 41, 59, 60, 77, 90, 100, 120, 140]
   on_day = days[rng.below(days.size)]
   at = any_time(edit rng, scale, on_day)
-  finish_day = on_day + 1 + rng.below(90)
+  finish_day = on_day + if rng.below(4) == 0 { 179 + rng.below(3) } else { 1 + rng.below(90) }
   expected_finish = max(any_time(edit rng, scale, finish_day), at + 1us)
   reference = references[rng.below(references.size)]
   (kilograms, cents, charge) = match scale {
@@ -448,6 +449,27 @@ fn World.check_reports(self, first: Int, last: Int) {
   }
 }
 
+// Returns all of a voyage's flags, in the order that they're shown.
+fn model_flags(events: [Event], code: Str, ship: Str) -> List<Text> {
+  (start, expected, arrived) = model_dates(events, code)
+  finish = arrived else expected
+  guesses = events.filter_map(event => {
+    if event is :accrual(guess) and guess.voyage == code { some(guess) } else { none }
+  })
+
+  awaits = guesses.any(guess => not model_bills(events, guess).any(bill => bill.final))
+  rules: List<(Text, Bool)> = [
+    ("fuel_shortfall", model_earned(events, code, ship, now()).short > 0),
+    ("overdue", arrived is none and expected is some(due) and due < now()),
+    ("departure_missing", start is none and finish is not none),
+    ("freight_unearned", start is none and arrived is none and model_freight(events, code) != 0),
+    ("invoice_awaited", awaits and arrived is not none),
+    ("long_voyage", start is some(began) and finish is some(end) and end - began > 24h * 180),
+  ]
+
+  rules.filter(rule => rule.1).map(rule => rule.0)
+}
+
 fn World.check_flags(self) {
   events = @standing.values()
   for (code, ship) in fleet {
@@ -455,18 +477,8 @@ fn World.check_flags(self) {
     (start, expected, arrived) = model_dates(events, code)
     expect (row.terms.departure, row.terms.expected_finish, row.terms.arrival)
       == (start, expected, arrived)
-    expect row.has_flag(:fuel_shortfall, now())
-      == (model_earned(events, code, ship, now()).short > 0)
-    expect row.has_flag(:departure_missing, now())
-      == (start is none and (arrived else expected) is not none)
-    expect row.has_flag(:freight_unearned, now())
-      == (start is none and arrived is none and model_freight(events, code) != 0)
-    awaits = events.any(
-      event => event is :accrual(guess)
-        and guess.voyage == code
-        and not model_bills(events, guess).any(bill => bill.final)
-    )
-    expect row.has_flag(:invoice_awaited, now()) == (awaits and arrived is not none)
+    shown = Flag.all.filter(flag => row.has_flag(flag, now()))
+    expect shown.map(flag => "{flag.name}") == model_flags(events, code, ship)
     if expected is some(finish) {
       expect not row.has_flag(:overdue, finish)
       expect row.has_flag(:overdue, finish + 1us) == (arrived is none)

@@ -257,6 +257,17 @@ pub proof fn freight_is_earned_or_flagged(row: Voyage, events: [Event], now: Mom
       == events.sum(event => charge_in(event))
 }
 
+// No date can spread freight over years unnoticed. A voyage that has departed and has no flag earns
+// all of it within 180 days.
+pub proof fn freight_is_earned_soon_or_flagged(row: Voyage, events: [Event], now: Moment) {
+  require terms_of(events) returns _ and row.terms == terms_of(events)
+  claim if row.terms.departure is some(start) and not row.is_flagged(now) {
+    row.earned(start + 24h * 180).revenue.units == events.sum(event => charge_in(event))
+  }
+}
+
+pub spec fn Voyage.is_flagged(self, now: Moment) -> Bool { any flag: Flag { @has_flag(flag, now) } }
+
 fn total(burned: [MonthFuel]) -> Fuel {
   Fuel {
     tonnes: burned.sum(part => part.fuel.tonnes),
