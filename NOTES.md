@@ -27,6 +27,9 @@
 12. Changing a route never changes what a voyage or the fleet has earned or spent.
 13. In every report the routes add up to the fleet, so no amount counts under two routes or under none.
 14. Only a clerk changes a route.
+15. Each of these flags shows just when the standing facts call for it, in whatever order they came, and in
+    books that were saved earlier too. None changes an amount or a status, or refuses a fact.
+    - `long_voyage`: the finish is more than 180 days after the departure.
 
 ## Other rules
 Scope
@@ -50,7 +53,7 @@ Revenue
   difference is a correction, traced to that fact.
 - A voyage that's past its expected finish has earned all of its freight, and is flagged `overdue`.
 - A voyage with no departure earns nothing until it arrives, and then all of its freight at once.
-  An estimate or a burn doesn't clear its flag `freight_unearned`, which comes after the other flags.
+  An estimate or a burn doesn't clear its flag `freight_unearned`.
 - An arrival has to be after the departure. One ship's voyages may overlap.
 
 Fuel

@@ -71,7 +71,7 @@ is the `next` of the page before. A write may carry an `idempotency-key` header.
 | `GET /months/:month` | office | Profit by voyage and by route. An open month is provisional |
 | `GET /routes?from=2026-01&to=2026-03` | office | Profit by route over several months |
 | `GET /voyages/:voyage` | office | A voyage's months, beside its actual totals |
-| `GET /voyages?ship=&route=&flag=` | office | Voyages and their totals. A flag is `fuel_shortfall`, `overdue`, `departure_missing`, `freight_unearned` or `invoice_awaited` |
+| `GET /voyages?ship=&route=&flag=` | office | Voyages and their totals. The flags, in the order that they're shown, are `fuel_shortfall`, `overdue`, `departure_missing`, `freight_unearned`, `invoice_awaited` and `long_voyage` |
 | `GET /expenses?voyage=&awaited=` | office | Each item that has a standing fact, by voyage and then item, as `{voyage, item, accrual, invoiced, accrued, expenses, awaited}` |
 | `GET /months/:month/corrections`, `/voyages/:voyage/corrections` | office | Each correction, with the fact that caused it |
 | `GET /ships/:ship/fuel` | office | The purchases still aboard, and each burn that went beyond them |
@@ -113,6 +113,14 @@ the time of the cancellation. The fee is then earned all at once, and the flag g
 A change of route takes the voyage's revenue, fuel, expenses, corrections and shortfall to the new route's
 line in each open month. A closed month keeps the route that the voyage had at its close, in `GET /routes`
 too, so mend a wrong route before closing the month.
+
+### Flags for a profit that may be wrong
+Search for these before a close. They change no amount or status, refuse no fact, and don't hold up a close.
+
+- **`long_voyage`**: the voyage has a standing departure, and its finish is more than 180 days after that.
+  The finish is its standing arrival, or without one the expected finish that counts. Look for a mistyped
+  year, and have the ship replace that report or post a new estimate. A smaller slip in a date gets no
+  flag, and a voyage that really takes over 180 days keeps its flag.
 
 ## What's proved, and what isn't
 The numbers are those of NOTES.md's rules. A fact *stands* until it's replaced or withdrawn. An *entry* is
@@ -206,7 +214,7 @@ These gaps apply throughout:
 **10. Unearned freight**
 - Proved: a voyage has the flag `freight_unearned` just when it has no standing departure or arrival and
   its standing charges don't add up to zero. Any other voyage has earned all of its freight by its arrival,
-  or without one by its expected finish. A finish that's mistyped as years away gets no flag.
+  or without one by its expected finish.
 - Only tested: finding voyages by that flag, and its place among the others.
 
 **11. Expenses**

@@ -90,9 +90,11 @@ pub fn Terms.arrives_too_soon(self) -> Bool {
   @departure is some(departure) and @arrival is some(arrival) and arrival <= departure
 }
 
+fn Terms.finish(self) -> Moment? { @arrival else @expected_finish }
+
 // A voyage whose departure hasn't been posted earns nothing until it arrives, and then all at once.
 fn Terms.revenue_by(self, cutoff: Moment) -> Money {
-  finish = @arrival else @expected_finish else return 0
+  finish = @finish() else return 0
   start = @departure else @arrival else return 0
   revenue.earned(@freight, start, finish, cutoff)
 }
@@ -225,8 +227,17 @@ pub fn Voyage.status(self, now: Moment) -> Status {
   if @terms.departure is none and @terms.arrival is none { :not_departed } else { :in_progress }
 }
 
-// What somebody should look into.
-pub type Flag = fuel_shortfall | overdue | departure_missing | freight_unearned | invoice_awaited
+// What somebody should look into, in the order that it's shown.
+pub type Flag =
+  | fuel_shortfall
+  | overdue
+  | departure_missing
+  | freight_unearned
+  | invoice_awaited
+  | long_voyage
+
+// A voyage that takes longer than this probably has a mistyped date.
+const longest_usual_voyage = 24h * 180
 
 pub fn Voyage.has_flag(self, flag: Flag, now: Moment) -> Bool {
   claim if flag is :fuel_shortfall and @burned.all(part => part.fuel.is_paid_for()) {
@@ -234,6 +245,12 @@ pub fn Voyage.has_flag(self, flag: Flag, now: Moment) -> Bool {
   }
 
   claim if flag is :invoice_awaited { result == (@terms.arrival is not none and @has_awaited_item) }
+  claim if flag is :long_voyage {
+    result
+      == (@terms.departure is some(start)
+        and (@terms.arrival else @terms.expected_finish) is some(finish)
+        and finish.micros() > start.micros() + 180 * 86_400_000_000)
+  }
 
   match flag {
     :fuel_shortfall => @burned.any(part => part.fuel.short_tonnes > 0)
@@ -242,6 +259,9 @@ pub fn Voyage.has_flag(self, flag: Flag, now: Moment) -> Bool {
       and (@terms.arrival is not none or @terms.expected_finish is not none)
     :freight_unearned => @terms.departure is none and @terms.arrival is none and @terms.freight != 0
     :invoice_awaited => @terms.arrival is not none and @has_awaited_item
+    :long_voyage => @terms.departure is some(start)
+      and @terms.finish() is some(finish)
+      and finish - start > longest_usual_voyage
   }
 }
 
@@ -266,7 +286,9 @@ pub proof fn freight_is_earned_soon_or_flagged(row: Voyage, events: [Event], now
   }
 }
 
-pub spec fn Voyage.is_flagged(self, now: Moment) -> Bool { any flag: Flag { @has_flag(flag, now) } }
+pub spec fn Voyage.is_flagged(self, now: Moment) -> Bool {
+  any flag: Flag { @has_flag(flag, now) }
+}
 
 fn total(burned: [MonthFuel]) -> Fuel {
   Fuel {
