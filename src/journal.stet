@@ -286,6 +286,12 @@ pub proof fn fresh_row_is_flagged(state: State, code: Text, row: Voyage, now: Mo
   }
 }
 
+// No voyage looks free to run. Once it has arrived, it has a fuel cost or a flag.
+pub proof fn fuel_is_charged_or_flagged(state: State, code: Text, row: Voyage, now: Moment) {
+  require state.voyages.row(code) == row, has_fresh_fuel(state, code)
+  claim if row.terms.arrival is not none { row.actual().fuel.cost > 0 or row.is_flagged(now) }
+}
+
 // Only the claims above call these three, to say what working a row out again would give.
 fn standing_terms(all: Facts, code: Str) -> Terms { voyage.terms_of(facts.term_events(all, code)) }
 

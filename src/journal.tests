@@ -458,6 +458,7 @@ fn model_flags(events: [Event], code: Str, ship: Str) -> List<Text> {
   })
 
   awaits = guesses.any(guess => not model_bills(events, guess).any(bill => bill.final))
+  has_burned = events.any(event => event is :burn(burn) and burn.voyage == code)
   rules: List<(Text, Bool)> = [
     ("fuel_shortfall", model_earned(events, code, ship, now()).short > 0),
     ("overdue", arrived is none and expected is some(due) and due < now()),
@@ -465,6 +466,7 @@ fn model_flags(events: [Event], code: Str, ship: Str) -> List<Text> {
     ("freight_unearned", start is none and arrived is none and model_freight(events, code) != 0),
     ("invoice_awaited", awaits and arrived is not none),
     ("long_voyage", start is some(began) and finish is some(end) and end - began > 24h * 180),
+    ("fuel_missing", start is not none and arrived is not none and not has_burned),
   ]
 
   rules.filter(rule => rule.1).map(rule => rule.0)
@@ -573,5 +575,21 @@ test "the books agree with the model, whatever is posted and whenever months clo
     world.check_flags()
     for ship in ["A", "B"] { world.check_fuel(ship) }
     for (code, _) in fleet { world.check_items(code) }
+  }
+}
+
+// The test above is too slow to draw many histories, and some flags are rare in them.
+test "the flags agree with the model, in whatever order facts come and go" (
+  seed: u32,
+  scale: Scale,
+) {
+  set_time_limit(120s)
+  var rng = random.new(seed)
+  for _ in 0..10 {
+    var world = World(scale)
+    for step in 0..50 {
+      world.change_a_fact(edit rng, "{step}")
+      world.check_flags()
+    }
   }
 }
