@@ -30,6 +30,7 @@
 15. Each of these flags shows just when the standing facts call for it, in whatever order they came, and in
     books that were saved earlier too. None changes an amount or a status, or refuses a fact.
     - `long_voyage`: the finish is more than 180 days after the departure.
+    - `fuel_missing`: there's a departure and an arrival, and no burn.
 
 ## Other rules
 Scope

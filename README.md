@@ -71,7 +71,7 @@ is the `next` of the page before. A write may carry an `idempotency-key` header.
 | `GET /months/:month` | office | Profit by voyage and by route. An open month is provisional |
 | `GET /routes?from=2026-01&to=2026-03` | office | Profit by route over several months |
 | `GET /voyages/:voyage` | office | A voyage's months, beside its actual totals |
-| `GET /voyages?ship=&route=&flag=` | office | Voyages and their totals. The flags, in the order that they're shown, are `fuel_shortfall`, `overdue`, `departure_missing`, `freight_unearned`, `invoice_awaited` and `long_voyage` |
+| `GET /voyages?ship=&route=&flag=` | office | Voyages and their totals. The flags, in the order that they're shown, are `fuel_shortfall`, `overdue`, `departure_missing`, `freight_unearned`, `invoice_awaited`, `long_voyage` and `fuel_missing` |
 | `GET /expenses?voyage=&awaited=` | office | Each item that has a standing fact, by voyage and then item, as `{voyage, item, accrual, invoiced, accrued, expenses, awaited}` |
 | `GET /months/:month/corrections`, `/voyages/:voyage/corrections` | office | Each correction, with the fact that caused it |
 | `GET /ships/:ship/fuel` | office | The purchases still aboard, and each burn that went beyond them |
@@ -121,6 +121,8 @@ Search for these before a close. They change no amount or status, refuse no fact
   The finish is its standing arrival, or without one the expected finish that counts. Look for a mistyped
   year, and have the ship replace that report or post a new estimate. A smaller slip in a date gets no
   flag, and a voyage that really takes over 180 days keeps its flag.
+- **`fuel_missing`**: the voyage has a standing departure, a standing arrival and no standing burn. Have the
+  ship post its burns. A voyage that lacks only some of them gets no flag.
 
 ## What's proved, and what isn't
 The numbers are those of NOTES.md's rules. A fact *stands* until it's replaced or withdrawn. An *entry* is

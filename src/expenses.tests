@@ -290,16 +290,16 @@ test "a voyage that has arrived is flagged while any item is awaited" {
     suez = office.post_three_items()
     expect office.flags("V1") == `["overdue"]`
     _ = post(office.ship, arrival("V1", "2026-02-11"))
-    expect office.flags("V1") == `["invoice_awaited"]`
+    expect office.flags("V1") == `["invoice_awaited","fuel_missing"]`
     found = office.analyst.get("/voyages?flag=invoice_awaited")
     expect found.int_at("items.size") == 1 and found.text_at("items.0.voyage") == "V1"
     expect found.text_at("items.0.status") == "finished"
     office.close("2026-01")
 
     _ = post(office.clerk, expense("V1", "SIN", "DA-2", "2026-01-21", 0, final: true))
-    expect office.flags("V1") == `["invoice_awaited"]`
+    expect office.flags("V1") == `["invoice_awaited","fuel_missing"]`
     expect withdraw(office.clerk, suez).status() == 201
-    expect office.flags("V1") == "[]"
+    expect office.flags("V1") == `["fuel_missing"]`
     expect office.listed("", ".item") == [`"SIN"`, `"AGENT"`]
   })
 }

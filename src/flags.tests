@@ -37,7 +37,7 @@ test "a voyage is long from a microsecond over 180 days, and its arrival overrid
     _ = post(line.merlion, estimate("V1", "2026-01-03", "2026-07-01T00:00:00.000001+08:00"))
     expect line.flags("V1") == `["overdue","long_voyage"]`
     _ = post(line.merlion, arrival("V1", "2026-01-12"))
-    expect line.flags("V1") == "[]"
+    expect line.flags("V1") == `["fuel_missing"]`
   })
 }
 

@@ -142,6 +142,10 @@ pub fn History.by_voyage(self) -> Map<Text, List<MonthFuel>> {
     }
   }
 
+  claim every code: Text {
+    (result.get(code) else []).is_empty() == has_none_for(@burns, code)
+  }
+
   claim charged_to(result) == charged(@burns) and drawn_by(result) == drawn(@burns)
   claim if every priced in @burns { priced.fuel.is_paid_for() } { are_paid_for(result) }
   claim if every priced in @burns { priced.fuel.is_paid_for() } {
@@ -159,6 +163,10 @@ pub fn History.by_voyage(self) -> Map<Text, List<MonthFuel>> {
             == burned_in(@burns[..done], code, month, measure)
         }
       }
+    }
+
+    invariant every code: Text {
+      (voyages.get(code) else []).is_empty() == has_none_for(@burns[..done], code)
     }
 
     invariant charged_to(voyages) == charged(@burns[..done])
@@ -232,6 +240,10 @@ spec fn has_short(burned: [MonthFuel]) -> Bool { burned.any(part => part.fuel.sh
 
 pub spec fn any_short(burns: [PricedBurn], code: Text) -> Bool {
   burns.any(priced => priced.burn.voyage == code and priced.fuel.short_tonnes > 0)
+}
+
+pub spec fn has_none_for(burns: [PricedBurn], code: Text) -> Bool {
+  burns.all(priced => priced.burn.voyage != code)
 }
 
 pub data Aboard { fact: Text, tonnes: Tonnes, value: Money }

@@ -290,6 +290,12 @@ pub proof fn fresh_row_is_flagged(state: State, code: Text, row: Voyage, now: Mo
 pub proof fn fuel_is_charged_or_flagged(state: State, code: Text, row: Voyage, now: Moment) {
   require state.voyages.row(code) == row, has_fresh_fuel(state, code)
   claim if row.terms.arrival is not none { row.actual().fuel.cost > 0 or row.is_flagged(now) }
+  claim if fuel.history(state.ships, state.facts, row.ship) returns history {
+    row.has_flag(:fuel_missing, now)
+      == (row.terms.departure is not none
+        and row.terms.arrival is not none
+        and fuel.has_none_for(history.burns, code))
+  }
 }
 
 // Only the claims above call these three, to say what working a row out again would give.

@@ -235,6 +235,7 @@ pub type Flag =
   | freight_unearned
   | invoice_awaited
   | long_voyage
+  | fuel_missing
 
 // A voyage that takes longer than this probably has a mistyped date.
 const longest_usual_voyage = 24h * 180
@@ -262,6 +263,8 @@ pub fn Voyage.has_flag(self, flag: Flag, now: Moment) -> Bool {
     :long_voyage => @terms.departure is some(start)
       and @terms.finish() is some(finish)
       and finish - start > longest_usual_voyage
+    :fuel_missing =>
+      @terms.departure is not none and @terms.arrival is not none and @burned.is_empty()
   }
 }
 
