@@ -1,6 +1,8 @@
 // The flags that point to a wrong profit, on the running server.
 import server/scenarios
-import ./scene { Company, arrival, burn, departure, estimate, post, replace, withdraw }
+import ./scene {
+  Company, accrual, arrival, burn, departure, estimate, expense, post, replace, withdraw,
+}
 
 with scenarios
 
@@ -79,5 +81,52 @@ test "a voyage that has departed and arrived is flagged while it has no burn of 
     expect line.flags("V1") == `["fuel_missing"]`
     expect withdraw(line.merlion, left).status() == 201
     expect line.flags("V1") == `["departure_missing"]`
+  })
+}
+
+// Returns a voyage's expenses, and their accrued part.
+fn costs(line: Company, voyage: Str) -> List<Text> {
+  report = line.analyst.get("/voyages/{voyage}")
+  ["expenses", "accrued"].map(name => report.json_at("actual.{name}"))
+}
+
+test "the accrual for a second call at a port is flagged until it has an item of its own" {
+  is_invoice_first = each(true, false)
+  with_line(line => {
+    invoice = expense("V2", "SIN", "DA-1", "2026-03-02", 8000, final: true)
+    if is_invoice_first { _ = post(line.clerk, invoice) }
+    accrued = post(line.clerk, accrual("V2", "SIN", "2026-04-20", 50_000))
+    if not is_invoice_first { _ = post(line.clerk, invoice) }
+    expect costs(line, "V2") == ["8000.00", "0.00"]
+    expect line.flags("V2") == `["accrual_ignored"]`
+    expect scene.flagged(line.analyst, "accrual_ignored") == ["V2"]
+    expect line.analyst.get("/expenses?awaited=true").int_at("items.size") == 0
+
+    own_item = accrual("V2", "SIN-2", "2026-04-20", 50_000)
+    expect replace(line.clerk, accrued, own_item).status() == 201
+    expect line.flags("V2") == "[]"
+    expect costs(line, "V2") == ["58000.00", "50000.00"]
+  })
+}
+
+test "an accrual is flagged from a microsecond over 72 hours after its item's last final expense" {
+  with_line(line => {
+    first = post(line.clerk, expense("V2", "SIN", "DA-1", "2026-03-02", 8000, final: true))
+    accrued = post(line.clerk, accrual("V2", "SIN", "2026-03-05", 9000))
+    expect line.flags("V2") == "[]"
+    later = accrual("V2", "SIN", "2026-03-05T00:00:00.000001+08:00", 9000)
+    expect replace(line.clerk, accrued, later).status() == 201
+    expect line.flags("V2") == `["accrual_ignored"]`
+
+    _ = post(line.clerk, expense("V2", "SIN", "DA-2", "2026-03-05", 1000))
+    expect line.flags("V2") == `["accrual_ignored"]`
+    last = post(line.clerk, expense("V2", "SIN", "DA-3", "2026-03-05", 0, final: true))
+    expect line.flags("V2") == "[]"
+    expect withdraw(line.clerk, last).status() == 201
+    expect line.flags("V2") == `["accrual_ignored"]`
+
+    expect withdraw(line.clerk, first).status() == 201
+    expect line.flags("V2") == "[]"
+    expect costs(line, "V2") == ["9000.00", "8000.00"]
   })
 }
