@@ -206,7 +206,7 @@ fn any_size(edit rng: random.Rng, most: Int) -> Int {
 // Days are few, and often fall on a month's end, or just as far apart as a flag allows.
 fn any_event(edit rng: random.Rng, scale: Scale) -> Event {
   (code, ship) = fleet[rng.below(fleet.size)]
-  days = [-80, 10, 31, 40, 41, 59, 60, 77, 90, 100, 120, 140]
+  days = [-80, 10, 31, 40, 41, 44, 59, 60, 77, 90, 100, 120, 140]
   on_day = days[rng.below(days.size)]
   at = any_time(edit rng, scale, on_day)
   finish_day = on_day + if rng.below(4) == 0 { 179 + rng.below(3) } else { 1 + rng.below(90) }
@@ -449,6 +449,12 @@ fn World.check_reports(self, first: Int, last: Int) {
   }
 }
 
+// Whether an accrual still counts, or has given way to a final invoice that may be for its call.
+fn is_accounted_for(events: [Event], guess: Accrual) -> Bool {
+  finals = model_bills(events, guess).filter(bill => bill.final)
+  finals.is_empty() or finals.any(bill => guess.at <= bill.at + 72h)
+}
+
 // Returns all of a voyage's flags, in the order that they're shown.
 fn model_flags(events: [Event], code: Str, ship: Str) -> List<Text> {
   (start, expected, arrived) = model_dates(events, code)
@@ -467,6 +473,7 @@ fn model_flags(events: [Event], code: Str, ship: Str) -> List<Text> {
     ("invoice_awaited", awaits and arrived is not none),
     ("long_voyage", start is some(began) and finish is some(end) and end - began > 24h * 180),
     ("fuel_missing", start is not none and arrived is not none and not has_burned),
+    ("accrual_ignored", guesses.any(guess => not is_accounted_for(events, guess))),
   ]
 
   rules.filter(rule => rule.1).map(rule => rule.0)
