@@ -31,6 +31,8 @@
     books that were saved earlier too. None changes an amount or a status, or refuses a fact.
     - `long_voyage`: the finish is more than 180 days after the departure.
     - `fuel_missing`: there's a departure and an arrival, and no burn.
+    - `accrual_ignored`: an item has a final expense, and its accrual is more than 72 hours after every
+      final one.
 
 ## Other rules
 Scope

@@ -71,7 +71,7 @@ is the `next` of the page before. A write may carry an `idempotency-key` header.
 | `GET /months/:month` | office | Profit by voyage and by route. An open month is provisional |
 | `GET /routes?from=2026-01&to=2026-03` | office | Profit by route over several months |
 | `GET /voyages/:voyage` | office | A voyage's months, beside its actual totals |
-| `GET /voyages?ship=&route=&flag=` | office | Voyages and their totals. The flags, in the order that they're shown, are `fuel_shortfall`, `overdue`, `departure_missing`, `freight_unearned`, `invoice_awaited`, `long_voyage` and `fuel_missing` |
+| `GET /voyages?ship=&route=&flag=` | office | Voyages and their totals. The flags, in the order that they're shown, are `fuel_shortfall`, `overdue`, `departure_missing`, `freight_unearned`, `invoice_awaited`, `long_voyage`, `fuel_missing` and `accrual_ignored` |
 | `GET /expenses?voyage=&awaited=` | office | Each item that has a standing fact, by voyage and then item, as `{voyage, item, accrual, invoiced, accrued, expenses, awaited}` |
 | `GET /months/:month/corrections`, `/voyages/:voyage/corrections` | office | Each correction, with the fact that caused it |
 | `GET /ships/:ship/fuel` | office | The purchases still aboard, and each burn that went beyond them |
@@ -102,7 +102,8 @@ An `item` is a name, such as `SUEZ`, for one call or service within a voyage, an
 It may have one accrual, which counts for whatever the item's expenses haven't yet covered. The item is
 *awaited* from then until an expense with `final` set to true stands, which ends the accrual. A voyage
 that has arrived has the flag `invoice_awaited` while any item is awaited. If the last invoice has
-already been posted, post a final expense of 0.
+already been posted, post a final expense of 0. **Give each call its own item,** such as `SIN` and then
+`SIN-2`, or the first call's final expense will end the second call's accrual.
 
 A voyage with no standing departure or arrival earns nothing, and has the flag `freight_unearned` if its
 standing charges don't add up to zero. The flag changes no amount, and doesn't hold up a close. If the
@@ -123,6 +124,10 @@ Search for these before a close. They change no amount or status, refuse no fact
   flag, and a voyage that really takes over 180 days keeps its flag.
 - **`fuel_missing`**: the voyage has a standing departure, a standing arrival and no standing burn. Have the
   ship post its burns. A voyage that lacks only some of them gets no flag.
+- **`accrual_ignored`**: one of the voyage's items has a standing final expense, and a standing accrual whose
+  `at` is more than 72 hours after that of each such expense. The accrual is probably for a second call, but
+  it counts for nothing, and the item isn't awaited. The clerk mends this by replacing the accrual with the
+  same for a new item. A second call within 72 hours gets no flag.
 
 ## What's proved, and what isn't
 The numbers are those of NOTES.md's rules. A fact *stands* until it's replaced or withdrawn. An *entry* is

@@ -123,7 +123,15 @@ spec fn only_books(before: State, after: State) -> Bool {
 spec fn unbooked(
   state: State,
   code: Text,
-) -> (Text, Text, Terms, List<MonthFuel>, List<MonthExpenses>, Bool)? {
+) -> (Text, Text, Terms, List<MonthFuel>, List<MonthExpenses>, Bool, Bool)? {
   row = try state.voyages.row(code)
-  (row.ship, row.route, row.terms, row.burned, row.spent, row.has_awaited_item)
+  (
+    row.ship,
+    row.route,
+    row.terms,
+    row.burned,
+    row.spent,
+    row.has_awaited_item,
+    row.has_ignored_accrual,
+  )
 }

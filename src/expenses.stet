@@ -17,7 +17,12 @@ pub fn Item.accrued(self) -> Money {
 // `accrued` is the part of `expenses` that comes from accruals.
 pub data MonthExpenses { month: YearMonth, expenses: Money, accrued: Money }
 
-pub data Spending { items: Map<Text, Item>, months: List<MonthExpenses>, has_awaited_item: Bool }
+pub data Spending {
+  items: Map<Text, Item>,
+  months: List<MonthExpenses>,
+  has_awaited_item: Bool,
+  has_ignored_accrual: Bool,
+}
 
 // Here and below, `events` are those that stand for one voyage.
 pub fn spending_of(events: [Event]) -> Spending {
@@ -26,10 +31,67 @@ pub fn spending_of(events: [Event]) -> Spending {
   // Each accrual and each expense counts once, in the month of its own `at`.
   claim are_months_of(result.months, events, events)
   claim result.has_awaited_item == any name: Text { is_awaited(events, name) }
+  claim result.has_ignored_accrual == events.any(event => is_ignored(event, events))
 
   items = by_item(events)
   has_awaited_item = items.any((_, item) => item.is_awaited())
-  Spending { months: by_month(events, items), has_awaited_item, items }
+  has_ignored_accrual = any_accrual_ignored(events)
+  Spending { months: by_month(events, items), has_awaited_item, has_ignored_accrual, items }
+}
+
+// An accrual that's more than this after its item's final expenses is probably for another call.
+const longest_usual_call = 72h
+
+fn any_accrual_ignored(events: [Event]) -> Bool {
+  claim result == events.any(event => is_ignored(event, events))
+
+  ends = last_finals(events)
+  events.any(event => {
+    event is :accrual(accrual)
+      and ends.get(accrual.item) is some(end)
+      and accrual.at - end > longest_usual_call
+  })
+}
+
+// Returns the `at` of the latest final expense, for each item that has one.
+fn last_finals(events: [Event]) -> Map<Text, Moment> {
+  claim are_last_finals_of(result, events)
+
+  var ends = Map<Text, Moment>()
+  for done, event in events {
+    invariant are_last_finals_of(ends, events[..done])
+
+    if event is :expense(expense) and expense.final {
+      edit end = ends.get_or_insert(expense.item, expense.at)
+      end = max(end, expense.at)
+    }
+  }
+
+  ends
+}
+
+spec fn are_last_finals_of(ends: Map<Text, Moment>, events: [Event]) -> Bool {
+  every name: Text {
+    match ends.get(name) {
+      some(end) => events.any(event => is_final_for(event, name) and event.at() == end)
+        and events.all(event => if is_final_for(event, name) and event.at() is some(at) {
+          at <= end
+        } else {
+          true
+        })
+      none => not events.any(event => is_final_for(event, name))
+    }
+  }
+}
+
+// Whether `event` is an accrual whose item has final expenses, each more than 72 hours before it.
+spec fn is_ignored(event: Event, events: [Event]) -> Bool {
+  :accrual(accrual) = event else return false
+  events.any(other => is_final_for(other, accrual.item)) and every other in events {
+    if is_final_for(other, accrual.item) and other.at() is some(at) {
+      accrual.at.micros() > at.micros() + 72 * 3_600_000_000
+    }
+  }
 }
 
 fn by_item(events: [Event]) -> Map<Text, Item> {

@@ -195,14 +195,15 @@ fn refresh_expenses(edit state: State, code: Str, name: Str) {
   invoices = events.count(event => event is :expense(_))
   quotas.check(invoices <= quotas.expenses_per_voyage, "the voyage has too many expenses")
 
-  Spending { items, months: spent, has_awaited_item } = expenses.spending_of(events)
+  Spending { items, months: spent, has_awaited_item, has_ignored_accrual } =
+    expenses.spending_of(events)
   match items.get(name) {
     some(item) => state.items.put((code, name), item)
     none => state.items.remove((code, name))
   }
 
   row = state.voyages.get(code) else panic("a fact's voyage is registered")
-  state.voyages.put(code, Voyage { ..row, spent, has_awaited_item })
+  state.voyages.put(code, Voyage { ..row, spent, has_awaited_item, has_ignored_accrual })
 }
 
 // What no fact changes in a voyage's row, until its correction is entered.
@@ -232,7 +233,9 @@ spec fn only_to_fresh(before: State, after: State) -> Bool {
       was = before.voyages.row(code) else Voyage { ship: row.ship, route: row.route }
       (row.terms == was.terms or has_fresh_terms(after, code))
         and (row.burned == was.burned or has_fresh_fuel(after, code))
-        and ((row.spent == was.spent and row.has_awaited_item == was.has_awaited_item)
+        and ((row.spent == was.spent
+            and row.has_awaited_item == was.has_awaited_item
+            and row.has_ignored_accrual == was.has_ignored_accrual)
           or has_fresh_expenses(after, code))
     }
   }
@@ -269,6 +272,7 @@ spec fn has_fresh_expenses(state: State, code: Text) -> Bool {
   standing_spending(state.facts, code) returns _
     and row.spent == standing_spending(state.facts, code).months
     and row.has_awaited_item == standing_spending(state.facts, code).has_awaited_item
+    and row.has_ignored_accrual == standing_spending(state.facts, code).has_ignored_accrual
 }
 
 spec fn has_fresh_item(state: State, key: (Text, Text)) -> Bool {

@@ -101,7 +101,7 @@ fn Terms.revenue_by(self, cutoff: Moment) -> Money {
 
 pub data MonthFuel { month: YearMonth, fuel: Fuel }
 
-// `terms`, `burned`, `spent` and `has_awaited_item` are worked out from the facts, and `burned` is
+// The fields from `terms` to `has_ignored_accrual` are worked out from the facts, and `burned` is
 // in order of month. `booked` is the sum of the voyage's entries in the books.
 pub data Voyage {
   ship: Code,
@@ -110,6 +110,7 @@ pub data Voyage {
   burned: List<MonthFuel> = [],
   spent: List<MonthExpenses> = [],
   has_awaited_item: Bool = false,
+  has_ignored_accrual: Bool = false,
   booked: Figures = Figures {},
 
   // Whether some of `spent` is in an open month. `booked` can't tell, since an invoice in one month
@@ -236,6 +237,7 @@ pub type Flag =
   | invoice_awaited
   | long_voyage
   | fuel_missing
+  | accrual_ignored
 
 // A voyage that takes longer than this probably has a mistyped date.
 const longest_usual_voyage = 24h * 180
@@ -246,6 +248,7 @@ pub fn Voyage.has_flag(self, flag: Flag, now: Moment) -> Bool {
   }
 
   claim if flag is :invoice_awaited { result == (@terms.arrival is not none and @has_awaited_item) }
+  claim if flag is :accrual_ignored { result == @has_ignored_accrual }
   claim if flag is :long_voyage {
     result
       == (@terms.departure is some(start)
@@ -265,6 +268,7 @@ pub fn Voyage.has_flag(self, flag: Flag, now: Moment) -> Bool {
       and finish - start > longest_usual_voyage
     :fuel_missing =>
       @terms.departure is not none and @terms.arrival is not none and @burned.is_empty()
+    :accrual_ignored => @has_ignored_accrual
   }
 }
 
