@@ -129,6 +129,9 @@ Search for these before a close. They change no amount or status, refuse no fact
   it counts for nothing, and the item isn't awaited. The clerk mends this by replacing the accrual with the
   same for a new item. A second call within 72 hours gets no flag.
 
+Books that an earlier release saved show these flags too. The server works out `accrual_ignored` as it
+starts, and saves it wherever it's missing. Earlier releases refuse such data, so take a backup first.
+
 ## What's proved, and what isn't
 The numbers are those of NOTES.md's rules. A fact *stands* until it's replaced or withdrawn. An *entry* is
 an amount in the books for one voyage and month, made by a close or as a correction. If a rule is *checked

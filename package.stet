@@ -7,5 +7,5 @@ limits src/main.stet
   // `including` lets an operator link a subfolder to another disk, which they name in MORE_DATA.
   may edit ($DATA or data) including $MORE_DATA
   // The other modules read through `access.read_as_office`, which refuses ships.
-  only src/access, src/fact_routes, src/key_routes may use saved_state.Database.state
+  only src/access, src/fact_routes, src/key_routes, src/old_flags may use saved_state.Database.state
   nobody may use saved_state.Tx.skip_proof

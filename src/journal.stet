@@ -206,6 +206,32 @@ fn refresh_expenses(edit state: State, code: Str, name: Str) {
   state.voyages.put(code, Voyage { ..row, spent, has_awaited_item, has_ignored_accrual })
 }
 
+// Returns the voyages whose `has_ignored_accrual` isn't what their facts give.
+pub fn with_stale_accrual_flag(state: State) -> List<Text> {
+  state.voyages.all().keys().filter(code => {
+    state.voyages.read(code, row => row.has_ignored_accrual)
+      != standing_spending(state.facts, code).has_ignored_accrual
+  })
+}
+
+pub fn refresh_accrual_flag(edit state: State, code: Str) {
+  // Nothing else changes, and so no amount does.
+  claim identical(state, State { ..old state, voyages: state.voyages })
+  claim every other: Text {
+    apart_from_accrual_flag(state, other) == apart_from_accrual_flag(old state, other)
+  }
+
+  claim has_fresh_accrual_flag(state, code)
+
+  has_ignored_accrual = standing_spending(state.facts, code).has_ignored_accrual
+  row = state.voyages.get(code) else panic("the voyage is registered")
+  state.voyages.put(code, Voyage { ..row, has_ignored_accrual })
+}
+
+spec fn apart_from_accrual_flag(state: State, code: Text) -> Voyage? {
+  Voyage { ..try state.voyages.row(code), has_ignored_accrual: false }
+}
+
 // What no fact changes in a voyage's row, until its correction is entered.
 spec fn kept_in(state: State, code: Text) -> (Text, Text, Figures)? {
   row = try state.voyages.row(code)
@@ -233,10 +259,10 @@ spec fn only_to_fresh(before: State, after: State) -> Bool {
       was = before.voyages.row(code) else Voyage { ship: row.ship, route: row.route }
       (row.terms == was.terms or has_fresh_terms(after, code))
         and (row.burned == was.burned or has_fresh_fuel(after, code))
-        and ((row.spent == was.spent
-            and row.has_awaited_item == was.has_awaited_item
-            and row.has_ignored_accrual == was.has_ignored_accrual)
+        and ((row.spent == was.spent and row.has_awaited_item == was.has_awaited_item)
           or has_fresh_expenses(after, code))
+        and (row.has_ignored_accrual == was.has_ignored_accrual
+          or has_fresh_accrual_flag(after, code))
     }
   }
 }
@@ -272,6 +298,12 @@ spec fn has_fresh_expenses(state: State, code: Text) -> Bool {
   standing_spending(state.facts, code) returns _
     and row.spent == standing_spending(state.facts, code).months
     and row.has_awaited_item == standing_spending(state.facts, code).has_awaited_item
+    and has_fresh_accrual_flag(state, code)
+}
+
+spec fn has_fresh_accrual_flag(state: State, code: Text) -> Bool {
+  row = state.voyages.row(code) else return false
+  standing_spending(state.facts, code) returns _
     and row.has_ignored_accrual == standing_spending(state.facts, code).has_ignored_accrual
 }
 
@@ -302,7 +334,7 @@ pub proof fn fuel_is_charged_or_flagged(state: State, code: Text, row: Voyage, n
   }
 }
 
-// Only the claims above call these three, to say what working a row out again would give.
+// These three say what working a row out again would give.
 fn standing_terms(all: Facts, code: Str) -> Terms { voyage.terms_of(facts.term_events(all, code)) }
 
 fn standing_fuel(ships: Ships, all: Facts, ship: Str) -> Map<Text, List<MonthFuel>> {

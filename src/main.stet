@@ -11,6 +11,7 @@ import ./expense_routes
 import ./fact_routes
 import ./fleet_routes
 import ./key_routes
+import ./old_flags
 import ./report_routes
 import ./state { database }
 import ./voyage_routes
@@ -36,6 +37,7 @@ fn main() {
   // Check the settings first, since opening the data may upgrade it, and that can't be undone.
   http_config.validate(host)
   with saved_state.Store = database.open() {
+    old_flags.bring_up_to_date()
     cores.each(config.core_count(port), _ => {
       http.serve(
         host,

@@ -11,6 +11,11 @@
 // test/books_before_expenses is from the last server that had no accruals or expenses. V1 was to
 // sail from 22 January to 11 February 2026, for 1,000,000. It was charged 100,000 after January
 // closed.
+//
+// test/books_before_profit_flags is from the last server whose flags ended at `invoice_awaited`. V1
+// was charged 200,000, and sailed from 22 March 2006 to 11 April 2026. Its `SIN` has a final
+// expense of 8,000 on 2 March and an accrual of 50,000 on 20 April, and its `RTM` an accrual of 100
+// on 2 April. January to April are closed.
 import server/scenarios { TestClient, kill, start }
 import ./scene { freight, holder, post, purchase, replace, withdraw }
 
@@ -18,15 +23,20 @@ with scenarios
 
 const saved = embed "../test/old_books/"
 const before_expenses = embed "../test/books_before_expenses/"
+const before_flags = embed "../test/books_before_profit_flags/"
 
 fn with_old_books(run: fn(TestClient)) {
   scene.with_server_on(saved, () => run(holder("DEV", "clerk")))
 }
 
+fn saved_reply(files: [(Str, [u8])], file: Str) -> List<u8> {
+  (_, reply) = files.first_where(((name, _)) => name == file) else panic("the reply was saved")
+  reply.trim()
+}
+
 // Returns an old server's reply, with the two amounts that have been added since.
 fn old_reply(files: [(Str, [u8])], file: Str) -> List<u8> {
-  (_, reply) = files.first_where(((name, _)) => name == file) else panic("the reply was saved")
-  reply.trim().replace(`"profit":`, `"expenses":0.00,"accrued":0.00,"profit":`)
+  saved_reply(files, file).replace(`"profit":`, `"expenses":0.00,"accrued":0.00,"profit":`)
 }
 
 fn expect_old_reply(clerk: TestClient, path: Str, file: Str) {
@@ -136,5 +146,24 @@ test "a month that an old server closed keeps its routes when they are changed" 
     expect_old_reply(clerk, "/months/2026-01", "january.json")
     february = clerk.get("/months/2026-02")
     expect february.int_at("routes.size") == 1 and february.text_at("routes.0.route") == "CAPE"
+  })
+}
+
+test "books from before the last three flags show them, and nothing else in them changes" {
+  scene.with_server_on(before_flags, () => {
+    clerk = holder("DEV", "clerk")
+    flags = ["invoice_awaited", "long_voyage", "fuel_missing", "accrual_ignored"]
+    for _ in 0..2 {
+      expect clerk.get("/voyages/V1").body.bytes
+        == saved_reply(before_flags, "voyage.json").replace("invoice_awaited", flags.join(`","`))
+      for flag in flags { expect scene.flagged(clerk, flag) == ["V1"] }
+      for at, month in ["january", "february", "march", "april"] {
+        expect clerk.get("/months/2026-0{at + 1}").body.bytes
+          == saved_reply(before_flags, "{month}.json")
+      }
+
+      kill()
+      start([])
+    }
   })
 }

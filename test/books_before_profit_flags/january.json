@@ -1,0 +1,1 @@
+{"month":"2026-01","is_closed":true,"closed_by":"CORA","closed_at":"2027-01-08T03:51:47.111Z","fleet":{"own":{"revenue":846.42,"fuel_cost":0.00,"expenses":0.00,"accrued":0.00,"profit":846.42,"fuel_tonnes":0.000,"short_tonnes":0.000,"short_cost":0.00},"corrections":{"revenue":197269.62,"fuel_cost":0.00,"expenses":0.00,"accrued":0.00,"profit":197269.62,"fuel_tonnes":0.000,"short_tonnes":0.000,"short_cost":0.00},"total":{"revenue":198116.04,"fuel_cost":0.00,"expenses":0.00,"accrued":0.00,"profit":198116.04,"fuel_tonnes":0.000,"short_tonnes":0.000,"short_cost":0.00},"has_shortfall":false},"routes":[{"route":"R","own":{"revenue":846.42,"fuel_cost":0.00,"expenses":0.00,"accrued":0.00,"profit":846.42,"fuel_tonnes":0.000,"short_tonnes":0.000,"short_cost":0.00},"corrections":{"revenue":197269.62,"fuel_cost":0.00,"expenses":0.00,"accrued":0.00,"profit":197269.62,"fuel_tonnes":0.000,"short_tonnes":0.000,"short_cost":0.00},"total":{"revenue":198116.04,"fuel_cost":0.00,"expenses":0.00,"accrued":0.00,"profit":198116.04,"fuel_tonnes":0.000,"short_tonnes":0.000,"short_cost":0.00},"has_shortfall":false}],"voyages":[{"voyage":"V1","ship":"A","route":"R","own":{"revenue":846.42,"fuel_cost":0.00,"expenses":0.00,"accrued":0.00,"profit":846.42,"fuel_tonnes":0.000,"short_tonnes":0.000,"short_cost":0.00},"corrections":{"revenue":197269.62,"fuel_cost":0.00,"expenses":0.00,"accrued":0.00,"profit":197269.62,"fuel_tonnes":0.000,"short_tonnes":0.000,"short_cost":0.00},"total":{"revenue":198116.04,"fuel_cost":0.00,"expenses":0.00,"accrued":0.00,"profit":198116.04,"fuel_tonnes":0.000,"short_tonnes":0.000,"short_cost":0.00},"has_shortfall":false}]}
