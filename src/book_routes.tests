@@ -38,6 +38,33 @@ test "a controller closes months in order, once each, after midnight in Singapor
   })
 }
 
+test "a close takes an empty object or no body, and any other closes nothing" {
+  with_server(() => {
+    line = set_up_line(first_month: "2026-01")
+    for body in [
+      `{"dry_run":true}`,
+      `{"month":"2026-02"}`,
+      "[",
+      "[]",
+      "dry_run=true",
+      "null",
+      " ",
+    ] {
+      expect line.controller.post("/months/2026-01/close", body).status() == 400
+      for client in [line.clerk, line.analyst, line.merlion, scene.admin()] {
+        expect client.post("/months/2026-01/close", body).status() == 403
+      }
+    }
+
+    expect line.analyst.get("/books").text_at("open_month") == "2026-01"
+    expect line.controller.post("/months/2026-01/close", `{}`).text_at("open_month") == "2026-02"
+    expect line.controller.post("/months/2026-02/close", "").text_at("open_month") == "2026-03"
+
+    // The body is judged before the month's turn is.
+    expect line.controller.post("/months/2026-01/close", "[").status() == 400
+  })
+}
+
 test "when everyone opens the books at once, just one controller does" {
   with_server(() => {
     clerk = holder("CHEN", "clerk")
