@@ -1,6 +1,6 @@
 import tasks
 import server/scenarios { Reply, TestClient, wait }
-import ./scene { admin, freight, set_up_line, with_server }
+import ./scene { admin, every_request, freight, set_up_line, with_server }
 
 with scenarios
 
@@ -25,39 +25,6 @@ test "a ship's revoked key doesn't read the figures as the next holder of its na
     reply = across_new_key(ship, "analyst", slow => slow.call("GET", "/months/2027-01", `{}`))
     expect reply.status() == 401
   })
-}
-
-// A request for each route that takes a key. `fact` is the id of a charge.
-fn every_request(fact: Str) -> List<(Text, Text, Text)> {
-  reads: List<Text> = [
-    "/books",
-    "/ships",
-    "/ships/MERLION/facts",
-    "/ships/MERLION/fuel",
-    "/facts/{fact}",
-    "/expenses",
-    "/voyages",
-    "/voyages/V1",
-    "/voyages/V1/facts",
-    "/voyages/V1/corrections",
-    "/months/2027-01",
-    "/months/2027-01/corrections",
-    "/routes?from=2027-01&to=2027-02",
-  ]
-
-  charge = freight("V1", "F2", 100)
-  writes: List<(Text, Text, Text)> = [
-    ("POST", "/books", `{"first_month":"2027-01"}`),
-    ("POST", "/months/2027-01/close", `{}`),
-    ("POST", "/ships", `{"ship":"NEW","fallback_price":700}`),
-    ("POST", "/voyages", `{"voyage":"NEW","ship":"MERLION","route":"R"}`),
-    ("POST", "/voyages/V1/route", `{"route":"R"}`),
-    ("POST", "/facts", charge),
-    ("POST", "/facts/{fact}/replace", `{"reason":"why","event":EVENT}`.replace("EVENT", charge)),
-    ("POST", "/facts/{fact}/withdraw", `{"reason":"why"}`),
-  ]
-
-  writes + reads.map(path => ("GET", path, `{}`))
 }
 
 test "every route refuses a key that is revoked during the request, whoever gets its name" {

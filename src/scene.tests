@@ -182,3 +182,36 @@ pub fn expense(
     .put("final", final)
     .finish()
 }
+
+// A request for each route that takes a key. `fact` is the id of a charge.
+pub fn every_request(fact: Str) -> List<(Text, Text, Text)> {
+  reads: List<Text> = [
+    "/books",
+    "/ships",
+    "/ships/MERLION/facts",
+    "/ships/MERLION/fuel",
+    "/facts/{fact}",
+    "/expenses",
+    "/voyages",
+    "/voyages/V1",
+    "/voyages/V1/facts",
+    "/voyages/V1/corrections",
+    "/months/2027-01",
+    "/months/2027-01/corrections",
+    "/routes?from=2027-01&to=2027-02",
+  ]
+
+  charge = freight("V1", "F2", 100)
+  writes: List<(Text, Text, Text)> = [
+    ("POST", "/books", `{"first_month":"2027-01"}`),
+    ("POST", "/months/2027-01/close", `{}`),
+    ("POST", "/ships", `{"ship":"NEW","fallback_price":700}`),
+    ("POST", "/voyages", `{"voyage":"NEW","ship":"MERLION","route":"R"}`),
+    ("POST", "/voyages/V1/route", `{"route":"R"}`),
+    ("POST", "/facts", charge),
+    ("POST", "/facts/{fact}/replace", `{"reason":"why","event":EVENT}`.replace("EVENT", charge)),
+    ("POST", "/facts/{fact}/withdraw", `{"reason":"why"}`),
+  ]
+
+  writes + reads.map(path => ("GET", path, `{}`))
+}
