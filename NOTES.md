@@ -33,6 +33,7 @@
     - `fuel_missing`: there's a departure and an arrival, and no burn.
     - `accrual_ignored`: an item has a final expense, and its accrual is more than 72 hours after every
       final one.
+16. A close that's refused closes nothing.
 
 ## Other rules
 Scope
@@ -44,6 +45,8 @@ Months
 - The books are opened once. Whatever was earned or burned before their first month is a correction
   in the first open month.
 - Months close in order, and no close can be undone. Flags don't hold up a close.
+- A close is refused with 403 first, then 400 for its body, then 409. `{}` may have spaces in or around it,
+  but a body of spaces alone gets 400. As on every route, a body over 64 KiB gets 413 before any of those.
 - The current month's report has revenue up to now. Later months, and those before the books, are 404,
   though their lists of corrections are just empty.
 - A line's `has_shortfall` is true if any of its entries added short fuel, even if another cleared it.

@@ -60,7 +60,7 @@ is the `next` of the page before. A write may carry an `idempotency-key` header.
 | `POST /keys` | admin | Issues a key for `{name, role, ship?}`, and shows it once. A role is `ship`, `clerk`, `controller` or `analyst` |
 | `GET /keys`, `DELETE /keys/:name` | admin | Lists or revokes keys |
 | `POST /books` | controller | Opens the books at `{first_month}`. Facts are refused until then |
-| `POST /months/:month/close` | controller | Closes the first open month, once it has ended |
+| `POST /months/:month/close` | controller | Closes the first open month for good, once it has ended. It takes `{}` or an empty body, and any other gets 400. There's no dry run |
 | `POST /ships` | clerk | Registers `{ship, fallback_price}`, where the price is for a tonne |
 | `POST /voyages` | clerk | Registers `{voyage, ship, route}` |
 | `POST /voyages/:voyage/route` | clerk | Puts the voyage on `{route}` in every month that isn't closed, and replies with `{voyage, ship, route}` |

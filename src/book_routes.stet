@@ -33,10 +33,21 @@ fn show(caller: SignedIn<Text>, request: Request) -> BooksView {
   access.read_as_office(caller, request, view)
 }
 
-fn close(caller: SignedIn<Text>, request: Request, month: YearMonth) -> Response {
+data NoFields is Json {}
+
+// The body may be empty or `{}`. It's read late, so that anyone but a controller gets 403 whatever
+// they send.
+fn close(
+  caller: SignedIn<Text>,
+  request: Request,
+  month: YearMonth,
+  body: http.Body,
+  fields: http.Later<NoFields>,
+) -> Response {
   database.write(request, caller, (state, tx) => {
     holder = access.holder(state, tx.user_id)
     holder.permit(:keep_books)
+    if not body.bytes.is_empty() { _ = fields.read() }
     books.close(edit state, month, Closing { by: holder.name, at: tx.now })
     http.json_of(200, view(state))
   })
