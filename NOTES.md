@@ -1,14 +1,13 @@
 # Notes
 
 ## Open questions about the spec
-- Should a change of route also move what a voyage earned and spent in months that have already closed?
-  The ticket counts a voyage's amounts toward the new route, but rule 1 says that a closed month's figures
-  never change, and profit by route is one of them. For now rule 1 wins, so a wrong route that's noticed
-  after a close stays in that month (see Routes). A correction in the first open month could move those
-  amounts, but the old route would then have a line with no voyage, and the correction would have no fact.
+- Should `DELETE /keys/:name` refuse a body, as a close does? It ignores one, so `{"dry_run":true}` revokes
+  the key. For now it goes on doing so, since a refusal would leave a stolen key working.
+- Should a close refuse a query string? Like every write it ignores one, so `?dry_run=true` closes the month.
 
 ## Rules that must always hold
-1. A closed month's figures never change. That goes for its profit by route too.
+1. A closed month's figures never change. That goes for its profit by route too: a change of route doesn't
+   move what was booked in closed months, and no correction moves it.
 2. A finished voyage's monthly amounts, with its corrections, add up to its actual totals to the cent.
    That goes for `expenses` and `accrued` too.
 3. Fuel burned beyond recorded purchases is flagged, and is never priced as free.
@@ -28,7 +27,8 @@
 13. In every report the routes add up to the fleet, so no amount counts under two routes or under none.
 14. Only a clerk changes a route.
 15. Each of these flags shows just when the standing facts call for it, in whatever order they came, and in
-    books that were saved earlier too. None changes an amount or a status, or refuses a fact.
+    books that were saved earlier too. None changes an amount or a status, refuses a fact, holds up a close
+    or takes a place in the fleet's quota.
     - `long_voyage`: the finish is more than 180 days after the departure.
     - `fuel_missing`: there's a departure and an arrival, and no burn.
     - `accrual_ignored`: an item has a final expense, and its accrual is more than 72 hours after every

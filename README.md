@@ -250,6 +250,18 @@ These gaps apply throughout:
   month's amounts under that month's route, the search by route, the order of the refusals, and that the
   voyage and the route are those of the request.
 
+**15. Flags for a profit that may be wrong**
+- Proved: a voyage has `long_voyage`, `fuel_missing` or `accrual_ignored` just when its standing facts meet
+  that flag's rule above, whatever their order.
+- Proved: a voyage that has departed and has no flag earns all of its freight within 180 days. One that has
+  arrived has a fuel cost or a flag.
+- Proved: working out `accrual_ignored` for a saved voyage changes nothing else that's stored.
+- Only tested: that a start finds every saved voyage that lacks that flag, the flags' order, finding voyages
+  by them, and that they change no status and hold nothing up.
+
+**16. A refused close**
+- Only tested: which bodies a close refuses, and that the month then stays open.
+
 The amounts, routes, flags and fuel reports are tested against a slow model of the rules, with times to the
 microsecond and amounts up to the largest allowed. Races, crashes, retries and quotas are only tested,
 and so is reading a month that has a million corrections. slow/full_voyage.stet fills a voyage with
