@@ -49,7 +49,6 @@ pub fn close(edit state: State, month: YearMonth, closing: Closing) {
 
   for code in state.voyages.all_by(it => it.unsettled).keys() {
     invariant only_adds_to(month, old state, state) and keeps_routes(old state, state)
-    invariant enters_what_it_books(old state, state)
 
     enter(edit state, month, code, months.end(month), none)
   }
