@@ -1,13 +1,8 @@
 # Notes
 
-## Open questions about the spec
-- Should `DELETE /keys/:name` refuse a body, as a close does? It ignores one, so `{"dry_run":true}` revokes
-  the key. For now it goes on doing so, since a refusal would leave a stolen key working.
-- Should a close refuse a query string? Like every write it ignores one, so `?dry_run=true` closes the month.
-
 ## Rules that must always hold
-1. A closed month's figures never change. That goes for its profit by route too: a change of route doesn't
-   move what was booked in closed months, and no correction moves it.
+1. A closed month's figures never change. That goes for its profit by route too, which neither a change of
+   route nor a correction moves.
 2. A finished voyage's monthly amounts, with its corrections, add up to its actual totals to the cent.
    That goes for `expenses` and `accrued` too.
 3. Fuel burned beyond recorded purchases is flagged, and is never priced as free.
@@ -16,24 +11,17 @@
 5. A late fact lands in the first open month, and each correction names the fact that caused it.
 6. No fact is lost, rewritten or counted twice. An invoice or a delivery note can't be posted to count
    twice just by typing it in another case or with a hidden character.
-7. Only a controller closes a month, and a ship speaks only for itself.
+7. Only a controller closes a month, only a clerk changes a route, and a ship speaks only for itself.
 8. A ship learns nothing of charges, purchases, accruals and expenses, except while the fleet's quota is
    full (see Quotas).
-9. Books that were saved earlier open with the same figures, in closed months and open ones.
-10. Freight that waits for a voyage to sail is always flagged.
-11. No cost counts twice. Over all months, an item costs the sum of its expenses, or its accrual if that's
-    larger and the item is awaited, in whatever order the facts came.
-12. Changing a route never changes what a voyage or the fleet has earned or spent.
-13. In every report the routes add up to the fleet, so no amount counts under two routes or under none.
-14. Only a clerk changes a route.
-15. Each of these flags shows just when the standing facts call for it, in whatever order they came, and in
-    books that were saved earlier too. None changes an amount or a status, refuses a fact, holds up a close
-    or takes a place in the fleet's quota.
-    - `long_voyage`: the finish is more than 180 days after the departure.
-    - `fuel_missing`: there's a departure and an arrival, and no burn.
-    - `accrual_ignored`: an item has a final expense, and its accrual is more than 72 hours after every
-      final one.
-16. A close that's refused closes nothing.
+9. Books that an earlier release saved open with the same figures, in closed months and open ones.
+10. Each flag shows just when the standing facts call for it, in whatever order they came, and in saved
+    books too. README.md gives each flag's rule.
+11. Over all months, an item costs the sum of its expenses, or its accrual if that's larger and the item
+    is awaited, in whatever order the facts came.
+12. In every report the routes add up to the fleet, and changing a route never changes what a voyage or
+    the fleet has earned or spent.
+13. A close that's refused closes nothing.
 
 ## Other rules
 Scope
@@ -108,8 +96,10 @@ Facts
 - A purchase or a burn is 0.001 to 50,000 tonnes, and a price is 10 to 100,000 a tonne, so even one
   kilogram costs a cent.
 - Names are 1 to 40 capital letters, digits, `-` or `_`.
-- A ship's fallback price and a voyage's ship are fixed. To mend a voyage's ship, register another
-  voyage and move the facts to it by replacing them.
+- A ship's fallback price and a voyage's ship are fixed. To mend a voyage's ship, a clerk registers
+  another voyage for the right ship, and replaces each charge, accrual and expense with the same for that
+  voyage. Nobody can move a ship's report that way, so the first ship withdraws each of its reports, and
+  the right ship posts it again.
 - A fact that the caller may not see is 404, whether they read, replace or withdraw it.
 - A key that's revoked while its request is arriving gets 401. A new key with the same name is another
   caller, with idempotency keys of its own.

@@ -58,9 +58,9 @@ is the `next` of the page before. A write may carry an `idempotency-key` header.
 | Route | Who | What |
 |-|-|-|
 | `POST /keys` | admin | Issues a key for `{name, role, ship?}`, and shows it once. A role is `ship`, `clerk`, `controller` or `analyst` |
-| `GET /keys`, `DELETE /keys/:name` | admin | Lists or revokes keys |
+| `GET /keys`, `DELETE /keys/:name` | admin | Lists or revokes keys. Revoking ignores any body, so `{"dry_run":true}` still revokes the key |
 | `POST /books` | controller | Opens the books at `{first_month}`. Facts are refused until then |
-| `POST /months/:month/close` | controller | Closes the first open month for good, once it has ended. It takes `{}` or an empty body, and any other gets 400. There's no dry run |
+| `POST /months/:month/close` | controller | Closes the first open month for good, once it has ended. It takes `{}` or an empty body, and any other gets 400. It ignores a query string, so `?dry_run=true` still closes the month |
 | `POST /ships` | clerk | Registers `{ship, fallback_price}`, where the price is for a tonne |
 | `POST /voyages` | clerk | Registers `{voyage, ship, route}` |
 | `POST /voyages/:voyage/route` | clerk | Puts the voyage on `{route}` in every month that isn't closed, and replies with `{voyage, ship, route}` |
@@ -205,7 +205,7 @@ These gaps apply throughout:
 
 **7. Who may write**
 - Proved: a ship's key posts and amends only that ship's reports, and only a clerk's does so for a
-  charge, a purchase, an accrual or an expense.
+  charge, a purchase, an accrual or an expense. Only a clerk's key changes a voyage's route.
 - Checked on every write: only a controller closes a month, and only an admin changes keys.
 - Only tested: signing in, refusing a key that's revoked during a request, and the other permissions.
 
@@ -221,11 +221,17 @@ These gaps apply throughout:
 - Only tested, on data that earlier servers saved: it opens with the same figures and takes new facts,
   its routes can be changed, and its twins and odd references can be withdrawn and replaced.
 
-**10. Unearned freight**
+**10. Flags**
 - Proved: a voyage has the flag `freight_unearned` just when it has no standing departure or arrival and
   its standing charges don't add up to zero. Any other voyage has earned all of its freight by its arrival,
   or without one by its expected finish.
-- Only tested: finding voyages by that flag, and its place among the others.
+- Proved: a voyage has `long_voyage`, `fuel_missing` or `accrual_ignored` just when its standing facts meet
+  that flag's rule above, whatever their order.
+- Proved: a voyage that has departed and has no flag earns all of its freight within 180 days. One that has
+  arrived has a fuel cost or a flag.
+- Proved: working out `accrual_ignored` for a saved voyage changes nothing else that's stored.
+- Only tested: that a start finds every saved voyage that lacks that flag, the flags' order, finding voyages
+  by them, and that they change no status and hold nothing up.
 
 **11. Expenses**
 - Proved: a voyage's expenses come from all of its standing accruals and expenses and no others. Each
@@ -240,9 +246,9 @@ These gaps apply throughout:
 - Only tested: that a month with nothing in it gets no line, the list's order, pages and filters, and
   finding voyages by the flag.
 
-**12 to 14. Changing a route**
-- Proved: only a clerk's key changes a voyage's route. A write that does so changes no fact, entry or
-  item, and nothing else about any voyage, so all that the amounts and flags come from stays as it was.
+**12. Routes**
+- Proved: a write that changes a route changes no fact, entry or item, and nothing else about any voyage,
+  so all that the amounts and flags come from stays as it was.
 - Proved: in a month that isn't closed, each voyage counts under the route that it has now.
 - Proved: grouping a month's voyages by route gives a line for just their routes, each the sum of its own
   voyages. So the routes add up to the same as the voyages.
@@ -250,16 +256,7 @@ These gaps apply throughout:
   month's amounts under that month's route, the search by route, the order of the refusals, and that the
   voyage and the route are those of the request.
 
-**15. Flags for a profit that may be wrong**
-- Proved: a voyage has `long_voyage`, `fuel_missing` or `accrual_ignored` just when its standing facts meet
-  that flag's rule above, whatever their order.
-- Proved: a voyage that has departed and has no flag earns all of its freight within 180 days. One that has
-  arrived has a fuel cost or a flag.
-- Proved: working out `accrual_ignored` for a saved voyage changes nothing else that's stored.
-- Only tested: that a start finds every saved voyage that lacks that flag, the flags' order, finding voyages
-  by them, and that they change no status and hold nothing up.
-
-**16. A refused close**
+**13. A refused close**
 - Only tested: which bodies a close refuses, and that the month then stays open.
 
 The amounts, routes, flags and fuel reports are tested against a slow model of the rules, with times to the
