@@ -1,6 +1,6 @@
 import tasks
 import server/scenarios { Reply, TestClient, wait }
-import ./scene { admin, every_request, freight, set_up_line, with_server }
+import ./scene { admin, every_request, freight, with_line }
 
 with scenarios
 
@@ -20,17 +20,17 @@ fn across_new_key(client: TestClient, role: Str, call: fn(TestClient) -> Reply) 
 }
 
 test "a ship's revoked key doesn't read the figures as the next holder of its name" {
-  with_server(() => {
-    ship = set_up_line().merlion
-    reply = across_new_key(ship, "analyst", slow => slow.call("GET", "/months/2027-01", `{}`))
+  with_line(line => {
+    ship = line.merlion
+    reply = across_new_key(ship, "analyst", slow => slow.call("GET", "/months/2026-01", `{}`))
     expect reply.status() == 401
   })
 }
 
 test "every route refuses a key that is revoked during the request, whoever gets its name" {
   role = each("clerk", "controller", "analyst")
-  with_server(() => {
-    fact = scene.post(set_up_line().clerk, freight("V1", "F1", 100))
+  with_line(line => {
+    fact = scene.post(line.clerk, freight("V1", "F1", 100))
     for number, (method, path, body) in every_request(fact) {
       client = scene.holder("KEY-{number}", "clerk")
       expect across_new_key(client, role, slow => slow.call(method, path, body)).status() == 401
@@ -39,9 +39,9 @@ test "every route refuses a key that is revoked during the request, whoever gets
 }
 
 test "a name's next key isn't sent the replies that were kept for the last one" {
-  with_server(() => {
+  with_line(line => {
     charge = freight("V1", "F1", 100)
-    _ = scene.post(set_up_line().clerk.with_header("idempotency-key", "one"), charge)
+    _ = scene.post(line.clerk.with_header("idempotency-key", "one"), charge)
     expect admin().delete("/keys/CHEN").status() == 204
 
     ship = scene.ship_holder("CHEN", "MERLION").with_header("idempotency-key", "one")

@@ -18,8 +18,7 @@ fn spoiled(body: Str, extra: Str, cut: u8) -> List<Text> {
 }
 
 test "every POST refuses a body that's wrong, and changes nothing" (extra: Text, cut: u8) {
-  scene.with_server(() => {
-    line = scene.set_up_line()
+  scene.with_line(line => {
     requests = every_request(scene.post(line.clerk, scene.freight("V1", "F1", 100)))
       + [("POST", "/keys", `{"name":"NEW","role":"clerk"}`), ("GET", "/keys", "")]
 

@@ -1,46 +1,46 @@
 import json
 import tasks
 import server/scenarios { wait }
-import ./scene { holder, set_up_line, with_server }
+import ./scene { holder, with_line, with_server }
 
 with scenarios
 
 test "a controller opens the books once, in a month that has begun" {
   with_server(() => {
+    scene.set_clock_to_march_2026()
     controller = holder("CORA", "controller")
     expect controller.get("/books").text_at("error") == "books_not_open"
-    expect holder("CHEN", "clerk").post("/books", `{"first_month":"2027-03"}`).status() == 403
-    expect controller.post("/books", `{"first_month":"2027-04"}`).status() == 422
+    expect holder("CHEN", "clerk").post("/books", `{"first_month":"2026-03"}`).status() == 403
+    expect controller.post("/books", `{"first_month":"2026-04"}`).status() == 422
     expect controller.post("/books", `{"first_month":"1999-12"}`).status() == 422
-    expect controller.post("/books", `{"first_month":"2027-03"}`).status() == 201
-    expect controller.post("/books", `{"first_month":"2027-02"}`).status() == 409
-    expect controller.get("/books").text_at("open_month") == "2027-03"
+    expect controller.post("/books", `{"first_month":"2026-03"}`).status() == 201
+    expect controller.post("/books", `{"first_month":"2026-02"}`).status() == 409
+    expect controller.get("/books").text_at("open_month") == "2026-03"
   })
 }
 
 test "a controller closes months in order, once each, after midnight in Singapore" {
-  with_server(() => {
-    line = set_up_line()
+  with_line(line => {
+    scene.set_clock_to_march_2026()
     for client in [line.clerk, line.analyst, line.merlion, scene.admin()] {
-      expect client.post("/months/2027-01/close", "").status() == 403
+      expect client.post("/months/2026-01/close", "").status() == 403
     }
 
-    expect line.controller.post("/months/2027-02/close", "").text_at("error") == "out_of_order"
-    line.close("2027-01")
-    expect line.controller.post("/months/2027-01/close", "").text_at("error") == "already_closed"
-    line.close("2027-02")
+    expect line.controller.post("/months/2026-02/close", "").text_at("error") == "out_of_order"
+    line.close("2026-01")
+    expect line.controller.post("/months/2026-01/close", "").text_at("error") == "already_closed"
+    line.close("2026-02")
 
     wait(24h * 30 + 6h + 58m)
-    expect line.controller.post("/months/2027-03/close", "").text_at("error") == "not_ended"
+    expect line.controller.post("/months/2026-03/close", "").text_at("error") == "not_ended"
     wait(3m)
-    line.close("2027-03")
-    expect line.analyst.get("/books").text_at("open_month") == "2027-04"
+    line.close("2026-03")
+    expect line.analyst.get("/books").text_at("open_month") == "2026-04"
   })
 }
 
 test "a close takes an empty object or no body, and any other closes nothing" {
-  with_server(() => {
-    line = set_up_line(first_month: "2026-01")
+  with_line(line => {
     for body in [
       `{"dry_run":true}`,
       `{"month":"2026-02"}`,

@@ -1,34 +1,34 @@
 import server/scenarios
 import server/two_worlds
 import ./amounts { Money, Tonnes }
-import ./scene { arrival, burn, departure, estimate, freight, purchase, set_up_line, with_server }
+import ./scene {
+  arrival, burn, departure, estimate, freight, purchase, set_up_line, with_line, with_server,
+}
 
 with scenarios
 
 test "a ship posts only its own movements, and a clerk only money" {
-  with_server(() => {
-    line = set_up_line()
-    leaves = departure("V1", "2027-01-22", "2027-02-11")
+  with_line(line => {
+    leaves = departure("V1", "2026-01-22", "2026-02-11")
     for client in [line.orchid, line.clerk, line.controller, line.analyst, scene.admin()] {
       expect client.post("/facts", leaves).status() == 403
     }
 
     expect line.merlion.post("/facts", freight("V1", "F1", 100)).status() == 403
     expect line.clerk.post("/facts", freight("V1", "F1", 100)).text_at("posted_by") == "CHEN"
-    expect line.merlion.post("/facts", leaves).text_at("event.at") == "2027-01-21T16:00:00.000Z"
+    expect line.merlion.post("/facts", leaves).text_at("event.at") == "2026-01-21T16:00:00.000Z"
   })
 }
 
 test "a fact that is sent again is refused" {
-  with_server(() => {
-    line = set_up_line()
+  with_line(line => {
     posts = [
-      (line.merlion, departure("V1", "2027-01-22", "2027-02-11")),
-      (line.merlion, estimate("V1", "2027-01-25", "2027-02-12")),
-      (line.merlion, arrival("V1", "2027-02-12")),
+      (line.merlion, departure("V1", "2026-01-22", "2026-02-11")),
+      (line.merlion, estimate("V1", "2026-01-25", "2026-02-12")),
+      (line.merlion, arrival("V1", "2026-02-12")),
       (line.clerk, freight("V1", "F1", 100)),
-      (line.merlion, burn("V1", "2027-01-23", 30)),
-      (line.clerk, purchase("MERLION", "B1", "2027-01-20", 100, 50_000)),
+      (line.merlion, burn("V1", "2026-01-23", 30)),
+      (line.clerk, purchase("MERLION", "B1", "2026-01-20", 100, 50_000)),
     ]
 
     for (client, event) in posts {
@@ -39,83 +39,81 @@ test "a fact that is sent again is refused" {
 }
 
 test "impossible times are refused" {
-  with_server(() => {
-    ship = set_up_line().merlion
-    expect ship.post("/facts", departure("V1", "2027-01-22", "2027-01-22")).status() == 400
-    expect ship.post("/facts", estimate("V1", "2027-01-22", "2027-01-21")).status() == 400
-    expect ship.post("/facts", departure("V1", "1999-01-22", "2027-01-22")).status() == 400
-    expect ship.post("/facts", departure("V1", "2027-01-22", "9999-12-31T23:59:59-08:00")).status()
+  with_line(line => {
+    scene.set_clock_to_march_2026()
+    ship = line.merlion
+    expect ship.post("/facts", departure("V1", "2026-01-22", "2026-01-22")).status() == 400
+    expect ship.post("/facts", estimate("V1", "2026-01-22", "2026-01-21")).status() == 400
+    expect ship.post("/facts", departure("V1", "1999-01-22", "2026-01-22")).status() == 400
+    expect ship.post("/facts", departure("V1", "2026-01-22", "9999-12-31T23:59:59-08:00")).status()
       == 400
-    expect ship.post("/facts", arrival("V1", "2027-03-01T09:06:00Z")).text_at("error")
+    expect ship.post("/facts", arrival("V1", "2026-03-01T09:06:00Z")).text_at("error")
       == "in_the_future"
-    expect ship.post("/facts", arrival("V9", "2027-01-22")).text_at("error") == "unknown_voyage"
+    expect ship.post("/facts", arrival("V9", "2026-01-22")).text_at("error") == "unknown_voyage"
 
-    _ = scene.post(ship, arrival("V1", "2027-01-22"))
-    expect ship.post("/facts", departure("V1", "2027-01-22", "2027-02-11")).text_at("error")
+    _ = scene.post(ship, arrival("V1", "2026-01-22"))
+    expect ship.post("/facts", departure("V1", "2026-01-22", "2026-02-11")).text_at("error")
       == "arrives_too_soon"
-    _ = scene.post(ship, departure("V1", "2027-01-21", "2027-02-11"))
+    _ = scene.post(ship, departure("V1", "2026-01-21", "2026-02-11"))
   })
 }
 
 test "fuel can't be bought for nothing, or burned in amounts that make no sense" {
-  with_server(() => {
-    line = set_up_line()
+  with_line(line => {
     costs: List<Money> = [-500, 0, 9.99, 100_000.01]
     for cost in costs {
-      expect line.clerk.post("/facts", purchase("MERLION", "B1", "2027-01-20", 1, cost)).status()
+      expect line.clerk.post("/facts", purchase("MERLION", "B1", "2026-01-20", 1, cost)).status()
         == 400
     }
 
     quantities: List<Tonnes> = [-1, 0, 50_000.001]
     for tonnes in quantities {
-      expect line.merlion.post("/facts", burn("V1", "2027-01-20", tonnes)).status() == 400
+      expect line.merlion.post("/facts", burn("V1", "2026-01-20", tonnes)).status() == 400
     }
 
-    expect line.clerk.post("/facts", purchase("NOBODY", "B1", "2027-01-20", 1, 500)).status() == 422
-    expect line.orchid.post("/facts", burn("V1", "2027-01-20", 1)).status() == 403
-    expect line.merlion.post("/facts", purchase("MERLION", "B1", "2027-01-20", 1, 500)).status()
+    expect line.clerk.post("/facts", purchase("NOBODY", "B1", "2026-01-20", 1, 500)).status() == 422
+    expect line.orchid.post("/facts", burn("V1", "2026-01-20", 1)).status() == 403
+    expect line.merlion.post("/facts", purchase("MERLION", "B1", "2026-01-20", 1, 500)).status()
       == 403
   })
 }
 
 test "a fact is amended once, by someone who could have posted it" {
-  with_server(() => {
-    line = set_up_line()
-    id = scene.post(line.merlion, burn("V1", "2027-01-20", 300))
+  with_line(line => {
+    id = scene.post(line.merlion, burn("V1", "2026-01-20", 300))
     expect scene.withdraw(line.orchid, id).status() == 404
     expect scene.withdraw(line.clerk, id).status() == 403
-    expect scene.replace(line.orchid, id, burn("V3", "2027-01-20", 30)).status() == 404
-    expect scene.replace(line.merlion, id, burn("V3", "2027-01-20", 30)).status() == 403
+    expect scene.replace(line.orchid, id, burn("V3", "2026-01-20", 30)).status() == 404
+    expect scene.replace(line.merlion, id, burn("V3", "2026-01-20", 30)).status() == 403
     expect scene.withdraw(line.merlion, "unknown").status() == 404
 
-    mended = scene.replace(line.merlion, id, burn("V1", "2027-01-20", 30))
+    mended = scene.replace(line.merlion, id, burn("V1", "2026-01-20", 30))
     expect mended.text_at("replaces") == id
     expect scene.withdraw(line.merlion, id).text_at("error") == "not_standing"
 
     withdrawal = scene.withdraw(line.merlion, mended.text_at("id"))
     expect withdrawal.text_at("withdraws") == mended.text_at("id")
     expect scene.withdraw(line.merlion, withdrawal.text_at("id")).text_at("error") == "not_standing"
-    _ = scene.post(line.merlion, burn("V1", "2027-01-20", 31))
+    _ = scene.post(line.merlion, burn("V1", "2026-01-20", 31))
   })
 }
 
 test "a replacement that is refused leaves the old fact standing" {
-  with_server(() => {
-    ship = set_up_line().merlion
-    _ = scene.post(ship, departure("V1", "2027-01-22", "2027-02-11"))
-    id = scene.post(ship, arrival("V1", "2027-02-12"))
-    expect scene.replace(ship, id, arrival("V1", "2027-01-12")).status() == 409
+  with_line(line => {
+    ship = line.merlion
+    _ = scene.post(ship, departure("V1", "2026-01-22", "2026-02-11"))
+    id = scene.post(ship, arrival("V1", "2026-02-12"))
+    expect scene.replace(ship, id, arrival("V1", "2026-01-12")).status() == 409
     expect scene.withdraw(ship, id).status() == 201
   })
 }
 
 test "the office sees every fact, and a ship sees only its own reports" {
-  with_server(() => {
-    line = set_up_line()
-    bought = scene.post(line.clerk, purchase("MERLION", "B1", "2027-01-20", 100, 50_000))
+  with_line(line => {
+    bought = scene.post(line.clerk, purchase("MERLION", "B1", "2026-01-20", 100, 50_000))
     charged = scene.post(line.clerk, freight("V1", "F1", 100))
-    burned = scene.post(line.merlion, burn("V1", "2027-01-20", 300))
-    mended = scene.replace(line.merlion, burned, burn("V1", "2027-01-20", 30)).text_at("id")
+    burned = scene.post(line.merlion, burn("V1", "2026-01-20", 300))
+    mended = scene.replace(line.merlion, burned, burn("V1", "2026-01-20", 30)).text_at("id")
 
     expect line.analyst.get("/ships/MERLION/facts").int_at("items.size") == 4
     expect line.analyst.get("/voyages/V1/facts").int_at("items.size") == 3
@@ -140,21 +138,21 @@ test "a ship can't tell that a fact about money was posted" {
   set_time_limit(5m)
   secret = each(
     freight("V1", "F1", 100),
-    purchase("MERLION", "B1", "2027-01-20", 100, 50_000),
-    scene.accrual("V1", "SIN", "2027-01-21", 100),
-    scene.expense("V1", "SIN", "DA-1", "2027-01-21", 100),
+    purchase("MERLION", "B1", "2026-01-20", 100, 50_000),
+    scene.accrual("V1", "SIN", "2026-01-21", 100),
+    scene.expense("V1", "SIN", "DA-1", "2026-01-21", 100),
   )
   two_worlds.run(with_server, worlds => {
     line = set_up_line()
-    _ = scene.post(line.merlion, departure("V1", "2027-01-22", "2027-02-11"))
-    line.close("2027-01")
+    _ = scene.post(line.merlion, departure("V1", "2026-01-22", "2026-02-11"))
+    line.close("2026-01")
     posted = worlds.secretly(
       owner: line.clerk,
       outsiders: [line.merlion],
       () => line.clerk.post("/facts", secret),
     )
 
-    burned = burn("V1", "2027-01-25", 30)
+    burned = burn("V1", "2026-01-25", 30)
     _ = scene.post(line.merlion, burned)
     _ = line.merlion.post("/facts", secret)
     _ = scene.withdraw(line.merlion, posted.text_at("id"))

@@ -6,17 +6,16 @@ import ./scene {
 
 with scenarios
 
-// The books begin in January 2026, and V1 is charged 200,000.
-fn with_line(run: fn(Company)) {
-  scene.with_server(() => {
-    line = scene.set_up_line(first_month: "2026-01")
+// V1 is charged 200,000.
+fn with_charged_voyage(run: fn(Company)) {
+  scene.with_line(line => {
     _ = post(line.clerk, scene.freight("V1", "F1", 200_000))
     run(line)
   })
 }
 
 test "a finish with a mistyped year is flagged until an estimate mends it" {
-  with_line(line => {
+  with_charged_voyage(line => {
     _ = post(line.merlion, departure("V1", "2026-01-02", "2062-01-12"))
     expect line.flags("V1") == `["long_voyage"]`
     expect scene.flagged(line.analyst, "long_voyage") == ["V1"]
@@ -33,7 +32,7 @@ test "a finish with a mistyped year is flagged until an estimate mends it" {
 }
 
 test "a voyage is long from a microsecond over 180 days, and its arrival overrides an estimate" {
-  with_line(line => {
+  with_charged_voyage(line => {
     _ = post(line.merlion, departure("V1", "2026-01-02", "2026-07-01"))
     expect line.flags("V1") == `["overdue"]`
     _ = post(line.merlion, estimate("V1", "2026-01-03", "2026-07-01T00:00:00.000001+08:00"))
@@ -44,14 +43,14 @@ test "a voyage is long from a microsecond over 180 days, and its arrival overrid
 }
 
 test "a voyage with no departure isn't long" {
-  with_line(line => {
+  with_charged_voyage(line => {
     _ = post(line.merlion, estimate("V2", "2026-01-03", "2062-01-12"))
     expect line.flags("V2") == `["departure_missing"]`
   })
 }
 
 test "a departure with a mistyped year is flagged until it's replaced" {
-  with_line(line => {
+  with_charged_voyage(line => {
     left = post(line.merlion, departure("V1", "2006-03-22", "2006-04-11"))
     _ = post(line.merlion, arrival("V1", "2026-04-11"))
     expect line.flags("V1") == `["long_voyage","fuel_missing"]`
@@ -63,7 +62,7 @@ test "a departure with a mistyped year is flagged until it's replaced" {
 }
 
 test "a voyage that has departed and arrived is flagged while it has no burn of its own" {
-  with_line(line => {
+  with_charged_voyage(line => {
     _ = post(line.clerk, scene.purchase("MERLION", "B1", "2026-01-01", 100, 60_000))
     left = post(line.merlion, departure("V1", "2026-01-02", "2026-01-22"))
     _ = post(line.merlion, burn("V2", "2026-01-05", 10))
@@ -92,7 +91,7 @@ fn costs(line: Company, voyage: Str) -> List<Text> {
 
 test "the accrual for a second call at a port is flagged until it has an item of its own" {
   is_invoice_first = each(true, false)
-  with_line(line => {
+  with_charged_voyage(line => {
     invoice = expense("V2", "SIN", "DA-1", "2026-03-02", 8000, final: true)
     if is_invoice_first { _ = post(line.clerk, invoice) }
     accrued = post(line.clerk, accrual("V2", "SIN", "2026-04-20", 50_000))
@@ -110,7 +109,7 @@ test "the accrual for a second call at a port is flagged until it has an item of
 }
 
 test "an accrual is flagged from a microsecond over 72 hours after its item's last final expense" {
-  with_line(line => {
+  with_charged_voyage(line => {
     first = post(line.clerk, expense("V2", "SIN", "DA-1", "2026-03-02", 8000, final: true))
     accrued = post(line.clerk, accrual("V2", "SIN", "2026-03-05", 9000))
     expect line.flags("V2") == "[]"

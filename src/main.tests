@@ -3,7 +3,7 @@ import tasks
 import server/access_test { Customer }
 import server/request_search
 import server/scenarios { Reply, TestClient, anonymous, kill, start }
-import ./scene { admin, burn, departure, freight, holder, post, purchase, set_up_line, with_server }
+import ./scene { admin, burn, departure, freight, holder, post, purchase, with_line, with_server }
 
 test "only an admin issues keys, and a key outlasts a crash" with scenarios {
   with_server(() => {
@@ -59,17 +59,16 @@ test "a ship's key names a registered ship, and no other key does" with scenario
 }
 
 test "a close that races with late charges loses none, and happens once" with scenarios {
-  with_server(() => {
-    line = set_up_line()
-    _ = post(line.merlion, departure("V1", "2027-01-22", "2027-02-11"))
+  with_line(line => {
+    _ = post(line.merlion, departure("V1", "2026-01-22", "2026-02-11"))
     replies = simulate(only: [], () => tasks.map_index(5, i => match i {
-      0 | 1 => line.controller.post("/months/2027-01/close", "")
+      0 | 1 => line.controller.post("/months/2026-01/close", "")
       2 | 3 => line.clerk.post("/facts", freight("V1", "F1", 100))
       else => line.clerk.post("/facts", freight("V1", "F2", 50))
     }))
 
     expect replies.map(reply => reply.status()).sorted() == [200, 201, 201, 409, 409]
-    february = line.analyst.get("/months/2027-02")
+    february = line.analyst.get("/months/2026-02")
     expect february.json_at("fleet.own.revenue") == "75.00"
     expect line.analyst.get("/voyages/V1").json_at("to_date.revenue") == "150.00"
   })
@@ -83,13 +82,12 @@ fn keyed_post(client: TestClient, path: Str, body: Str) -> Reply {
 test "whatever fails, what was acknowledged is kept and a retry counts nothing twice"
     with scenarios {
   set_time_limit(5m)
-  with_server(() => {
-    line = set_up_line()
-    _ = post(line.merlion, departure("V1", "2027-01-22", "2027-02-11"))
+  with_line(line => {
+    _ = post(line.merlion, departure("V1", "2026-01-22", "2026-02-11"))
     writes = [
       (line.clerk, "/facts", freight("V1", "F1", 100)),
-      (line.controller, "/months/2027-01/close", ""),
-      (line.merlion, "/facts", burn("V1", "2027-01-25", 1)),
+      (line.controller, "/months/2026-01/close", ""),
+      (line.merlion, "/facts", burn("V1", "2026-01-25", 1)),
     ]
 
     replies =
@@ -98,7 +96,7 @@ test "whatever fails, what was acknowledged is kept and a retry counts nothing t
     for reply in replies {
       if reply.end is :status(201) { expect facts.contains(reply.text_at("id")) }
       if reply.end is :status(200) {
-        expect line.analyst.get("/books").text_at("open_month") == "2027-02"
+        expect line.analyst.get("/books").text_at("open_month") == "2026-02"
       }
     }
 
@@ -109,6 +107,8 @@ test "whatever fails, what was acknowledged is kept and a retry counts nothing t
   })
 }
 
+// The next two tests need a set of people and ships for each name that they make up, so they can't
+// use `with_line`. Their books begin late, so that a few closes reach the current month.
 fn with_open_books(run: fn()) {
   with_server(() => {
     expect holder("OPENER", "controller").post("/books", `{"first_month":"2026-11"}`).status()

@@ -1,7 +1,7 @@
 // One invoice or delivery note counts once, however it's typed.
 import tasks
 import server/scenarios { Reply }
-import ./scene { burn, freight, post, purchase, replace, set_up_line, with_server, withdraw }
+import ./scene { burn, freight, post, purchase, replace, with_line, withdraw }
 
 with scenarios
 
@@ -16,8 +16,8 @@ fn is_bad_field(reply: Reply, field: Str) -> Bool {
 }
 
 test "an invoice in another case is a duplicate on its own voyage" {
-  with_server(() => {
-    clerk = set_up_line().clerk
+  with_line(line => {
+    clerk = line.clerk
     _ = post(clerk, freight("V1", "INV-1", 1000))
     expect is_duplicate(clerk.post("/facts", freight("V1", "inv-1", 1000)))
     expect clerk.get("/voyages/V1").json_at("actual.revenue") == "1000.00"
@@ -27,14 +27,13 @@ test "an invoice in another case is a duplicate on its own voyage" {
 }
 
 test "a delivery note in another case doesn't hide a shortfall" {
-  with_server(() => {
-    line = set_up_line()
-    _ = post(line.clerk, purchase("MERLION", "BDN-7", "2027-01-02", 100, 50_000))
-    again = purchase("MERLION", "bdn-7", "2027-01-02", 100, 50_000)
+  with_line(line => {
+    _ = post(line.clerk, purchase("MERLION", "BDN-7", "2026-01-02", 100, 50_000))
+    again = purchase("MERLION", "bdn-7", "2026-01-02", 100, 50_000)
     expect is_duplicate(line.clerk.post("/facts", again))
     _ = post(line.clerk, again.replace("MERLION", "ORCHID"))
 
-    _ = post(line.merlion, burn("V1", "2027-01-20", 150))
+    _ = post(line.merlion, burn("V1", "2026-01-20", 150))
     report = line.analyst.get("/voyages/V1")
     expect ["fuel_cost", "short_tonnes", "short_cost"].map(name => report.json_at("actual.{name}"))
       == ["75000.00", "50.000", "25000.00"]
@@ -44,8 +43,8 @@ test "a delivery note in another case doesn't hide a shortfall" {
 }
 
 test "a replacement is compared with the other references that stand" {
-  with_server(() => {
-    clerk = set_up_line().clerk
+  with_line(line => {
+    clerk = line.clerk
     first = post(clerk, freight("V1", "INV-1", 1000))
     second = post(clerk, freight("V1", "INV-2", 300))
     expect is_duplicate(replace(clerk, second, freight("V1", "inv-1", 300)))
@@ -59,8 +58,8 @@ test "a replacement is compared with the other references that stand" {
 }
 
 test "of several spellings that are posted at once, one counts" {
-  with_server(() => {
-    clerk = set_up_line().clerk
+  with_line(line => {
+    clerk = line.clerk
     spellings = ["INV-1", "inv-1", "Inv-1"]
     replies = simulate(
       only: [],
@@ -73,12 +72,12 @@ test "of several spellings that are posted at once, one counts" {
 }
 
 fn charge_and_purchase(reference: Str) -> List<Text> {
-  [freight("V1", reference, 1000), purchase("MERLION", reference, "2027-01-02", 100, 50_000)]
+  [freight("V1", reference, 1000), purchase("MERLION", reference, "2026-01-02", 100, 50_000)]
 }
 
 test "a new reference has only printable ASCII" {
-  with_server(() => {
-    clerk = set_up_line().clerk
+  with_line(line => {
+    clerk = line.clerk
     ids = charge_and_purchase("INV-1").map(event => post(clerk, event))
     odd: List<Text> = [
       "INV-1\u{200B}",
@@ -100,8 +99,8 @@ test "a new reference has only printable ASCII" {
 }
 
 test "a reference is shown as it was typed" {
-  with_server(() => {
-    clerk = set_up_line().clerk
+  with_line(line => {
+    clerk = line.clerk
     printable = List.filled_by(95, at => u8(32 + at)).into_text() else panic("it's ASCII")
     for reference in ["inv 1/a#2~", "X{printable[..48]}", printable[48..], "X".repeat(80)] {
       for event in charge_and_purchase(reference) {
@@ -112,11 +111,10 @@ test "a reference is shown as it was typed" {
 }
 
 test "purchases at one instant are used in the order of their references as typed" {
-  with_server(() => {
-    line = set_up_line()
-    _ = post(line.clerk, purchase("MERLION", "a", "2027-01-02", 10, 4000))
-    _ = post(line.clerk, purchase("MERLION", "B", "2027-01-02", 10, 6000))
-    _ = post(line.merlion, burn("V1", "2027-01-20", 10))
+  with_line(line => {
+    _ = post(line.clerk, purchase("MERLION", "a", "2026-01-02", 10, 4000))
+    _ = post(line.clerk, purchase("MERLION", "B", "2026-01-02", 10, 6000))
+    _ = post(line.merlion, burn("V1", "2026-01-20", 10))
     expect line.analyst.get("/voyages/V1").json_at("actual.fuel_cost") == "6000.00"
   })
 }

@@ -1,17 +1,14 @@
 import server/scenarios { move_clock, wait }
-import ./scene {
-  Company, arrival, burn, departure, estimate, freight, post, purchase, set_up_line, with_server,
-}
+import ./scene { Company, arrival, burn, departure, estimate, freight, post, purchase, with_line }
 
 with scenarios
 
 test "a shortfall is flagged until a purchase that was aboard in time is posted" {
-  with_server(() => {
-    line = set_up_line()
-    _ = post(line.clerk, purchase("MERLION", "B1", "2027-01-10", 100, 50_000))
-    _ = post(line.clerk, purchase("ORCHID", "B1", "2027-01-10", 100, 50_000))
-    burned = post(line.merlion, burn("V1", "2027-01-20", 130))
-    later = post(line.clerk, purchase("MERLION", "B3", "2027-01-21", 100, 70_000))
+  with_line(line => {
+    _ = post(line.clerk, purchase("MERLION", "B1", "2026-01-10", 100, 50_000))
+    _ = post(line.clerk, purchase("ORCHID", "B1", "2026-01-10", 100, 50_000))
+    burned = post(line.merlion, burn("V1", "2026-01-20", 130))
+    later = post(line.clerk, purchase("MERLION", "B3", "2026-01-21", 100, 70_000))
 
     flagged = line.analyst.get("/ships/MERLION/fuel")
     expect flagged.text_at("shortfalls.0.fact") == burned
@@ -19,7 +16,7 @@ test "a shortfall is flagged until a purchase that was aboard in time is posted"
     expect flagged.json_at("shortfalls.0.short_cost") == "15000.00"
     expect flagged.int_at("aboard.size") == 1 and flagged.text_at("aboard.0.fact") == later
 
-    missing = post(line.clerk, purchase("MERLION", "B2", "2027-01-20", 50, 30_000))
+    missing = post(line.clerk, purchase("MERLION", "B2", "2026-01-20", 50, 30_000))
     covered = line.analyst.get("/ships/MERLION/fuel")
     expect covered.int_at("shortfalls.size") == 0
     expect covered.text_at("aboard.0.fact") == missing
@@ -29,18 +26,17 @@ test "a shortfall is flagged until a purchase that was aboard in time is posted"
 }
 
 test "each late fact is corrected in the first open month, and named as the cause" {
-  with_server(() => {
-    line = set_up_line()
-    _ = post(line.merlion, departure("V1", "2027-01-22", "2027-02-11"))
+  with_line(line => {
+    _ = post(line.merlion, departure("V1", "2026-01-22", "2026-02-11"))
     _ = post(line.clerk, freight("V1", "F1", 1000))
-    line.close("2027-01")
+    line.close("2026-01")
 
     charge = post(line.clerk, freight("V1", "F2", 200))
-    delay = post(line.merlion, estimate("V1", "2027-02-05", "2027-02-21"))
-    _ = post(line.merlion, burn("V1", "2027-02-06", 10))  // This one isn't late.
+    delay = post(line.merlion, estimate("V1", "2026-02-05", "2026-02-21"))
+    _ = post(line.merlion, burn("V1", "2026-02-06", 10))  // This one isn't late.
 
-    expect line.analyst.get("/months/2027-01/corrections").int_at("items.size") == 0
-    found = line.analyst.get("/months/2027-02/corrections")
+    expect line.analyst.get("/months/2026-01/corrections").int_at("items.size") == 0
+    found = line.analyst.get("/months/2026-02/corrections")
     expect found.int_at("items.size") == 2
     expect found.text_at("items.0.cause.id") == charge
     expect found.json_at("items.0.change.revenue") == "100.00"
@@ -51,14 +47,13 @@ test "each late fact is corrected in the first open month, and named as the caus
 }
 
 test "a late burn on one voyage reprices the next voyage's fuel" {
-  with_server(() => {
-    line = set_up_line()
-    _ = post(line.clerk, purchase("MERLION", "B1", "2027-01-02", 10, 5000))
-    _ = post(line.clerk, purchase("MERLION", "B2", "2027-01-03", 10, 6000))
-    _ = post(line.merlion, burn("V2", "2027-01-20", 10))
-    line.close("2027-01")
+  with_line(line => {
+    _ = post(line.clerk, purchase("MERLION", "B1", "2026-01-02", 10, 5000))
+    _ = post(line.clerk, purchase("MERLION", "B2", "2026-01-03", 10, 6000))
+    _ = post(line.merlion, burn("V2", "2026-01-20", 10))
+    line.close("2026-01")
 
-    late = post(line.merlion, burn("V1", "2027-01-10", 4))
+    late = post(line.merlion, burn("V1", "2026-01-10", 4))
     for (voyage, cost) in [("V1", "2000.00"), ("V2", "400.00")] {
       found = line.analyst.get("/voyages/{voyage}/corrections")
       expect found.int_at("items.size") == 1 and found.text_at("items.0.cause.id") == late
@@ -68,14 +63,13 @@ test "a late burn on one voyage reprices the next voyage's fuel" {
 }
 
 test "moving a purchase to another ship corrects both, and withdrawing it flags the fuel again" {
-  with_server(() => {
-    line = set_up_line()
-    id = post(line.clerk, purchase("MERLION", "B1", "2027-01-02", 10, 5000))
-    _ = post(line.merlion, burn("V1", "2027-01-20", 10))
-    _ = post(line.orchid, burn("V3", "2027-01-20", 10))
-    line.close("2027-01")
+  with_line(line => {
+    id = post(line.clerk, purchase("MERLION", "B1", "2026-01-02", 10, 5000))
+    _ = post(line.merlion, burn("V1", "2026-01-20", 10))
+    _ = post(line.orchid, burn("V3", "2026-01-20", 10))
+    line.close("2026-01")
 
-    moved = scene.replace(line.clerk, id, purchase("ORCHID", "B1", "2027-01-02", 10, 5000))
+    moved = scene.replace(line.clerk, id, purchase("ORCHID", "B1", "2026-01-02", 10, 5000))
     lost = line.analyst.get("/voyages/V1/corrections")
     expect lost.json_at("items.0.change.fuel_cost") == "2000.00"
     expect lost.json_at("items.0.change.short_tonnes") == "10.000"
@@ -91,22 +85,22 @@ test "moving a purchase to another ship corrects both, and withdrawing it flags 
 
 // Half of V1 lies in January, and all of V3, which is on the same route.
 fn sail(line: Company) {
-  _ = post(line.clerk, purchase("MERLION", "B1", "2027-01-20", 100, 50_000))
-  _ = post(line.merlion, departure("V1", "2027-01-22", "2027-02-11"))
+  _ = post(line.clerk, purchase("MERLION", "B1", "2026-01-20", 100, 50_000))
+  _ = post(line.merlion, departure("V1", "2026-01-22", "2026-02-11"))
   _ = post(line.clerk, freight("V1", "F1", 100_000))
-  _ = post(line.merlion, burn("V1", "2027-02-01", 40))
-  _ = post(line.merlion, burn("V1", "2027-02-02", 10))
-  _ = post(line.orchid, departure("V3", "2027-01-05", "2027-01-09"))
-  _ = post(line.orchid, arrival("V3", "2027-01-10"))
-  _ = post(line.orchid, burn("V3", "2027-01-10", 1))
+  _ = post(line.merlion, burn("V1", "2026-02-01", 40))
+  _ = post(line.merlion, burn("V1", "2026-02-02", 10))
+  _ = post(line.orchid, departure("V3", "2026-01-05", "2026-01-09"))
+  _ = post(line.orchid, arrival("V3", "2026-01-10"))
+  _ = post(line.orchid, burn("V3", "2026-01-10", 1))
   _ = post(line.clerk, freight("V3", "F1", 1000))
 }
 
 test "a month shows profit by voyage and route, and closing it fixes what it showed" {
-  with_server(() => {
-    line = set_up_line()
+  with_line(line => {
+    scene.set_clock_to_march_2026()
     sail(line)
-    preview = line.analyst.get("/months/2027-01")
+    preview = line.analyst.get("/months/2026-01")
     expect preview.json_at("is_closed") == "false"
     expect preview.json_at("voyages.0.total.profit") == "30000.00"
     expect preview.json_at("voyages.0.has_shortfall") == "false"
@@ -114,66 +108,66 @@ test "a month shows profit by voyage and route, and closing it fixes what it sho
     expect preview.json_at("voyages.1.has_shortfall") == "true"
     expect preview.json_at("routes.0.total.profit") == "30300.00"
 
-    line.close("2027-01")
-    closed = line.analyst.get("/months/2027-01")
+    line.close("2026-01")
+    closed = line.analyst.get("/months/2026-01")
     expect closed.text_at("closed_by") == "CORA"
     expect closed.json_at("voyages") == preview.json_at("voyages")
 
-    _ = post(line.merlion, arrival("V1", "2027-02-16"))
-    _ = post(line.clerk, purchase("ORCHID", "B1", "2027-01-01", 10, 4000))
-    february = line.analyst.get("/months/2027-02")
+    _ = post(line.merlion, arrival("V1", "2026-02-16"))
+    _ = post(line.clerk, purchase("ORCHID", "B1", "2026-01-01", 10, 4000))
+    february = line.analyst.get("/months/2026-02")
     expect february.json_at("voyages.0.own.revenue") == "60000.00"
     expect february.json_at("voyages.0.corrections.revenue") == "-10000.00"
     expect february.json_at("voyages.1.corrections.profit") == "300.00"
-    expect line.analyst.get("/months/2027-01").body == closed.body
+    expect line.analyst.get("/months/2026-01").body == closed.body
 
-    both = line.analyst.get("/routes?from=2027-01&to=2027-03")
+    both = line.analyst.get("/routes?from=2026-01&to=2026-03")
     expect both.json_at("routes.0.total.profit") == "75600.00"
     expect both.json_at("fleet.total.short_tonnes") == "0.000"
   })
 }
 
 test "the current month has only the revenue that has been earned so far" {
-  with_server(() => {
-    line = set_up_line()
-    _ = post(line.merlion, departure("V1", "2027-03-01T09:00:00Z", "2027-03-11T09:00:00Z"))
+  with_line(line => {
+    scene.set_clock_to_march_2026()
+    _ = post(line.merlion, departure("V1", "2026-03-01T09:00:00Z", "2026-03-11T09:00:00Z"))
     _ = post(line.clerk, freight("V1", "F1", 100))
     wait(24h * 3)
-    expect line.analyst.get("/months/2027-03").json_at("fleet.total.revenue") == "30.00"
+    expect line.analyst.get("/months/2026-03").json_at("fleet.total.revenue") == "30.00"
   })
 }
 
 test "months outside the books aren't reported" {
-  with_server(() => {
-    analyst = set_up_line().analyst
-    for month in ["2026-12", "2027-04", "0000-01", "9999-12", "2027-13"] {
+  with_line(line => {
+    scene.set_clock_to_march_2026()
+    analyst = line.analyst
+    for month in ["2025-12", "2026-04", "0000-01", "9999-12", "2026-13"] {
       expect analyst.get("/months/{month}").status() == 404
     }
 
-    expect analyst.get("/routes?from=2027-02&to=2027-01").status() == 400
+    expect analyst.get("/routes?from=2026-02&to=2026-01").status() == 400
   })
 }
 
 test "a closed month is still there after the clock is set back" {
-  with_server(() => {
-    line = set_up_line()
+  with_line(line => {
+    scene.set_clock_to_march_2026()
     sail(line)
-    for month in ["2027-01", "2027-02"] { line.close(month) }
-    before = line.analyst.get("/months/2027-02").body
+    for month in ["2026-01", "2026-02"] { line.close(month) }
+    before = line.analyst.get("/months/2026-02").body
     move_clock(24h * -40)
-    expect line.analyst.get("/months/2027-02").body == before
+    expect line.analyst.get("/months/2026-02").body == before
   })
 }
 
 test "a period is closed once all of its months are, and then stays as it was" {
-  with_server(() => {
-    line = set_up_line()
+  with_line(line => {
     sail(line)
-    period = "/routes?from=2027-01&to=2027-02"
-    line.close("2027-01")
+    period = "/routes?from=2026-01&to=2026-02"
+    line.close("2026-01")
     expect line.analyst.get(period).json_at("is_closed") == "false"
 
-    line.close("2027-02")
+    line.close("2026-02")
     closed = line.analyst.get(period)
     expect closed.json_at("is_closed") == "true"
     _ = post(line.clerk, freight("V1", "F2", 500))
@@ -182,20 +176,19 @@ test "a period is closed once all of its months are, and then stays as it was" {
 }
 
 test "a closed month's corrections come in pages, and say who amended what and why" {
-  with_server(() => {
-    line = set_up_line()
+  with_line(line => {
     sail(line)
-    line.close("2027-01")
+    line.close("2026-01")
     charge = post(line.clerk, freight("V1", "F2", 500))
     mended = scene.replace(scene.holder("LIM", "clerk"), charge, freight("V1", "F2", 50))
-    line.close("2027-02")
-    february = line.analyst.get("/months/2027-02")
+    line.close("2026-02")
+    february = line.analyst.get("/months/2026-02")
     expect ["voyage", "ship", "route"].map(name => february.text_at("voyages.0.{name}"))
       == ["V1", "MERLION", "SIN-RTM"]
 
-    first = line.analyst.get("/months/2027-02/corrections?limit=1")
+    first = line.analyst.get("/months/2026-02/corrections?limit=1")
     expect first.text_at("items.0.cause.id") == charge
-    rest = "/months/2027-02/corrections?cursor={first.text_at("next")}"
+    rest = "/months/2026-02/corrections?cursor={first.text_at("next")}"
     second = line.analyst.get(rest)
     expect second.int_at("items.size") == 1
     expect ["replaces", "posted_by", "reason"].map(name => second.text_at("items.0.cause.{name}"))

@@ -1,4 +1,9 @@
-// Helpers for the tests that run the real server.
+// The scene that the tests of the real server share.
+//
+// - The ship MERLION has the voyages V1 and V2, and ORCHID has V3. Each falls back on 700 a tonne.
+// - V1 and V3 are on the route SIN-RTM, and V2 is on RTM-SIN.
+// - The books begin in January 2026, and have no facts.
+// - The clock starts on 1 March 2027, just after 17:00 in Singapore, so all of 2026 is in the past.
 import json
 import server/scenarios { Reply, TestClient, as_user }
 import ./amounts { Money, Tonnes }
@@ -6,7 +11,12 @@ import ./main
 
 const admin_token = "an-admin-token-for-tests"
 
-// The clock starts on 1 March 2027, just after 17:00 in Singapore.
+pub fn with_line(run: fn(Company)) { with_server(() => run(set_up_line())) }
+
+// Sets the clock back a year, for a test about the current month or the future.
+pub fn set_clock_to_march_2026() { scenarios.move_clock(24h * -365) }
+
+// Starts a server that has no data.
 pub fn with_server(scene: fn()) { with_server_on([], scene) }
 
 // `files` are what the disk starts with.
@@ -36,11 +46,9 @@ pub data Company {
   orchid: TestClient,
 }
 
-// The books begin in `first_month`. The ship MERLION has the voyages V1 and V2, and ORCHID has V3.
-pub fn set_up_line(first_month: Str = "2027-01") -> Company {
+pub fn set_up_line() -> Company {
   (clerk, controller) = (holder("CHEN", "clerk"), holder("CORA", "controller"))
-  books = json.object().put("first_month", first_month).finish()
-  expect controller.post("/books", books).status() == 201
+  expect controller.post("/books", `{"first_month":"2026-01"}`).status() == 201
   for ship in ["MERLION", "ORCHID"] {
     body = json.object().put("ship", ship).put("fallback_price", 700).finish()
     expect clerk.post("/ships", body).status() == 201
@@ -196,15 +204,15 @@ pub fn every_request(fact: Str) -> List<(Text, Text, Text)> {
     "/voyages/V1",
     "/voyages/V1/facts",
     "/voyages/V1/corrections",
-    "/months/2027-01",
-    "/months/2027-01/corrections",
-    "/routes?from=2027-01&to=2027-02",
+    "/months/2026-01",
+    "/months/2026-01/corrections",
+    "/routes?from=2026-01&to=2026-02",
   ]
 
   charge = freight("V1", "F2", 100)
   writes: List<(Text, Text, Text)> = [
-    ("POST", "/books", `{"first_month":"2027-01"}`),
-    ("POST", "/months/2027-01/close", `{}`),
+    ("POST", "/books", `{"first_month":"2026-01"}`),
+    ("POST", "/months/2026-01/close", `{}`),
     ("POST", "/ships", `{"ship":"NEW","fallback_price":700}`),
     ("POST", "/voyages", `{"voyage":"NEW","ship":"MERLION","route":"R"}`),
     ("POST", "/voyages/V1/route", `{"route":"R"}`),

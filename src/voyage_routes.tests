@@ -1,22 +1,22 @@
 import server/scenarios
-import ./scene { arrival, burn, departure, freight, post, purchase, set_up_line, with_server }
+import ./scene { arrival, burn, departure, freight, post, purchase, with_line }
 
 with scenarios
 
 test "a finished voyage's months add up to its totals, though thirds don't divide" {
-  with_server(() => {
-    line = set_up_line()
-    _ = post(line.clerk, purchase("MERLION", "B1", "2026-12-01", 3, 1000))
-    _ = post(line.merlion, departure("V1", "2026-12-01", "2027-03-04"))
+  with_line(line => {
+    scene.set_clock_to_march_2026()
+    _ = post(line.clerk, purchase("MERLION", "B1", "2025-12-01", 3, 1000))
+    _ = post(line.merlion, departure("V1", "2025-12-01", "2026-03-04"))
     _ = post(line.clerk, freight("V1", "F1", 100))
-    _ = post(line.merlion, burn("V1", "2027-01-15", 1))
-    line.close("2027-01")
-    _ = post(line.merlion, burn("V1", "2027-02-15", 1))
-    line.close("2027-02")
+    _ = post(line.merlion, burn("V1", "2026-01-15", 1))
+    line.close("2026-01")
+    _ = post(line.merlion, burn("V1", "2026-02-15", 1))
+    line.close("2026-02")
     expect line.analyst.get("/voyages/V1").text_at("status") == "in_progress"
 
-    _ = post(line.merlion, arrival("V1", "2027-03-01T12:00:00+08:00"))
-    _ = post(line.merlion, burn("V1", "2027-01-01", 1))
+    _ = post(line.merlion, arrival("V1", "2026-03-01T12:00:00+08:00"))
+    _ = post(line.merlion, burn("V1", "2026-01-01", 1))
     _ = post(line.clerk, freight("V1", "CREDIT", -0.01))
     report = line.analyst.get("/voyages/V1")
     expect report.text_at("status") == "finished"
@@ -31,11 +31,10 @@ test "a finished voyage's months add up to its totals, though thirds don't divid
 }
 
 test "voyages are found by ship, route and flag" {
-  with_server(() => {
-    line = set_up_line()
-    _ = post(line.merlion, departure("V1", "2027-01-01", "2027-02-01"))
-    _ = post(line.merlion, arrival("V2", "2027-02-20"))
-    _ = post(line.orchid, burn("V3", "2027-01-15", 1))
+  with_line(line => {
+    _ = post(line.merlion, departure("V1", "2026-01-01", "2026-02-01"))
+    _ = post(line.merlion, arrival("V2", "2026-02-20"))
+    _ = post(line.orchid, burn("V3", "2026-01-15", 1))
     searches = [
       ("flag=overdue", "V1"),
       ("flag=departure_missing", "V2"),
@@ -57,22 +56,21 @@ test "voyages are found by ship, route and flag" {
 }
 
 test "a voyage shows its dates and totals, and its closed months stay as they were" {
-  with_server(() => {
-    line = set_up_line()
-    _ = post(line.clerk, purchase("MERLION", "B1", "2027-01-01", 3, 1500))
-    _ = post(line.merlion, departure("V1", "2027-01-22", "2027-02-11"))
+  with_line(line => {
+    _ = post(line.clerk, purchase("MERLION", "B1", "2026-01-01", 3, 1500))
+    _ = post(line.merlion, departure("V1", "2026-01-22", "2026-02-11"))
     _ = post(line.clerk, freight("V1", "F1", 9000))
-    line.close("2027-01")
+    line.close("2026-01")
     january = line.analyst.get("/voyages/V1").json_at("months.0")
 
-    _ = post(line.merlion, burn("V1", "2027-01-25", 5))
-    _ = post(line.merlion, arrival("V1", "2027-02-16"))
+    _ = post(line.merlion, burn("V1", "2026-01-25", 5))
+    _ = post(line.merlion, arrival("V1", "2026-02-16"))
     report = line.analyst.get("/voyages/V1")
     expect report.json_at("months.0") == january
     expect [0, 1].map(at => report.json_at("months.{at}.is_closed")) == ["true", "false"]
     expect ["ship", "route"].map(name => report.text_at(name)) == ["MERLION", "SIN-RTM"]
     expect ["departure", "expected_finish", "arrival"].map(name => report.text_at(name))
-      == ["2027-01-21T16:00:00.000Z", "2027-02-10T16:00:00.000Z", "2027-02-15T16:00:00.000Z"]
+      == ["2026-01-21T16:00:00.000Z", "2026-02-10T16:00:00.000Z", "2026-02-15T16:00:00.000Z"]
 
     amounts = ["revenue", "fuel_cost", "profit", "fuel_tonnes", "short_tonnes", "short_cost"]
     expect amounts.map(name => report.json_at("actual.{name}"))
@@ -81,10 +79,9 @@ test "a voyage shows its dates and totals, and its closed months stay as they we
 }
 
 test "a fee on a voyage that never sails is flagged until the ship posts an arrival" {
-  with_server(() => {
-    line = set_up_line()
+  with_line(line => {
     _ = post(line.clerk, freight("V2", "CANCEL", 25_000))
-    line.close("2027-01")
+    line.close("2026-01")
     expect line.flags("V2") == `["freight_unearned"]`
     found = line.analyst.get("/voyages?flag=freight_unearned")
     expect found.int_at("items.size") == 1 and found.text_at("items.0.voyage") == "V2"
@@ -95,20 +92,20 @@ test "a fee on a voyage that never sails is flagged until the ship posts an arri
     expect scene.withdraw(line.clerk, credit).status() == 201
     expect line.flags("V2") == `["freight_unearned"]`
 
-    _ = post(line.merlion, arrival("V2", "2027-02-15"))
+    _ = post(line.merlion, arrival("V2", "2026-02-15"))
     expect line.flags("V2") == `["departure_missing"]`
-    february = line.analyst.get("/months/2027-02")
+    february = line.analyst.get("/months/2026-02")
     expect february.text_at("voyages.0.voyage") == "V2"
     expect february.json_at("voyages.0.own.revenue") == "25000.00"
   })
 }
 
 test "a net credit is flagged too, while no departure stands" {
-  with_server(() => {
-    line = set_up_line()
+  with_line(line => {
+    scene.set_clock_to_march_2026()
     _ = post(line.clerk, freight("V1", "CN-1", -500))
     expect line.flags("V1") == `["freight_unearned"]`
-    left = post(line.merlion, departure("V1", "2027-01-10", "2027-04-01"))
+    left = post(line.merlion, departure("V1", "2026-01-10", "2026-04-01"))
     expect line.flags("V1") == "[]"
     expect scene.withdraw(line.merlion, left).status() == 201
     expect line.flags("V1") == `["freight_unearned"]`
@@ -116,11 +113,10 @@ test "a net credit is flagged too, while no departure stands" {
 }
 
 test "an estimate or a burn doesn't clear unearned freight, whose flag comes last" {
-  with_server(() => {
-    line = set_up_line()
+  with_line(line => {
     _ = post(line.clerk, freight("V1", "F1", 0.01))
-    _ = post(line.merlion, scene.estimate("V1", "2027-01-10", "2027-01-20"))
-    _ = post(line.merlion, burn("V1", "2027-01-15", 1))
+    _ = post(line.merlion, scene.estimate("V1", "2026-01-10", "2026-01-20"))
+    _ = post(line.merlion, burn("V1", "2026-01-15", 1))
     expect line.flags("V1") == `["fuel_shortfall","overdue","departure_missing","freight_unearned"]`
   })
 }
