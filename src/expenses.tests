@@ -1,6 +1,9 @@
 import tasks
 import server/scenarios { Reply, TestClient, wait }
-import ./scene { accrual, arrival, departure, expense, freight, holder, post, replace, withdraw }
+import ./scene {
+  accrual, arrival, departure, expense, expenses_and_profit, freight, holder, post, replace,
+  withdraw,
+}
 
 with scenarios
 
@@ -30,22 +33,11 @@ fn Office.close(self, month: Str) {
 
 fn Office.flags(self, voyage: Str) -> Text { @analyst.get("/voyages/{voyage}").json_at("flags") }
 
-// Returns the expenses, the accrued part and the profit at `path`.
-fn costs(reply: Reply, path: Str) -> Text {
-  ["expenses", "accrued", "profit"].map(name => reply.json_at("{path}.{name}")).join(" ")
-}
-
-// Returns each correction's voyage, costs and cause.
-fn Office.corrections(self, month: Str) -> List<(Text, Text, Text)> {
-  page = @analyst.get("/months/{month}/corrections")
-  List.filled_by(
-    page.int_at("items.size"),
-    at => (
-      page.text_at("items.{at}.voyage"),
-      costs(page, "items.{at}.change"),
-      page.text_at("items.{at}.cause.id"),
-    ),
-  )
+// Returns the voyage, the change and the cause of each of a month's corrections.
+fn expense_corrections(office: Office, month: Str) -> List<(Text, Text, Text)> {
+  scene.corrections(office.analyst, month).map(it => {
+    (it.text_at("voyage"), expenses_and_profit(it, "change"), it.text_at("cause.id"))
+  })
 }
 
 test "an expense counts in its own month, and a late one is a correction" {
@@ -54,11 +46,12 @@ test "an expense counts in its own month, and a late one is a correction" {
     _ = post(office.clerk, expense("V2", "SIN", "DA-2", "2026-02-01T00:00:00.000001+08:00", 20))
     office.close("2026-01")
     late = post(office.clerk, expense("V2", "SIN", "CN-1", "2026-01-15", -50))
-    expect office.corrections("2026-02") == [("V2", "-50.00 0.00 50.00", late)]
+    expect expense_corrections(office, "2026-02") == [("V2", "-50.00 0.00 50.00", late)]
 
     report = office.analyst.get("/voyages/V2")
-    expect ["months.0.total", "months.1.own", "actual"].map(path => costs(report, path))
-      == ["700.00 0.00 -700.00", "20.00 0.00 -20.00", "670.00 0.00 -670.00"]
+    expect ["months.0.total", "months.1.own", "actual"].map(
+      path => expenses_and_profit(report, path)
+    ) == ["700.00 0.00 -700.00", "20.00 0.00 -20.00", "670.00 0.00 -670.00"]
   })
 }
 
@@ -68,10 +61,12 @@ test "an invoice and a credit that cancel out each count in their own month" {
     _ = post(office.clerk, expense("V2", "SIN", "DA-1", "2026-03-10", 700))
     _ = post(office.clerk, expense("V2", "SIN", "CN-1", "2026-04-10", -700))
     for month in 1..=5 {
-      expect costs(office.analyst.get("/months/2026-03"), "fleet.own") == "700.00 0.00 -700.00"
-      expect costs(office.analyst.get("/months/2026-04"), "fleet.own") == "-700.00 0.00 700.00"
+      expect expenses_and_profit(office.analyst.get("/months/2026-03"), "fleet.own")
+        == "700.00 0.00 -700.00"
+      expect expenses_and_profit(office.analyst.get("/months/2026-04"), "fleet.own")
+        == "-700.00 0.00 700.00"
       both = office.analyst.get("/routes?from=2026-03&to=2026-04")
-      expect costs(both, "routes.0.total") == "0.00 0.00 0.00"
+      expect expenses_and_profit(both, "routes.0.total") == "0.00 0.00 0.00"
       office.close("2026-0{month}")
     }
   })
@@ -152,14 +147,14 @@ test "a month closes on the estimate, and the final invoice corrects it while it
     january = office.analyst.get("/months/2026-01")
     for line in ["voyages.0", "routes.0", "fleet"] {
       expect january.json_at("{line}.total.revenue") == "500000.00"
-      expect costs(january, "{line}.total") == "300000.00 300000.00 200000.00"
+      expect expenses_and_profit(january, "{line}.total") == "300000.00 300000.00 200000.00"
     }
 
     invoice = post(office.clerk, expense("V1", "SUEZ", "DA-1", "2026-01-28", 320_000, final: true))
     expect office.analyst.get("/months/2026-01").body == january.body
     withdrawal = withdraw(office.clerk, invoice).text_at("id")
     expect office.analyst.get("/months/2026-01").body == january.body
-    expect office.corrections("2026-02") == [
+    expect expense_corrections(office, "2026-02") == [
       ("V1", "20000.00 -300000.00 -20000.00", invoice),
       ("V1", "-20000.00 300000.00 20000.00", withdrawal),
     ]
@@ -175,14 +170,15 @@ test "invoices take over from the estimate in parts, and a credit gives some bac
       _ = post(office.clerk, expense("V1", "SIN", "DA-{at}", "2026-01-21", amount, final: at == 3))
     }
 
-    expect office.corrections("2026-02").map(correction => correction.1) == [
+    expect expense_corrections(office, "2026-02").map(correction => correction.1) == [
       "0.00 -20000.00 0.00",
       "5000.00 -30000.00 -5000.00",
       "-5000.00 5000.00 5000.00",
       "-4000.00 -5000.00 4000.00",
     ]
 
-    expect costs(office.analyst.get("/voyages/V1"), "actual") == "46000.00 0.00 954000.00"
+    expect expenses_and_profit(office.analyst.get("/voyages/V1"), "actual")
+      == "46000.00 0.00 954000.00"
   })
 }
 
@@ -194,12 +190,15 @@ test "an invoice in a later month takes the accrual out of the closed one" {
     _ = post(office.ship, arrival("V1", "2026-02-11"))
 
     february = office.analyst.get("/months/2026-02")
-    expect costs(february, "voyages.0.own") == "280000.00 0.00 220000.00"
-    expect costs(february, "voyages.0.corrections") == "-300000.00 -300000.00 300000.00"
+    expect expenses_and_profit(february, "voyages.0.own") == "280000.00 0.00 220000.00"
+    expect expenses_and_profit(february, "voyages.0.corrections")
+      == "-300000.00 -300000.00 300000.00"
     report = office.analyst.get("/voyages/V1")
     expect [0, 1].map(at => report.json_at("months.{at}.total.profit"))
       == ["200000.00", "520000.00"]
-    for path in ["to_date", "actual"] { expect costs(report, path) == "280000.00 0.00 720000.00" }
+    for path in ["to_date", "actual"] {
+      expect expenses_and_profit(report, path) == "280000.00 0.00 720000.00"
+    }
   })
 }
 
@@ -209,14 +208,14 @@ test "moving a final invoice to another voyage brings back the accrual that it h
     id = post(office.clerk, invoice)
     _ = post(office.clerk, accrual("V2", "SIN", "2025-12-15", 9000))
     _ = post(office.clerk, accrual("V1", "SIN", "2026-01-21", 9000))
-    expect office.corrections("2026-01") == [("V2", "8000.00 0.00 -8000.00", id)]
-    expect costs(office.analyst.get("/months/2026-01"), "fleet.total")
+    expect expense_corrections(office, "2026-01") == [("V2", "8000.00 0.00 -8000.00", id)]
+    expect expenses_and_profit(office.analyst.get("/months/2026-01"), "fleet.total")
       == "17000.00 9000.00 483000.00"
     expect office.flags("V2") == "[]"
 
     office.close("2026-01")
     moved = replace(office.clerk, id, invoice.replace("V2", "V1")).text_at("id")
-    expect office.corrections("2026-02")
+    expect expense_corrections(office, "2026-02")
       == [("V1", "-1000.00 -9000.00 1000.00", moved), ("V2", "1000.00 9000.00 -1000.00", moved)]
   })
 }
@@ -236,7 +235,8 @@ test "an item costs the same however its facts race each other and a close" {
     }))
 
     expect replies.map(reply => reply.status()).sorted() == [200, 201, 201, 409, 409]
-    expect costs(office.analyst.get("/voyages/V1"), "to_date") == "500.00 300.00 999500.00"
+    expect expenses_and_profit(office.analyst.get("/voyages/V1"), "to_date")
+      == "500.00 300.00 999500.00"
   })
 }
 
@@ -265,13 +265,13 @@ test "only a clerk posts accruals and expenses, and a ship sees neither" {
   })
 }
 
-// Reads every page of the items, and returns the JSON at `path` in each.
-fn Office.listed(self, query: Str, path: Str = "") -> List<Text> {
-  var lines = List<Text>(), cursor = ""
+// Reads every page of `GET /expenses`.
+fn listed_items(office: Office, query: Str) -> List<Reply> {
+  var items = List<Reply>(), cursor = ""
   loop {
-    page = @analyst.get("/expenses?cursor={cursor}&{query}")
-    lines.append(List.filled_by(page.int_at("items.size"), at => page.json_at("items.{at}{path}")))
-    if not page.contains(`"next"`) { return lines }
+    page = office.analyst.get("/expenses?cursor={cursor}&{query}")
+    items.append(scene.items_of(page))
+    if not page.contains(`"next"`) { return items }
     cursor = page.text_at("next")
   }
 }
@@ -300,7 +300,7 @@ test "a voyage that has arrived is flagged while any item is awaited" {
     expect office.flags("V1") == `["invoice_awaited","fuel_missing"]`
     expect withdraw(office.clerk, suez).status() == 201
     expect office.flags("V1") == `["fuel_missing"]`
-    expect office.listed("", ".item") == [`"SIN"`, `"AGENT"`]
+    expect listed_items(office, "").map(it => it.text_at("item")) == ["SIN", "AGENT"]
   })
 }
 
@@ -326,17 +326,20 @@ test "the office lists the items, in pages, by voyage or by whether they are awa
     ]
 
     for limit in ["", "limit=1"] {
-      expect office.listed(limit) == lines
+      expect listed_items(office, limit).map(it => it.body) == lines
       for query in ["awaited=true", "voyage=V1"] {
-        expect office.listed("{query}&{limit}") == lines[..2]
+        expect listed_items(office, "{query}&{limit}").map(it => it.body) == lines[..2]
       }
 
       for query in ["awaited=false", "voyage=V2"] {
-        expect office.listed("{query}&{limit}") == lines[2..]
+        expect listed_items(office, "{query}&{limit}").map(it => it.body) == lines[2..]
       }
     }
 
-    for query in ["voyage=V", "voyage=V2&awaited=true"] { expect office.listed(query).is_empty() }
+    for query in ["voyage=V", "voyage=V2&awaited=true"] {
+      expect listed_items(office, query).is_empty()
+    }
+
     for query in ["awaited=maybe", "limit=501"] {
       expect office.analyst.get("/expenses?{query}").status() == 400
     }
@@ -351,6 +354,7 @@ test "items are listed by the bytes of their voyage, and then of their name" {
       _ = post(office.clerk, expense(voyage, item, "DA-1", "2026-01-21", Money.units(at)))
     }
 
-    expect office.listed("limit=4", ".invoiced") == ["0.00", "0.01", "0.02", "0.03", "0.04", "0.05"]
+    expect listed_items(office, "limit=4").map(it => it.json_at("invoiced"))
+      == ["0.00", "0.01", "0.02", "0.03", "0.04", "0.05"]
   })
 }

@@ -1,7 +1,8 @@
 // The flags that point to a wrong profit, on the running server.
 import server/scenarios
 import ./scene {
-  Company, accrual, arrival, burn, departure, estimate, expense, post, replace, withdraw,
+  Company, accrual, arrival, burn, departure, estimate, expense, expenses_and_profit, post, replace,
+  withdraw,
 }
 
 with scenarios
@@ -18,7 +19,7 @@ test "a finish with a mistyped year is flagged until an estimate mends it" {
   with_charged_voyage(line => {
     _ = post(line.merlion, departure("V1", "2026-01-02", "2062-01-12"))
     expect line.flags("V1") == `["long_voyage"]`
-    expect scene.flagged(line.analyst, "long_voyage") == ["V1"]
+    expect scene.voyages_found(line.analyst, "flag=long_voyage") == ["V1"]
     line.close("2026-01")
     expect line.analyst.get("/months/2026-01").json_at("fleet.total.revenue") == "455.96"
 
@@ -71,7 +72,7 @@ test "a voyage that has departed and arrived is flagged while it has no burn of 
     _ = post(line.merlion, arrival("V1", "2026-01-22"))
     expect line.analyst.get("/voyages/V1").text_at("status") == "finished"
     expect line.flags("V1") == `["fuel_missing"]`
-    expect scene.flagged(line.analyst, "fuel_missing") == ["V1"]
+    expect scene.voyages_found(line.analyst, "flag=fuel_missing") == ["V1"]
 
     burned = post(line.merlion, burn("V1", "2026-01-23", 10))
     expect line.flags("V1") == "[]"
@@ -83,12 +84,6 @@ test "a voyage that has departed and arrived is flagged while it has no burn of 
   })
 }
 
-// Returns a voyage's expenses, and their accrued part.
-fn costs(line: Company, voyage: Str) -> List<Text> {
-  report = line.analyst.get("/voyages/{voyage}")
-  ["expenses", "accrued"].map(name => report.json_at("actual.{name}"))
-}
-
 test "the accrual for a second call at a port is flagged until it has an item of its own" {
   is_invoice_first = each(true, false)
   with_charged_voyage(line => {
@@ -96,15 +91,16 @@ test "the accrual for a second call at a port is flagged until it has an item of
     if is_invoice_first { _ = post(line.clerk, invoice) }
     accrued = post(line.clerk, accrual("V2", "SIN", "2026-04-20", 50_000))
     if not is_invoice_first { _ = post(line.clerk, invoice) }
-    expect costs(line, "V2") == ["8000.00", "0.00"]
+    expect expenses_and_profit(line.analyst.get("/voyages/V2"), "actual") == "8000.00 0.00 -8000.00"
     expect line.flags("V2") == `["accrual_ignored"]`
-    expect scene.flagged(line.analyst, "accrual_ignored") == ["V2"]
+    expect scene.voyages_found(line.analyst, "flag=accrual_ignored") == ["V2"]
     expect line.analyst.get("/expenses?awaited=true").int_at("items.size") == 0
 
     own_item = accrual("V2", "SIN-2", "2026-04-20", 50_000)
     expect replace(line.clerk, accrued, own_item).status() == 201
     expect line.flags("V2") == "[]"
-    expect costs(line, "V2") == ["58000.00", "50000.00"]
+    expect expenses_and_profit(line.analyst.get("/voyages/V2"), "actual")
+      == "58000.00 50000.00 -58000.00"
   })
 }
 
@@ -126,6 +122,7 @@ test "an accrual is flagged from a microsecond over 72 hours after its item's la
 
     expect withdraw(line.clerk, first).status() == 201
     expect line.flags("V2") == "[]"
-    expect costs(line, "V2") == ["9000.00", "8000.00"]
+    expect expenses_and_profit(line.analyst.get("/voyages/V2"), "actual")
+      == "9000.00 8000.00 -9000.00"
   })
 }

@@ -44,21 +44,19 @@ fn expect_old_reply(clerk: TestClient, path: Str, file: Str) {
 }
 
 fn id_of(clerk: TestClient, reference: Str) -> Text {
-  facts = clerk.get("/ships/A/facts")
-  for at in 0..facts.int_at("items.size") {
-    if facts.text_at("items.{at}.event.type") is "freight" | "purchase"
-        and facts.text_at("items.{at}.event.reference") == reference {
-      return facts.text_at("items.{at}.id")
+  for fact in scene.items_of(clerk.get("/ships/A/facts")) {
+    if fact.text_at("event.type") is "freight" | "purchase"
+        and fact.text_at("event.reference") == reference {
+      return fact.text_at("id")
     }
   }
 
   panic("no fact has that reference")
 }
 
-// Returns one amount of each of February's corrections.
-fn corrections(clerk: TestClient, amount: Str) -> List<Text> {
-  page = clerk.get("/months/2026-02/corrections")
-  List.filled_by(page.int_at("items.size"), at => page.json_at("items.{at}.change.{amount}"))
+// Returns how much each of February's corrections changes `amount` by.
+fn changes_to(clerk: TestClient, amount: Str) -> List<Text> {
+  scene.corrections(clerk, "2026-02").map(it => it.json_at("change.{amount}"))
 }
 
 test "old books open with the same figures, in a closed month and an open one" {
@@ -80,7 +78,7 @@ test "old twins and odd references count until they are withdrawn" {
 
     kill()
     start([])
-    expect corrections(clerk, "revenue") == ["500.00", "-1000.00", "-1000.00"]
+    expect changes_to(clerk, "revenue") == ["500.00", "-1000.00", "-1000.00"]
     expect_old_reply(clerk, "/months/2026-01", "january.json")
   })
 }
@@ -96,7 +94,7 @@ test "old purchases keep their order, and can be replaced" {
       expect replace(clerk, id_of(clerk, was), later).status() == 201
     }
 
-    expect corrections(clerk, "fuel_cost") == ["-2000.00", "1000.00", "2000.00"]
+    expect changes_to(clerk, "fuel_cost") == ["-2000.00", "1000.00", "2000.00"]
     expect_old_reply(clerk, "/months/2026-01", "january.json")
   })
 }
@@ -126,9 +124,9 @@ test "months and corrections from before there were expenses show them as zero" 
     _ = post(clerk, scene.accrual("V1", "SUEZ", "2026-01-28", 300_000))
     kill()
     start([])
-    expect corrections(clerk, "profit") == ["50000.00", "-300000.00"]
+    expect changes_to(clerk, "profit") == ["50000.00", "-300000.00"]
     for amount in ["expenses", "accrued"] {
-      expect corrections(clerk, amount) == ["0.00", "300000.00"]
+      expect changes_to(clerk, amount) == ["0.00", "300000.00"]
     }
 
     expect clerk.get("/months/2026-01").body.bytes == old_reply(before_expenses, "january.json")
@@ -156,7 +154,7 @@ test "books from before the last three flags show them, and nothing else in them
     for _ in 0..2 {
       expect clerk.get("/voyages/V1").body.bytes
         == saved_reply(before_flags, "voyage.json").replace("invoice_awaited", flags.join(`","`))
-      for flag in flags { expect scene.flagged(clerk, flag) == ["V1"] }
+      for flag in flags { expect scene.voyages_found(clerk, "flag={flag}") == ["V1"] }
       for at, month in ["january", "february", "march", "april"] {
         expect clerk.get("/months/2026-0{at + 1}").body.bytes
           == saved_reply(before_flags, "{month}.json")

@@ -1,6 +1,9 @@
 import tasks
 import server/scenarios { Reply, TestClient, anonymous, kill, start }
-import ./scene { accrual, arrival, burn, change_route, departure, expense, freight, holder, post }
+import ./scene {
+  accrual, arrival, burn, change_route, departure, expense, freight, holder, items_of, post,
+  voyages_found,
+}
 import ./state { Books }
 import ./months
 
@@ -46,16 +49,9 @@ fn Office.close(self, month: Str) {
   expect @controller.post("/months/{month}/close", "").status() == 200
 }
 
-// Returns one field of each item in a reply's list.
-fn column(reply: Reply, list: Str, field: Str) -> List<Text> {
-  List.filled_by(reply.int_at("{list}.size"), at => reply.text_at("{list}.{at}.{field}"))
-}
-
 // Returns each route in a report, with one of its fields.
 fn routes(report: Reply, field: Str = "total.revenue") -> List<Text> {
-  List.filled_by(report.int_at("routes.size"), at => {
-    report.text_at("routes.{at}.route") + " " + report.json_at("routes.{at}.{field}")
-  })
+  items_of(report, "routes").map(it => it.text_at("route") + " " + it.json_at(field))
 }
 
 // Moves V1 to CAPE, in books that are as `sail` leaves them.
@@ -63,11 +59,11 @@ fn expect_move_to_cape(clerk: TestClient) {
   reply = change_route(clerk, "V1", "CAPE")
   expect reply.status() == 200 and reply.body == `{"voyage":"V1","ship":"A","route":"CAPE"}`
   expect clerk.get("/voyages/V1").text_at("route") == "CAPE"
-  expect column(clerk.get("/voyages?route=CAPE"), "items", "voyage") == ["V1"]
-  expect column(clerk.get("/voyages?route=SUEZ"), "items", "voyage") == ["V2"]
+  expect voyages_found(clerk, "route=CAPE") == ["V1"]
+  expect voyages_found(clerk, "route=SUEZ") == ["V2"]
 
   january = clerk.get("/months/2026-01")
-  expect column(january, "voyages", "route") == ["CAPE", "SUEZ"]
+  expect items_of(january, "voyages").map(it => it.text_at("route")) == ["CAPE", "SUEZ"]
   expect routes(january) == ["CAPE 500000.00", "SUEZ 200000.00"]
   expect january.json_at("fleet.total.revenue") == "700000.00"
   expect routes(clerk.get("/routes?from=2026-01&to=2026-02"))
@@ -120,7 +116,7 @@ test "an open month's corrections go with a voyage, and are listed as they were"
     office.move("V1", "CAPE")
 
     january = office.analyst.get("/months/2026-01")
-    expect column(january, "voyages", "voyage") == ["V1", "V2"]
+    expect items_of(january, "voyages").map(it => it.text_at("voyage")) == ["V1", "V2"]
     expect routes(january, "corrections.expenses") == ["CAPE 8000.00", "SUEZ 0.00"]
     expect routes(january, "total.profit") == ["CAPE 492000.00", "SUEZ 200000.00"]
     expect office.analyst.get("/months/2026-01/corrections").body == listed.body
@@ -201,7 +197,7 @@ test "a closed month keeps the route that it had, and later months get the new o
     kill()
     start([])
     expect closed.map(path => office.analyst.get(path).body) == was
-    expect column(office.analyst.get("/voyages?route=CAPE"), "items", "voyage") == ["V1", "V2"]
+    expect voyages_found(office.analyst, "route=CAPE") == ["V1", "V2"]
     expect office.analyst.get("/voyages?route=SUEZ").int_at("items.size") == 0
 
     // V2's burn was in January, but it's corrected in February.
@@ -250,7 +246,8 @@ test "changes that race each other, a charge and a close leave each month on one
     expect office.analyst.get("/months/2026-01").body == replies[3].body
     route = office.analyst.get("/voyages/V1").text_at("route")
     expect route is "CAPE" | "PANAMA"
-    expect column(office.analyst.get("/months/2026-02"), "routes", "route") == [route]
+    expect items_of(office.analyst.get("/months/2026-02"), "routes").map(it => it.text_at("route"))
+      == [route]
     both = office.analyst.get("/routes?from=2026-01&to=2026-02")
     expect both.json_at("fleet.total.revenue") == "1200100.00"
   })

@@ -82,10 +82,25 @@ pub fn Company.flags(self, voyage: Str) -> Text {
   @analyst.get("/voyages/{voyage}").json_at("flags")
 }
 
-// Returns the voyages that the search by `flag` finds.
-pub fn flagged(client: TestClient, flag: Str) -> List<Text> {
-  page = client.get("/voyages?flag={flag}")
-  List.filled_by(page.int_at("items.size"), at => page.text_at("items.{at}.voyage"))
+// Returns each item of the list at `path`, as a reply whose body is just that item.
+pub fn items_of(reply: Reply, path: Str = "items") -> List<Reply> {
+  List.filled_by(reply.int_at("{path}.size"), at => {
+    Reply { ..reply, body: reply.json_at("{path}.{at}") }
+  })
+}
+
+// Returns the voyages that a search such as "flag=overdue" finds.
+pub fn voyages_found(client: TestClient, query: Str) -> List<Text> {
+  items_of(client.get("/voyages?{query}")).map(it => it.text_at("voyage"))
+}
+
+pub fn corrections(client: TestClient, month: Str) -> List<Reply> {
+  items_of(client.get("/months/{month}/corrections"))
+}
+
+// Returns the expenses, their accrued part and the profit, of the figures at `path`.
+pub fn expenses_and_profit(reply: Reply, path: Str) -> Text {
+  ["expenses", "accrued", "profit"].map(name => reply.json_at("{path}.{name}")).join(" ")
 }
 
 // Posts a fact that has to be accepted, and returns its id.
