@@ -12,21 +12,27 @@
 // sail from 22 January to 11 February 2026, for 1,000,000. It was charged 100,000 after January
 // closed.
 //
+// test/books_before_route_changes is from the last server that couldn't change a route. V1 and V2
+// are on SUEZ. January is open, and has half of V1's 1,000,000 and all of V2's 200,000.
+//
 // test/books_before_profit_flags is from the last server whose flags ended at `invoice_awaited`. V1
 // was charged 200,000, and sailed from 22 March 2006 to 11 April 2026. Its `SIN` has a final
 // expense of 8,000 on 2 March and an accrual of 50,000 on 20 April, and its `RTM` an accrual of 100
 // on 2 April. January to April are closed.
 import server/scenarios { TestClient, kill, start }
-import ./scene { freight, holder, post, purchase, replace, withdraw }
+import ./scene {
+  freight, holder, items_of, post, purchase, replace, routes, voyages_found, withdraw,
+}
 
 with scenarios
 
-const saved = embed "../test/old_books/"
+const old_books = embed "../test/old_books/"
 const before_expenses = embed "../test/books_before_expenses/"
+const before_route_changes = embed "../test/books_before_route_changes/"
 const before_flags = embed "../test/books_before_profit_flags/"
 
 fn with_old_books(run: fn(TestClient)) {
-  scene.with_server_on(saved, () => run(holder("DEV", "clerk")))
+  scene.with_server_on(old_books, () => run(holder("DEV", "clerk")))
 }
 
 fn saved_reply(files: [(Str, [u8])], file: Str) -> List<u8> {
@@ -40,11 +46,11 @@ fn old_reply(files: [(Str, [u8])], file: Str) -> List<u8> {
 }
 
 fn expect_old_reply(clerk: TestClient, path: Str, file: Str) {
-  expect clerk.get(path).body.bytes == old_reply(saved, file)
+  expect clerk.get(path).body.bytes == old_reply(old_books, file)
 }
 
 fn id_of(clerk: TestClient, reference: Str) -> Text {
-  for fact in scene.items_of(clerk.get("/ships/A/facts")) {
+  for fact in items_of(clerk.get("/ships/A/facts")) {
     if fact.text_at("event.type") is "freight" | "purchase"
         and fact.text_at("event.reference") == reference {
       return fact.text_at("id")
@@ -133,6 +139,27 @@ test "months and corrections from before there were expenses show them as zero" 
   })
 }
 
+test "a route can be changed in books that were saved before it could be" {
+  scene.with_server_on(before_route_changes, () => {
+    clerk = holder("DEV", "clerk")
+    expect clerk.get("/months/2026-01").body.bytes
+      == saved_reply(before_route_changes, "january.json")
+
+    reply = scene.change_route(clerk, "V1", "CAPE")
+    expect reply.status() == 200 and reply.body == `{"voyage":"V1","ship":"A","route":"CAPE"}`
+    expect clerk.get("/voyages/V1").text_at("route") == "CAPE"
+    expect voyages_found(clerk, "route=CAPE") == ["V1"]
+    expect voyages_found(clerk, "route=SUEZ") == ["V2"]
+
+    january = clerk.get("/months/2026-01")
+    expect items_of(january, "voyages").map(it => it.text_at("route")) == ["CAPE", "SUEZ"]
+    expect routes(january) == ["CAPE 500000.00", "SUEZ 200000.00"]
+    expect january.json_at("fleet.total.revenue") == "700000.00"
+    expect routes(clerk.get("/routes?from=2026-01&to=2026-02"))
+      == ["CAPE 1000000.00", "SUEZ 200000.00"]
+  })
+}
+
 test "a month that an old server closed keeps its routes when they are changed" {
   with_old_books(clerk => {
     for voyage in ["V1", "V2"] {
@@ -154,7 +181,7 @@ test "books from before the last three flags show them, and nothing else in them
     for _ in 0..2 {
       expect clerk.get("/voyages/V1").body.bytes
         == saved_reply(before_flags, "voyage.json").replace("invoice_awaited", flags.join(`","`))
-      for flag in flags { expect scene.voyages_found(clerk, "flag={flag}") == ["V1"] }
+      for flag in flags { expect voyages_found(clerk, "flag={flag}") == ["V1"] }
       for at, month in ["january", "february", "march", "april"] {
         expect clerk.get("/months/2026-0{at + 1}").body.bytes
           == saved_reply(before_flags, "{month}.json")

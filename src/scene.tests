@@ -47,8 +47,13 @@ pub data Company {
 }
 
 pub fn set_up_line() -> Company {
+  line = set_up_without_books()
+  line.open_books()
+  line
+}
+
+pub fn set_up_without_books() -> Company {
   (clerk, controller) = (holder("CHEN", "clerk"), holder("CORA", "controller"))
-  expect controller.post("/books", `{"first_month":"2026-01"}`).status() == 201
   for ship in ["MERLION", "ORCHID"] {
     body = json.object().put("ship", ship).put("fallback_price", 700).finish()
     expect clerk.post("/ships", body).status() == 201
@@ -71,6 +76,10 @@ pub fn set_up_line() -> Company {
     merlion: ship_holder("MERLION", "MERLION"),
     orchid: ship_holder("ORCHID", "ORCHID"),
   }
+}
+
+pub fn Company.open_books(self) {
+  expect @controller.post("/books", `{"first_month":"2026-01"}`).status() == 201
 }
 
 pub fn Company.close(self, month: Str) {
@@ -96,6 +105,11 @@ pub fn voyages_found(client: TestClient, query: Str) -> List<Text> {
 
 pub fn corrections(client: TestClient, month: Str) -> List<Reply> {
   items_of(client.get("/months/{month}/corrections"))
+}
+
+// Returns each route in a report, with one of its fields.
+pub fn routes(report: Reply, field: Str = "total.revenue") -> List<Text> {
+  items_of(report, "routes").map(it => it.text_at("route") + " " + it.json_at(field))
 }
 
 // Returns the expenses, their accrued part and the profit, of the figures at `path`.
