@@ -262,46 +262,12 @@ fn listed_items(line: Company, query: Str) -> List<Reply> {
   }
 }
 
-// Returns the id of the accrual for SUEZ.
-fn post_three_items(line: Company) -> Text {
-  suez = post(line.clerk, accrual("V1", "SUEZ", "2026-01-21", 300_000))
-  _ = post(line.clerk, accrual("V1", "SIN", "2026-01-21", 50_000))
-  _ = post(line.clerk, expense("V1", "SIN", "DA-1", "2026-01-21", 60_000))
-  _ = post(line.clerk, expense("V2", "AGENT", "DA-1", "2026-01-21", 700))
-  suez
-}
-
-test "a voyage that has arrived is flagged while any item is awaited" {
-  with_v1_at_sea(line => {
-    suez = post_three_items(line)
-    expect line.flags("V1") == `["overdue"]`
-    _ = post(line.merlion, arrival("V1", "2026-02-11"))
-    expect line.flags("V1") == `["invoice_awaited","fuel_missing"]`
-    found = line.analyst.get("/voyages?flag=invoice_awaited")
-    expect found.int_at("items.size") == 1 and found.text_at("items.0.voyage") == "V1"
-    expect found.text_at("items.0.status") == "finished"
-    line.close("2026-01")
-
-    _ = post(line.clerk, expense("V1", "SIN", "DA-2", "2026-01-21", 0, final: true))
-    expect line.flags("V1") == `["invoice_awaited","fuel_missing"]`
-    expect withdraw(line.clerk, suez).status() == 201
-    expect line.flags("V1") == `["fuel_missing"]`
-    expect listed_items(line, "").map(it => it.text_at("item")) == ["SIN", "AGENT"]
-  })
-}
-
-test "an item with nothing left accrued is still awaited, and its flag comes last" {
-  with_v1_at_sea(line => {
-    _ = post(line.clerk, accrual("V2", "SIN", "2026-01-21", 100))
-    _ = post(line.clerk, expense("V2", "SIN", "DA-1", "2026-01-21", 100))
-    _ = post(line.merlion, arrival("V2", "2026-02-11"))
-    expect line.flags("V2") == `["departure_missing","invoice_awaited"]`
-  })
-}
-
 test "the office lists the items, in pages, by voyage or by whether they are awaited" {
   with_v1_at_sea(line => {
-    _ = post_three_items(line)
+    _ = post(line.clerk, accrual("V1", "SUEZ", "2026-01-21", 300_000))
+    _ = post(line.clerk, accrual("V1", "SIN", "2026-01-21", 50_000))
+    _ = post(line.clerk, expense("V1", "SIN", "DA-1", "2026-01-21", 60_000))
+    _ = post(line.clerk, expense("V2", "AGENT", "DA-1", "2026-01-21", 700))
     lines: List<Text> = [
       `{"voyage":"V1","item":"SIN","accrual":50000.00,"invoiced":60000.00,`
         + `"accrued":0.00,"expenses":60000.00,"awaited":true}`,

@@ -1,17 +1,94 @@
-// The flags that point to a wrong profit, on the running server.
+// A voyage's flags, on the running server. The first three are also tested with the search, in
+// voyage_routes.tests.
 import server/scenarios
 import ./scene {
-  Company, accrual, arrival, burn, departure, estimate, expense, expenses_and_profit, post, replace,
-  withdraw,
+  Company, accrual, arrival, burn, departure, estimate, expense, expenses_and_profit, freight, post,
+  replace, with_line, withdraw,
 }
 
 with scenarios
 
 // V1 is charged 200,000.
 fn with_charged_voyage(run: fn(Company)) {
-  scene.with_line(line => {
-    _ = post(line.clerk, scene.freight("V1", "F1", 200_000))
+  with_line(line => {
+    _ = post(line.clerk, freight("V1", "F1", 200_000))
     run(line)
+  })
+}
+
+test "a fee on a voyage that never sails is flagged until the ship posts an arrival" {
+  with_line(line => {
+    _ = post(line.clerk, freight("V2", "CANCEL", 25_000))
+    line.close("2026-01")
+    expect line.flags("V2") == `["freight_unearned"]`
+    found = line.analyst.get("/voyages?flag=freight_unearned")
+    expect found.int_at("items.size") == 1 and found.text_at("items.0.voyage") == "V2"
+    expect found.json_at("items.0.flags") == `["freight_unearned"]`
+
+    credit = post(line.clerk, freight("V2", "CN-1", -25_000))
+    expect line.flags("V2") == "[]"
+    expect withdraw(line.clerk, credit).status() == 201
+    expect line.flags("V2") == `["freight_unearned"]`
+
+    _ = post(line.merlion, arrival("V2", "2026-02-15"))
+    expect line.flags("V2") == `["departure_missing"]`
+    february = line.analyst.get("/months/2026-02")
+    expect february.text_at("voyages.0.voyage") == "V2"
+    expect february.json_at("voyages.0.own.revenue") == "25000.00"
+  })
+}
+
+test "a net credit is flagged too, while no departure stands" {
+  with_line(line => {
+    scene.set_clock_to_march_2026()
+    _ = post(line.clerk, freight("V1", "CN-1", -500))
+    expect line.flags("V1") == `["freight_unearned"]`
+    left = post(line.merlion, departure("V1", "2026-01-10", "2026-04-01"))
+    expect line.flags("V1") == "[]"
+    expect withdraw(line.merlion, left).status() == 201
+    expect line.flags("V1") == `["freight_unearned"]`
+  })
+}
+
+test "an estimate or a burn doesn't clear the flag for unearned freight" {
+  with_line(line => {
+    _ = post(line.clerk, freight("V1", "F1", 0.01))
+    _ = post(line.merlion, estimate("V1", "2026-01-10", "2026-01-20"))
+    _ = post(line.merlion, burn("V1", "2026-01-15", 1))
+    expect line.flags("V1") == `["fuel_shortfall","overdue","departure_missing","freight_unearned"]`
+  })
+}
+
+test "a voyage that has arrived is flagged while any item is awaited" {
+  with_charged_voyage(line => {
+    _ = post(line.merlion, departure("V1", "2026-01-22", "2026-02-11"))
+    suez = post(line.clerk, accrual("V1", "SUEZ", "2026-01-21", 300_000))
+    _ = post(line.clerk, accrual("V1", "SIN", "2026-01-21", 50_000))
+    _ = post(line.clerk, expense("V1", "SIN", "DA-1", "2026-01-21", 60_000))
+    _ = post(line.clerk, expense("V2", "AGENT", "DA-1", "2026-01-21", 700))
+    expect line.flags("V1") == `["overdue"]`
+    _ = post(line.merlion, arrival("V1", "2026-02-11"))
+    expect line.flags("V1") == `["invoice_awaited","fuel_missing"]`
+    found = line.analyst.get("/voyages?flag=invoice_awaited")
+    expect found.int_at("items.size") == 1 and found.text_at("items.0.voyage") == "V1"
+    expect found.text_at("items.0.status") == "finished"
+    line.close("2026-01")
+
+    _ = post(line.clerk, expense("V1", "SIN", "DA-2", "2026-01-21", 0, final: true))
+    expect line.flags("V1") == `["invoice_awaited","fuel_missing"]`
+    expect withdraw(line.clerk, suez).status() == 201
+    expect line.flags("V1") == `["fuel_missing"]`
+    expect scene.items_of(line.analyst.get("/expenses")).map(it => it.text_at("item"))
+      == ["SIN", "AGENT"]
+  })
+}
+
+test "an item with nothing left accrued is still awaited" {
+  with_charged_voyage(line => {
+    _ = post(line.clerk, accrual("V2", "SIN", "2026-01-21", 100))
+    _ = post(line.clerk, expense("V2", "SIN", "DA-1", "2026-01-21", 100))
+    _ = post(line.merlion, arrival("V2", "2026-02-11"))
+    expect line.flags("V2") == `["departure_missing","invoice_awaited"]`
   })
 }
 

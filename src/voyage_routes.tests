@@ -77,46 +77,3 @@ test "a voyage shows its dates and totals, and its closed months stay as they we
       == ["9000.00", "2500.00", "6500.00", "5.000", "2.000", "1000.00"]
   })
 }
-
-test "a fee on a voyage that never sails is flagged until the ship posts an arrival" {
-  with_line(line => {
-    _ = post(line.clerk, freight("V2", "CANCEL", 25_000))
-    line.close("2026-01")
-    expect line.flags("V2") == `["freight_unearned"]`
-    found = line.analyst.get("/voyages?flag=freight_unearned")
-    expect found.int_at("items.size") == 1 and found.text_at("items.0.voyage") == "V2"
-    expect found.json_at("items.0.flags") == `["freight_unearned"]`
-
-    credit = post(line.clerk, freight("V2", "CN-1", -25_000))
-    expect line.flags("V2") == "[]"
-    expect scene.withdraw(line.clerk, credit).status() == 201
-    expect line.flags("V2") == `["freight_unearned"]`
-
-    _ = post(line.merlion, arrival("V2", "2026-02-15"))
-    expect line.flags("V2") == `["departure_missing"]`
-    february = line.analyst.get("/months/2026-02")
-    expect february.text_at("voyages.0.voyage") == "V2"
-    expect february.json_at("voyages.0.own.revenue") == "25000.00"
-  })
-}
-
-test "a net credit is flagged too, while no departure stands" {
-  with_line(line => {
-    scene.set_clock_to_march_2026()
-    _ = post(line.clerk, freight("V1", "CN-1", -500))
-    expect line.flags("V1") == `["freight_unearned"]`
-    left = post(line.merlion, departure("V1", "2026-01-10", "2026-04-01"))
-    expect line.flags("V1") == "[]"
-    expect scene.withdraw(line.merlion, left).status() == 201
-    expect line.flags("V1") == `["freight_unearned"]`
-  })
-}
-
-test "an estimate or a burn doesn't clear unearned freight, whose flag comes last" {
-  with_line(line => {
-    _ = post(line.clerk, freight("V1", "F1", 0.01))
-    _ = post(line.merlion, scene.estimate("V1", "2026-01-10", "2026-01-20"))
-    _ = post(line.merlion, burn("V1", "2026-01-15", 1))
-    expect line.flags("V1") == `["fuel_shortfall","overdue","departure_missing","freight_unearned"]`
-  })
-}
