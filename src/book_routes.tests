@@ -65,6 +65,19 @@ test "a close takes an empty object or no body, and any other closes nothing" {
   })
 }
 
+test "a close refuses a body that's too large from anyone, and ignores a query string" {
+  with_line(line => {
+    too_large = `{` + " ".repeat(70_000) + `}`
+    for client in [line.controller, line.clerk] {
+      expect client.post("/months/2026-01/close", too_large).status() == 413
+    }
+
+    expect line.analyst.get("/books").text_at("open_month") == "2026-01"
+    expect line.controller.post("/months/2026-01/close?dry_run=true", ` { } `).status() == 200
+    expect line.analyst.get("/books").text_at("open_month") == "2026-02"
+  })
+}
+
 test "when everyone opens the books at once, just one controller does" {
   with_server(() => {
     clerk = holder("CHEN", "clerk")

@@ -38,6 +38,18 @@ test "an expense counts in its own month, and a late one is a correction" {
   })
 }
 
+test "moving an expense from one closed month to another makes no correction" {
+  scene.with_line(line => {
+    id = post(line.clerk, expense("V1", "SIN", "DA-1", "2026-01-10", 700))
+    for month in ["2026-01", "2026-02"] { line.close(month) }
+    expect replace(line.clerk, id, expense("V1", "SIN", "DA-1", "2026-02-10", 700)).status() == 201
+
+    expect scene.corrections(line.analyst, "2026-03").is_empty()
+    expect line.analyst.get("/months/2026-01").json_at("fleet.total.expenses") == "700.00"
+    expect line.analyst.get("/months/2026-02").int_at("voyages.size") == 0
+  })
+}
+
 // V2 has booked its actual total of zero all along, and yet two closes have something to enter.
 test "an invoice and a credit that cancel out each count in their own month" {
   with_v1_at_sea(line => {

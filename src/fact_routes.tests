@@ -108,6 +108,44 @@ test "a replacement that is refused leaves the old fact standing" {
   })
 }
 
+test "a charge moves to another ship's voyage by a replacement, but a report is posted again" {
+  with_line(line => {
+    charged = scene.post(line.clerk, freight("V1", "F1", 1000))
+    burned = scene.post(line.merlion, burn("V1", "2026-01-20", 10))
+    expect scene.replace(line.clerk, charged, freight("V3", "F1", 1000)).status() == 201
+
+    moved = burn("V3", "2026-01-20", 10)
+    expect scene.replace(line.merlion, burned, moved).status() == 403
+    expect scene.replace(line.clerk, burned, moved).status() == 403
+    expect scene.replace(line.orchid, burned, moved).status() == 404
+    expect scene.withdraw(line.merlion, burned).status() == 201
+    _ = scene.post(line.orchid, moved)
+
+    for (voyage, revenue, fuel_cost) in [("V3", "1000.00", "7000.00"), ("V1", "0.00", "0.00")] {
+      report = line.analyst.get("/voyages/{voyage}")
+      expect report.json_at("actual.revenue") == revenue
+      expect report.json_at("actual.fuel_cost") == fuel_cost
+    }
+  })
+}
+
+test "a withdrawn fact that is sent again is a new one, once its idempotency key has expired" {
+  with_line(line => {
+    keyed = line.merlion.with_header("idempotency-key", "one")
+    burned = burn("V1", "2026-01-20", 10)
+    first = scene.post(keyed, burned)
+    expect scene.withdraw(line.merlion, first).status() == 201
+
+    scenarios.wait(23h)
+    expect scene.post(keyed, burned) == first
+    expect line.analyst.get("/voyages/V1").json_at("actual.fuel_cost") == "0.00"
+
+    scenarios.wait(3h)
+    expect scene.post(keyed, burned) != first
+    expect line.analyst.get("/voyages/V1").json_at("actual.fuel_cost") == "7000.00"
+  })
+}
+
 test "the office sees every fact, and a ship sees only its own reports" {
   with_line(line => {
     bought = scene.post(line.clerk, purchase("MERLION", "B1", "2026-01-20", 100, 50_000))

@@ -30,6 +30,13 @@ test "a revoked key stops working, even once its name has a new one" {
   })
 }
 
+test "revoking a key ignores a body" {
+  scene.with_line(line => {
+    expect admin().call("DELETE", "/keys/ORCHID", `{"dry_run":true}`).status() == 204
+    expect line.orchid.get("/ships/ORCHID/facts").status() == 401
+  })
+}
+
 test "a ship's key names a registered ship, and no other key does" {
   with_server(() => {
     expect admin().post("/keys", `{"name":"A","role":"ship"}`).status() == 400

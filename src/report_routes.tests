@@ -83,6 +83,55 @@ test "moving a purchase to another ship corrects both, and withdrawing it flags 
   })
 }
 
+test "a correction that only reprices a shortfall doesn't flag its line" {
+  with_line(line => {
+    id = post(line.clerk, purchase("MERLION", "B1", "2026-01-01", 10, 5000))
+    _ = post(line.merlion, burn("V1", "2026-01-20", 30))
+    line.close("2026-01")
+    dearer = purchase("MERLION", "B1", "2026-01-01", 10, 6000)
+    expect scene.replace(line.clerk, id, dearer).status() == 201
+
+    february = line.analyst.get("/months/2026-02")
+    expect february.json_at("voyages.0.corrections.fuel_cost") == "3000.00"
+    expect february.json_at("voyages.0.corrections.short_cost") == "2000.00"
+    expect february.json_at("voyages.0.corrections.short_tonnes") == "0.000"
+    expect february.json_at("voyages.0.has_shortfall") == "false"
+    expect line.flags("V1") == `["fuel_shortfall"]`
+  })
+}
+
+test "a shortfall that comes and is cleared within a month still flags its line" {
+  with_line(line => {
+    line.close("2026-01")
+    _ = post(line.merlion, burn("V1", "2026-01-20", 10))
+    _ = post(line.clerk, purchase("MERLION", "B1", "2026-01-01", 10, 5000))
+    expect scene.corrections(line.analyst, "2026-02").map(it => it.json_at("change.fuel_cost"))
+      == ["7000.00", "-2000.00"]
+
+    february = line.analyst.get("/months/2026-02")
+    expect february.json_at("voyages.0.total.fuel_cost") == "5000.00"
+    expect february.json_at("voyages.0.total.short_tonnes") == "0.000"
+    expect february.json_at("voyages.0.has_shortfall") == "true"
+    expect line.flags("V1") == "[]"
+  })
+}
+
+test "burns at one instant go by voyage, and even a token purchase prices a later shortfall" {
+  with_line(line => {
+    _ = post(line.clerk, purchase("MERLION", "B1", "2026-01-01", 10, 5000))
+    _ = post(line.clerk, purchase("MERLION", "B2", "2026-01-02", 10, 6000))
+    for voyage in ["V2", "V1"] { _ = post(line.merlion, burn(voyage, "2026-01-05", 10)) }
+    expect line.analyst.get("/voyages/V1").json_at("actual.fuel_cost") == "5000.00"
+    expect line.analyst.get("/voyages/V2").json_at("actual.fuel_cost") == "6000.00"
+
+    _ = post(line.clerk, purchase("MERLION", "B3", "2026-01-06", 0.001, 0.01))
+    _ = post(line.merlion, burn("V2", "2026-01-07", 1000))
+    report = line.analyst.get("/voyages/V2")
+    expect ["fuel_cost", "short_tonnes", "short_cost"].map(name => report.json_at("actual.{name}"))
+      == ["16000.00", "999.999", "9999.99"]
+  })
+}
+
 // Half of V1 lies in January, and all of V3, which is on the same route.
 fn sail(line: Company) {
   _ = post(line.clerk, purchase("MERLION", "B1", "2026-01-20", 100, 50_000))
@@ -137,12 +186,17 @@ test "the current month has only the revenue that has been earned so far" {
   })
 }
 
-test "months outside the books aren't reported" {
+test "months outside the books aren't reported, and have no corrections" {
   with_line(line => {
     scene.set_clock_to_march_2026()
     analyst = line.analyst
-    for month in ["2025-12", "2026-04", "0000-01", "9999-12", "2026-13"] {
+    for month in ["2025-12", "2026-04", "2099-01", "0000-01", "9999-12", "2026-13"] {
       expect analyst.get("/months/{month}").status() == 404
+    }
+
+    for month in ["2025-12", "2099-01"] {
+      listed = analyst.get("/months/{month}/corrections")
+      expect listed.status() == 200 and listed.int_at("items.size") == 0
     }
 
     expect analyst.get("/routes?from=2026-02&to=2026-01").status() == 400
