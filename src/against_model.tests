@@ -5,6 +5,7 @@ import time { YearMonth }
 import ./amounts { Figures, Money, Tonnes }
 import ./books
 import ./facts { Event, Expense }
+import ./flags { Flag, has_flag }
 import ./fuel
 import ./journal { Stamp }
 import ./model { ModelEntry, ModelLine, Sums, fallback_cents_per_tonne, fleet }
@@ -13,7 +14,7 @@ import ./random_events { Scale, any_event, day, items }
 import ./reports
 import ./route_changes
 import ./state { Closing, Ship, State }
-import ./voyage { Flag, Voyage }
+import ./voyage { Voyage }
 
 // The `day` at which each month ends, from January on. The books begin in February.
 const month_ends = [31, 59, 90, 120, 151]
@@ -213,13 +214,13 @@ fn World.check_flags(self) {
     (start, expected, arrived) = model.dates_of(events, code)
     expect (row.terms.departure, row.terms.expected_finish, row.terms.arrival)
       == (start, expected, arrived)
-    shown = Flag.all.filter(flag => row.has_flag(flag, now()))
+    shown = Flag.all.filter(flag => has_flag(row, flag, now()))
     expect shown.map(flag => "{flag.name}") == model.flags_of(events, code, ship, now())
     if expected is some(finish) {
-      expect not row.has_flag(:overdue, finish)
-      expect row.has_flag(:overdue, finish + 1us) == (arrived is none)
+      expect not has_flag(row, :overdue, finish)
+      expect has_flag(row, :overdue, finish + 1us) == (arrived is none)
     } else {
-      expect not row.has_flag(:overdue, now())
+      expect not has_flag(row, :overdue, now())
     }
   }
 }

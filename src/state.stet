@@ -7,11 +7,11 @@ import ./amounts { Amount, Figures, PricePerTonne }
 import ./books
 import ./expenses { Item }
 import ./facts { Event, Fact, FactIndexes }
-import ./journal
 import ./months
 import ./names { Code }
 import ./refusals
 import ./route_changes { PastRoute, counts_under, route_in }
+import ./rows
 import ./voyage { Voyage }
 
 // `ship` is the ship that the key speaks for, if its role is `:ship`.
@@ -232,7 +232,7 @@ pub State is saved_state.Stored {
 
     // Testing this would price a ship's fuel twice in each post, so it's proved and never runs.
     if not tx.skips_proof {
-      proved require journal.keeps_rows_fresh(before, after)
+      proved require rows.keeps_rows_fresh(before, after)
     }
 
     // This is all that `report_routes.closed_report_is_fixed` needs. These two come last, since the

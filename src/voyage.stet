@@ -52,7 +52,7 @@ pub fn terms_of(events: [Event]) -> Terms {
   terms
 }
 
-spec fn charge_in(event: Event) -> Int {
+pub spec fn charge_in(event: Event) -> Int {
   if event is :freight(freight) { freight.amount.units } else { 0 }
 }
 
@@ -90,7 +90,7 @@ pub fn Terms.arrives_too_soon(self) -> Bool {
   @departure is some(departure) and @arrival is some(arrival) and arrival <= departure
 }
 
-fn Terms.finish(self) -> Moment? { @arrival else @expected_finish }
+pub fn Terms.finish(self) -> Moment? { @arrival else @expected_finish }
 
 // A voyage whose departure hasn't been posted earns nothing until it arrives, and then all at once.
 fn Terms.revenue_by(self, cutoff: Moment) -> Money {
@@ -226,75 +226,6 @@ pub type Status = not_departed | in_progress | finished
 pub fn Voyage.status(self, now: Moment) -> Status {
   if @is_over_by(now) { return :finished }
   if @terms.departure is none and @terms.arrival is none { :not_departed } else { :in_progress }
-}
-
-// What somebody should look into, in the order that it's shown.
-pub type Flag =
-  | fuel_shortfall
-  | overdue
-  | departure_missing
-  | freight_unearned
-  | invoice_awaited
-  | long_voyage
-  | fuel_missing
-  | accrual_ignored
-
-// A voyage that takes longer than this probably has a mistyped date.
-const longest_usual_voyage = 24h * 180
-
-pub fn Voyage.has_flag(self, flag: Flag, now: Moment) -> Bool {
-  claim if flag is :fuel_shortfall and @burned.all(part => part.fuel.is_paid_for()) {
-    result == (@burned.sum(part => part.fuel.short_tonnes.units) > 0)
-  }
-
-  claim if flag is :invoice_awaited { result == (@terms.arrival is not none and @has_awaited_item) }
-  claim if flag is :accrual_ignored { result == @has_ignored_accrual }
-  claim if flag is :long_voyage {
-    result
-      == (@terms.departure is some(start)
-        and (@terms.arrival else @terms.expected_finish) is some(finish)
-        and finish.micros() > start.micros() + 180 * 86_400_000_000)
-  }
-
-  match flag {
-    :fuel_shortfall => @burned.any(part => part.fuel.short_tonnes > 0)
-    :overdue => @terms.arrival is none and @terms.expected_finish is some(finish) and finish < now
-    :departure_missing => @terms.departure is none
-      and (@terms.arrival is not none or @terms.expected_finish is not none)
-    :freight_unearned => @terms.departure is none and @terms.arrival is none and @terms.freight != 0
-    :invoice_awaited => @terms.arrival is not none and @has_awaited_item
-    :long_voyage => @terms.departure is some(start)
-      and @terms.finish() is some(finish)
-      and finish - start > longest_usual_voyage
-    :fuel_missing =>
-      @terms.departure is not none and @terms.arrival is not none and @burned.is_empty()
-    :accrual_ignored => @has_ignored_accrual
-  }
-}
-
-// No freight goes unnoticed. Unless a voyage is flagged, time alone brings all of it into the
-// months.
-pub proof fn freight_is_earned_or_flagged(row: Voyage, events: [Event], now: Moment) {
-  require terms_of(events) returns _ and row.terms == terms_of(events)
-  claim row.has_flag(:freight_unearned, now)
-    == (events.all(event => event is not :departure(_) | :arrival(_))
-      and events.sum(event => charge_in(event)) != 0)
-  claim row.has_flag(:freight_unearned, now)
-    or row.earned(row.terms.arrival else row.terms.expected_finish else now).revenue.units
-      == events.sum(event => charge_in(event))
-}
-
-// No date can spread freight over years unnoticed. A voyage that has departed and has no flag earns
-// all of it within 180 days.
-pub proof fn freight_is_earned_soon_or_flagged(row: Voyage, events: [Event], now: Moment) {
-  require terms_of(events) returns _ and row.terms == terms_of(events)
-  claim if row.terms.departure is some(start) and not row.is_flagged(now) {
-    row.earned(start + 24h * 180).revenue.units == events.sum(event => charge_in(event))
-  }
-}
-
-pub spec fn Voyage.is_flagged(self, now: Moment) -> Bool {
-  any flag: Flag { @has_flag(flag, now) }
 }
 
 fn total(burned: [MonthFuel]) -> Fuel {

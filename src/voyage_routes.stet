@@ -6,11 +6,12 @@ import time { YearMonth }
 import server/http { Request, SignedIn }
 import server/verbs { Verbs }
 import ./access
+import ./flags { Flag, has_flag }
 import ./names { Code }
 import ./paging { Page, PageSize }
 import ./reports
 import ./views { FiguresView, LineView }
-import ./voyage { Flag, Status, Voyage }
+import ./voyage { Status, Voyage }
 
 pub fn add_routes(edit router: http.Router<Text>) {
   router.read("GET /voyages", list)
@@ -30,14 +31,14 @@ data Summary is Json {
 }
 
 fn summary(code: Str, row: Voyage, now: Moment) -> Summary {
-  claim every flag: Flag { result.flags.has(flag) == row.has_flag(flag, now) }
+  claim every flag: Flag { result.flags.has(flag) == has_flag(row, flag, now) }
 
   Summary {
     voyage: code,
     ship: row.ship,
     route: row.route,
     status: row.status(now),
-    flags: Flag.all.filter(flag => row.has_flag(flag, now)),
+    flags: Flag.all.filter(flag => has_flag(row, flag, now)),
     departure: row.terms.departure,
     expected_finish: row.terms.expected_finish,
     arrival: row.terms.arrival,
@@ -56,7 +57,7 @@ data Search is http.Query {
 fn Search.finds(self, row: Voyage, now: Moment) -> Bool {
   if @ship is some(ship) and ship != row.ship { return false }
   if @route is some(route) and route != row.route { return false }
-  if @flag is some(flag) { row.has_flag(flag, now) } else { true }
+  if @flag is some(flag) { has_flag(row, flag, now) } else { true }
 }
 
 fn list(caller: SignedIn<Text>, request: Request, search: Search) -> Page<Summary> {
