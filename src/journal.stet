@@ -42,13 +42,14 @@ pub fn withdraw(edit state: State, stamp: Stamp, id: Str, reason: Reason) -> Fac
   claim if succeeds { books.enters_what_it_books(old state, state) }
 
   Fact { ship, event, .. } = retire(edit state, id, stamp.id)
+
+  // No fact breaks this, but the prover assumes nothing about saved ones. It needs this test to
+  // show that the withdrawal is filed under the right ship too.
   if ship_of(state, event) != ship { panic("a fact is filed under the ship that it's about") }
+
   amends = Amendment { fact: id, reason, is_withdrawal: true }
   fact = Fact { ship, event, posted_by: stamp.by, posted_at: stamp.now, amends }
-  state.facts.insert(stamp.id, fact)
-  changed = rows.refresh(edit state, fact)
-  prove books.enters_what_it_books(old state, state)
-  correct_books(edit state, changed, stamp.id)
+  file(edit state, stamp.id, fact, none)
   fact
 }
 
@@ -60,35 +61,45 @@ fn record(edit state: State, stamp: Stamp, event: Event, amends: Amendment?) -> 
   _ = books.of(state)
   ship = ship_of(state, event)
   fact = Fact { ship, event, posted_by: stamp.by, posted_at: stamp.now, amends }
-  amended = if amends is some(amendment) {
+  replaced = if amends is some(amendment) {
     some(retire(edit state, amendment.fact, stamp.id))
   } else {
     none
   }
 
   check_new(state, event, stamp.now)
-  state.facts.insert(stamp.id, fact)
+  file(edit state, stamp.id, fact, replaced)
+  fact
+}
 
-  // A replacement may be for another voyage or another ship, so both sides are worked out again.
-  var changed = Set.of(rows.refresh(edit state, fact))
-  if amended is some(earlier) { changed.extend(rows.refresh(edit state, earlier)) }
+// Saves a new fact, works out its rows again, and corrects the books. The fact that it `replaced`
+// may be for another voyage or ship, so that one's rows are worked out too. A withdrawal passes
+// none, since it has the same rows as the fact that it takes back.
+fn file(edit state: State, id: Str, fact: Fact, replaced: Fact?) {
+  claim if succeeds {
+    state.facts.row(id) == fact and state.facts.differs_only_at((old state).facts, id)
+  }
+
+  claim if succeeds { only_to_fresh(old state, state) and is_counted(state, fact) }
+  claim if succeeds and replaced is some(earlier) { is_counted(state, earlier) }
+  claim keeps_routes(old state, state)
+  claim if succeeds { books.enters_what_it_books(old state, state) }
+
+  state.facts.insert(id, fact)
+  var changed = rows.refresh(edit state, fact)
+  if replaced is some(earlier) {
+    changed = Set.of(changed + rows.refresh(edit state, earlier)).keys()
+  }
 
   // The rows are now fresh and nothing has been booked. Booking then leaves them fresh.
   prove only_to_fresh(old state, state)
   prove is_counted(state, fact)
-  prove if amended is some(earlier) { is_counted(state, earlier) }
+  prove if replaced is some(earlier) { is_counted(state, earlier) }
   prove every code: Text { kept_in(state, code) == kept_in(old state, code) }
   prove identical(state.entries, (old state).entries)
   prove books.enters_what_it_books(old state, state)
-  correct_books(edit state, changed.keys(), stamp.id)
-  prove only_to_fresh(old state, state)
-  prove is_counted(state, fact)
-  prove if amended is some(earlier) { is_counted(state, earlier) }
-  fact
-}
 
-fn correct_books(edit state: State, voyages: [Text], cause: Str) {
-  books.correct(edit state, voyages, cause)
+  books.correct(edit state, changed, id)
   unsettled = state.voyages.all_by(it => it.unsettled).count()
   quotas.check(unsettled <= quotas.unsettled_voyages, "too many voyages are waiting for a close")
 }
