@@ -1,12 +1,11 @@
 // Opens the books, closes their months, and enters corrections.
 import error
 import time { YearMonth }
-import ./amounts { Amount }
-import ./expenses { MonthExpenses }
+import ./amounts { Amount, Figures }
 import ./months
 import ./route_changes { keeps_routes }
 import ./state { Books, Closing, Entry, State }
-import ./voyage { MonthFuel, Terms }
+import ./voyage { Voyage }
 
 // No fact can be dated before this.
 const earliest_month = YearMonth { year: 2000, month: 1 }
@@ -116,21 +115,11 @@ spec fn booked(state: State, code: Text, amount: Amount) -> Int {
 
 // Whether the voyages are as they were, apart from what they have booked.
 spec fn only_books(before: State, after: State) -> Bool {
-  every code: Text { unbooked(after, code) == unbooked(before, code) }
+  every code: Text {
+    apart_from_booking(after, code) == apart_from_booking(before, code)
+  }
 }
 
-spec fn unbooked(
-  state: State,
-  code: Text,
-) -> (Text, Text, Terms, List<MonthFuel>, List<MonthExpenses>, Bool, Bool)? {
-  row = try state.voyages.row(code)
-  (
-    row.ship,
-    row.route,
-    row.terms,
-    row.burned,
-    row.spent,
-    row.has_awaited_item,
-    row.has_ignored_accrual,
-  )
+spec fn apart_from_booking(state: State, code: Text) -> Voyage? {
+  Voyage { ..try state.voyages.row(code), booked: Figures {}, has_unbooked_expenses: false }
 }
