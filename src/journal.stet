@@ -8,7 +8,8 @@ import ./quotas
 import ./refusals
 import ./route_changes { keeps_routes }
 import ./rows { is_counted, keeps_rows_fresh, kept_in, only_to_fresh }
-import ./state { State, are_one_paper }
+import ./rules/fact_rules { are_one_paper }
+import ./state { State }
 
 // How far a ship's clock may be ahead of ours.
 const clock_allowance = 5m

@@ -11,7 +11,8 @@ import ./fuel { Aboard, Shortfall }
 import ./names { Code }
 import ./paging { Page, Wanted }
 import ./reports { Line }
-import ./state { Closing, Entry, State, keeps_closed_months }
+import ./rules/month_rules { keeps_closed_months }
+import ./state { Closing, Entry, State }
 import ./views { Correction, LineView }
 
 pub fn add_routes(edit router: http.Router<Text>) {

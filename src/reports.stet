@@ -6,7 +6,8 @@ import ./amounts { Amount, Figures }
 import ./books
 import ./months
 import ./route_changes { counts_under, past_route_in }
-import ./state { Books, Entry, State, keeps_closed_months }
+import ./rules/month_rules { keeps_closed_months }
+import ./state { Books, Entry, State }
 import ./voyage { Voyage }
 
 // `has_shortfall` is kept apart from the sums, so that one voyage's shortfall still shows when

@@ -1,7 +1,7 @@
 // These tests break each rule in `State.rules` on purpose. The routes never do, so nothing else
 // would notice if a rule were weakened or removed.
 import ./books
-import ./facts { Arrival, Burn, Departure, Expense, Freight }
+import ./facts { Arrival, Burn, Departure, Event, Expense, Freight }
 import ./journal { Stamp }
 import ./months
 
