@@ -13,13 +13,14 @@ import ./state { database, Key, KeyTable, State }
 pub type Role = ship | clerk | controller | analyst
 pub Role is Json
 
-pub type Action = register | keep_books | see_figures
+// `manage_fleet` is registering a ship or a voyage, or changing a voyage's route.
+pub type Action = manage_fleet | keep_books | see_figures
 
 table may(role: Role, action: Action) -> Bool {
-  :clerk                            | :register    => true
-  :controller                       | :keep_books  => true
-  :clerk or :controller or :analyst | :see_figures => true
-  _                                 | _            => false
+  :clerk                            | :manage_fleet => true
+  :controller                       | :keep_books   => true
+  :clerk or :controller or :analyst | :see_figures  => true
+  _                                 | _             => false
 }
 
 // The library's role for an admin, who signs in by a token in ADMIN_TOKENS and has no Role.

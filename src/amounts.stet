@@ -1,4 +1,4 @@
-// Money and fuel, and the one place where either is rounded.
+// Money and fuel. Money is rounded only by `share` here and by `tank.estimate`, and fuel never is.
 
 pub type Money = Decimal(2)
 pub type Tonnes = Decimal(3)

@@ -25,8 +25,8 @@ pub type Instant = Moment
 pub type Reference = Text
   where 1 <= it.size <= 80 and it == it.trim(), "must be 1 to 80 bytes, with no space at either end"
 
-// A negative charge is a credit note.
-pub type Charge = Money where -1_000_000_000 <= it <= 1_000_000_000
+// The amount of a freight charge or an expense. A negative one is a credit note.
+pub type InvoiceAmount = Money where -1_000_000_000 <= it <= 1_000_000_000
 
 pub type AccrualAmount = Money where 0.01 <= it <= 1_000_000_000
 
@@ -41,7 +41,7 @@ pub data Estimate { voyage: Code, at: Instant, expected_finish: Instant }
   where at < expected_finish, "needs an expected_finish that is after `at`"
 
 pub data Arrival { voyage: Code, at: Instant }
-pub data Freight { voyage: Code, reference: Reference, amount: Charge }
+pub data Freight { voyage: Code, reference: Reference, amount: InvoiceAmount }
 
 // The fuel that was burned since the last report, up to `at`.
 pub data Burn { voyage: Code, at: Instant, tonnes: Quantity }
@@ -57,7 +57,7 @@ pub data Expense {
   item: Code,
   reference: Reference,
   at: Instant,
-  amount: Charge,
+  amount: InvoiceAmount,
   final: Bool,
 }
 

@@ -24,7 +24,7 @@ data NamedShip is Json { ship: Code, fallback_price: PricePerTonne }
 
 fn add_ship(caller: SignedIn<Text>, request: Request, new: NamedShip) -> Response {
   database.write(request, caller, (state, tx) => {
-    access.holder(state, tx.user_id).permit(:register)
+    access.holder(state, tx.user_id).permit(:manage_fleet)
     if state.ships.has(new.ship) { fail refusals.name_taken() }
     state.ships.insert(new.ship, Ship { fallback_price: new.fallback_price })
     Created(new).respond()
@@ -45,7 +45,7 @@ data NamedVoyage is Json { voyage: Code, ship: Code, route: Code }
 
 fn add_voyage(caller: SignedIn<Text>, request: Request, new: NamedVoyage) -> Response {
   database.write(request, caller, (state, tx) => {
-    access.holder(state, tx.user_id).permit(:register)
+    access.holder(state, tx.user_id).permit(:manage_fleet)
     if not state.ships.has(new.ship) { fail refusals.unknown_ship() }
     if state.voyages.has(new.voyage) { fail refusals.name_taken() }
     count = state.voyages.count_by(it => it.ship, new.ship)
@@ -65,7 +65,7 @@ fn change_route(
   new: http.Later<NewRoute>,
 ) -> Response {
   database.write(request, caller, (state, tx) => {
-    access.holder(state, tx.user_id).permit(:register)
+    access.holder(state, tx.user_id).permit(:manage_fleet)
     code = error.found(Code.of(voyage))
     ship = error.found(state.voyages.get(code)).ship
     route = new.read().route

@@ -17,30 +17,30 @@ pub fn add_routes(edit router: http.Router<Text>) {
   router.write("DELETE /keys/:name", revoke)
 }
 
-data Holder is Json { name: Code, role: Role, ship: Code? }
+data NamedKey is Json { name: Code, role: Role, ship: Code? }
 
-fn issue(admin: Staff<Text>, request: Request, holder: Holder) -> Response {
-  has_ship = holder.ship is not none
+fn issue(admin: Staff<Text>, request: Request, new: NamedKey) -> Response {
+  has_ship = new.ship is not none
   error.check(
-    has_ship == (holder.role is :ship),
+    has_ship == (new.role is :ship),
     "a ship's key needs `ship`, and no other may have it",
   )
   token = auth.new_token()
   response = database.write(request, admin, (state, _) => {
-    if state.keys.has(holder.name) { fail refusals.name_taken() }
-    if holder.ship is some(ship) and not state.ships.has(ship) { fail refusals.unknown_ship() }
-    key = Key { role: holder.role, ship: holder.ship, hash: codec.hex(token.hash) }
-    state.keys.insert(holder.name, key)
-    Created(holder).respond()
+    if state.keys.has(new.name) { fail refusals.name_taken() }
+    if new.ship is some(ship) and not state.ships.has(ship) { fail refusals.unknown_ship() }
+    key = Key { role: new.role, ship: new.ship, hash: codec.hex(token.hash) }
+    state.keys.insert(new.name, key)
+    Created(new).respond()
   })
 
   response.with_token("key", token)
 }
 
-fn list(_: Staff<Text>, request: Request, wanted: Wanted) -> Page<Holder> {
+fn list(_: Staff<Text>, request: Request, wanted: Wanted) -> Page<NamedKey> {
   database.read(request, state => {
     page = state.keys.all().page(wanted.cursor, wanted.limit, (name, key) => {
-      Holder { name, role: key.role, ship: key.ship }
+      NamedKey { name, role: key.role, ship: key.ship }
     })
 
     Page { items: page.items, next: page.next }

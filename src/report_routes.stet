@@ -26,7 +26,7 @@ pub fn add_routes(edit router: http.Router<Text>) {
 data VoyageLine { voyage: Text, ship: Text, route: Text, line: Flat<LineView> }
 data RouteLine { route: Text, line: Flat<LineView> }
 
-fn voyage_lines(lines: [reports.VoyageLine]) -> List<VoyageLine> {
+fn voyage_lines(lines: [reports.RoutedLine]) -> List<VoyageLine> {
   lines.map(it => VoyageLine {
     voyage: it.voyage,
     ship: it.ship,
@@ -61,7 +61,7 @@ fn month_report(state: State, month: YearMonth, now: Moment) -> MonthReport {
   report_of(month, state.closings.get(month), voyages)
 }
 
-fn report_of(month: YearMonth, closing: Closing?, voyages: [reports.VoyageLine]) -> MonthReport {
+fn report_of(month: YearMonth, closing: Closing?, voyages: [reports.RoutedLine]) -> MonthReport {
   routes = reports.by_route(voyages)
   MonthReport {
     month,

@@ -280,24 +280,24 @@ pub fn by_month(state: State, code: Str, now: Moment) -> List<(YearMonth, Line)>
   lines.map((month, line) => (month, line))
 }
 
-pub data VoyageLine { voyage: Text, ship: Text, route: Text, line: Line }
+pub data RoutedLine { voyage: Text, ship: Text, route: Text, line: Line }
 
-pub fn with_routes(state: State, month: YearMonth, lines: [(Text, Line)]) -> List<VoyageLine> {
+pub fn with_routes(state: State, month: YearMonth, lines: [(Text, Line)]) -> List<RoutedLine> {
   claim result.size == lines.size
   claim every at, (code, line) in lines {
     state.voyages.row(code) is some(row)
       and counts_under(state, code, month) is some(route)
-      and result[at] == VoyageLine { voyage: code, ship: row.ship, route, line }
+      and result[at] == RoutedLine { voyage: code, ship: row.ship, route, line }
   }
 
   lines.map(((code, line)) => {
     row = voyage_of(state, code)
     route = past_route_in(state, code, month) else row.route
-    VoyageLine { voyage: code, ship: row.ship, route, line }
+    RoutedLine { voyage: code, ship: row.ship, route, line }
   })
 }
 
-pub fn by_route(voyages: [VoyageLine]) -> List<(Text, Line)> {
+pub fn by_route(voyages: [RoutedLine]) -> List<(Text, Line)> {
   claim every it in voyages {
     if it.line.has_shortfall { has_flag_for(result, it.route) }
   }

@@ -8,7 +8,8 @@ import ./voyage { Voyage }
 // A voyage was on `route` until a clerk changed it, when the first open month was `until`.
 pub data PastRoute { route: Code, until: YearMonth }
 
-// The route that the voyage `code` counts under in `month`'s report.
+// For the store's rule that a closed month keeps its routes. Reports don't call it, but
+// `reports.with_routes` is proved to give the same route.
 pub fn route_in(state: State, code: Str, month: YearMonth) -> Code {
   claim counts_under(state, code, month) == some(result)
 
@@ -43,7 +44,7 @@ pub fn change(edit state: State, code: Str, route: Code) {
   state.voyages.put(code, Voyage { ..row, route })
 }
 
-// What `route_in` returns, or none for a voyage that isn't registered.
+// The route that a voyage counts under in `month`'s report, or none if it isn't registered.
 pub spec fn counts_under(state: State, code: Text, month: YearMonth) -> Code? {
   past = state.past_routes.row(code) else []
   past.first_where(it => month < it.until)?.route else state.voyages.row(code)?.route
