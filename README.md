@@ -1,18 +1,27 @@
 # Voyage Earnings by Month
 
-An HTTP service that spreads a shipping line's revenue and fuel costs over its voyages, month by
-month. Freight is earned by elapsed voyage time, and fuel is priced from the oldest purchase aboard.
-Port and canal expenses count at their estimate until the invoices take over.
-A fact that arrives after its month has closed becomes a correction in the first open month, which
-names that fact. NOTES.md has the choices that were made where SPEC.md is silent.
+This HTTP service tells a Singapore shipping line what each voyage and route earned in each month, though
+voyages rarely end when a month does. Ships post their dates and the fuel that they burn, and clerks post
+freight charges, fuel purchases, and port and canal expenses. A controller closes each month, and analysts
+read the profit.
 
-## Running it
+Freight is earned as the voyage's time passes, and fuel is priced from the oldest purchase aboard. An
+expense counts at its estimate until the invoices take over. A closed month never changes, so a fact that
+arrives late becomes a correction in the first open month, which names that fact. NOTES.md has the rules
+that must always hold, and the finer points that this page leaves out.
+
+## Closing your first month
+Build the server and start it:
 
     stet build
     ADMIN_TOKENS=root:change-this-long-random-token tmp/main
 
 It listens on `HOST` and `PORT` (127.0.0.1:8080), and keeps its data in the folder `DATA` (data/).
-`ADMIN_TOKENS` is a list of `name:token` pairs, separated by commas. In another shell:
+`ADMIN_TOKENS` is a list of `name:token` pairs, separated by commas. An admin issues a key to each person
+and each ship, who then sends it as a bearer token.
+
+Run the rest in another shell, while the server has no data. It needs curl 7.82 or later. First, issue
+the keys, open the books, and register a ship and a voyage:
 
     call() { curl -s "127.0.0.1:8080$2" -H "Authorization: Bearer $1" ${3:+--json} ${3:+"$3"}; echo; }
     key() { call change-this-long-random-token /keys "$1" | sed 's/.*"key":"\([^"]*\)".*/\1/'; }
@@ -24,36 +33,93 @@ It listens on `HOST` and `PORT` (127.0.0.1:8080), and keeps its data in the fold
     call $clerk /voyages '{"voyage":"V1","ship":"MERLION","route":"SIN-RTM"}'
     ship=$(key '{"name":"MERLION","role":"ship","ship":"MERLION"}')
 
+Then post January's facts, close the month and read its report:
+
     call $clerk /facts '{"type":"purchase","ship":"MERLION","reference":"B1","at":"2026-01-20T09:00:00+08:00","tonnes":100,"cost":50000}'
     call $ship /facts '{"type":"departure","voyage":"V1","at":"2026-01-22T00:00:00+08:00","expected_finish":"2026-02-11T00:00:00+08:00"}'
     call $clerk /facts '{"type":"freight","voyage":"V1","reference":"F1","amount":100000}'
     call $ship /facts '{"type":"burn","voyage":"V1","at":"2026-01-31T12:00:00+08:00","tonnes":40}'
     call $controller /months/2026-01/close '{}'
-    call $controller /months/2026-01               # revenue 50000.00, fuel 20000.00
+    call $controller /months/2026-01
+
+January has 10 of the 20 days that the voyage expects to take. So it shows a `revenue` of 50000.00, a
+`fuel_cost` of 20000.00 and a `profit` of 30000.00. Now the ship arrives five days late:
 
     call $ship /facts '{"type":"arrival","voyage":"V1","at":"2026-02-16T00:00:00+08:00"}'
-    call $controller /months/2026-02/corrections   # revenue -10000.00, caused by the arrival
-    call $controller /voyages/V1                   # both months, which add up to the totals
+    call $controller /months/2026-02/corrections
+    call $controller /voyages/V1
 
-### When writes get 507
-**A faulty or stolen key can fill the server's memory.** Late facts aren't rationed, one old burn can
-correct each of its ship's later voyages, and corrections are kept in memory for good. With 1,000
-voyages, one ship's key can add about 5 MB a second, so watch the server's memory. Once three quarters of
-`STET_MEMORY` is in use (by default, of the container's or the machine's memory), everyone's posts and
-withdrawals get 507. Nothing that was saved is lost, and reading and revoking still work.
+January really had 10 days of 25, but it's closed. So February gets a correction with a `revenue` of
+-10000.00, whose `cause` is the arrival. The voyage's two months add up to its freight of 100000.00.
 
-1. Find the key. A ship's facts are listed newest first at `GET /ships/:ship/facts`, with `posted_by`.
-2. Revoke it as an admin, with `DELETE /keys/:name`.
-3. Restart the server with more memory, as in `STET_MEMORY=8G`, so that the data takes under half of it.
-   A full disk gives 507 too, and the log says which it was.
-4. Issue a new key, and have its holder withdraw or replace the wrong facts. That mends the figures, but
-   frees no memory, since it adds more corrections.
-5. Post again whatever got 507, since it wasn't saved.
+## Daily use
+### Posting facts
+A *fact* is an event that was sent to `POST /facts`. It *stands* until it's replaced or withdrawn, and only
+standing facts count. A wrong one is mended by `POST /facts/:id/replace` or `POST /facts/:id/withdraw`, and
+stays on record.
 
-## Routes
+| An event's `type` | Posted by | Fields |
+|-|-|-|
+| `departure`, `estimate` | the voyage's ship | `voyage`, `at`, `expected_finish` |
+| `arrival` | the voyage's ship | `voyage`, `at` |
+| `burn` | the voyage's ship | `voyage`, `at`, `tonnes` since the last report |
+| `freight` | a clerk | `voyage`, `reference`, `amount`, which is negative for a credit |
+| `purchase` | a clerk | `ship`, `reference`, `at` (when it came aboard), `tonnes`, `cost` in all |
+| `accrual` | a clerk | `voyage`, `item`, `at` (when the service was given), `amount`, which is the estimate |
+| `expense` | a clerk | `voyage`, `item`, `reference`, `at`, `amount`, which is negative for a credit, and `final` |
+
+A `reference` is the number of an invoice or a delivery note. It's 1 to 80 characters of printable ASCII,
+from space to `~`, with no space at either end, and it's shown as it was typed. `INV-1` and `inv-1` are
+one reference, so a voyage's second charge, a ship's second purchase or an item's second expense with it
+gets 409 `duplicate`. Nothing else is guessed: `INV-1` and `INV1` are two invoices.
+
+An `item` is a name, such as `SUEZ`, for one call or service within a voyage, and needs no registering.
+It may have one accrual, which counts for whatever the item's expenses haven't yet covered. The item is
+*awaited* while it has a standing accrual and no standing expense with `final` set to true. Such an expense
+ends the accrual. **Give each call its own item,** such as `SIN` and then `SIN-2`, or the first call's final
+expense will end the second call's accrual.
+
+### Reading a report
+A report's line has the month's `own` amounts, the `corrections` to earlier months, and their `total`.
+`short_tonnes` is the fuel that no purchase covers, and `short_cost` is its estimated part of
+`fuel_cost`. `accrued` is the estimated part of `expenses`, and `profit` is revenue less fuel cost less
+expenses. Money has two decimal places, and tonnes have three.
+
+A line's `has_shortfall` says that short fuel was added in that month, even if it was cleared again. A
+correction that only reprices a shortfall doesn't set it. To see whether a voyage is short now, look at
+its flags.
+
+### The eight flags
+A flag says that a voyage's profit may be wrong. It changes no amount or status, refuses no fact, and
+doesn't hold up a close. A voyage shows its flags in this order, and they go by its standing facts alone.
+
+| Flag | When it shows | What to do |
+|-|-|-|
+| `fuel_shortfall` | A burn needed more than the purchased fuel that was aboard. The rest is priced like the ship's latest purchase up to then, or at its fallback price if there's none. | Post the missing purchase with its real delivery time, or have the ship mend the burn. A later purchase doesn't cover it. |
+| `overdue` | There's no arrival, and the expected finish has passed. | Have the ship post its arrival or a new estimate. |
+| `departure_missing` | There's an arrival or an estimate, but no departure. The voyage earns nothing until it arrives, and then all of its freight at once. | Have the ship post its departure. |
+| `freight_unearned` | There's no departure or arrival, so the voyage earns nothing, and its charges don't add up to zero. | If it sailed, have the ship post its departure. To earn a cancellation fee, the ship posts an arrival at the time of the cancellation, and the flag gives way to `departure_missing`. |
+| `invoice_awaited` | There's an arrival, and an item is awaited. | Post the item's final expense. If its last invoice is already posted, post a final expense of 0. |
+| `long_voyage` | The arrival, or without one the expected finish, is more than 180 days after the departure. | Look for a mistyped year, and have the ship replace that report or post a new estimate. A voyage that really takes so long keeps the flag. |
+| `fuel_missing` | There's a departure and an arrival, but no burn. | Have the ship post its burns. |
+| `accrual_ignored` | An item has a final expense, and its accrual's `at` is more than 72 hours after that of every final one. The accrual is probably for a second call, but it counts for nothing. | Replace the accrual with the same for a new item. |
+
+No flag shows a smaller slip in a date, a voyage that lacks only some of its burns, or a second call within
+72 hours.
+
+### Closing a month
+Months close in order, and no close can be undone. Before each one:
+
+1. Search for each flag, as in `GET /voyages?flag=overdue`, and mend what you can.
+2. Read the month's report, which shows the figures that it will close with.
+3. Mend any wrong route. A change of route takes the voyage's revenue, fuel, expenses, corrections and
+   shortfall to the new route's line in each open month. A closed month keeps the route that the voyage
+   had at its close, in `GET /routes` too.
+
+## All requests
 The *office* is any clerk, controller or analyst. A list takes `limit` (up to 500) and `cursor`, which
-is the `next` of the page before. A write may carry an `idempotency-key` header. An error is
-`{"error": code, "message": …}`.
+is the `next` of the page before. A write may carry an `idempotency-key` header, and a repeat with that key
+gets the first reply. An error is `{"error": code, "message": …}`.
 
 | Route | Who | What |
 |-|-|-|
@@ -71,71 +137,60 @@ is the `next` of the page before. A write may carry an `idempotency-key` header.
 | `GET /months/:month` | office | Profit by voyage and by route. An open month is provisional |
 | `GET /routes?from=2026-01&to=2026-03` | office | Profit by route over several months |
 | `GET /voyages/:voyage` | office | A voyage's months, beside its actual totals |
-| `GET /voyages?ship=&route=&flag=` | office | Voyages and their totals. The flags, in the order that they're shown, are `fuel_shortfall`, `overdue`, `departure_missing`, `freight_unearned`, `invoice_awaited`, `long_voyage`, `fuel_missing` and `accrual_ignored` |
+| `GET /voyages?ship=&route=&flag=` | office | Voyages, with their flags and totals |
 | `GET /expenses?voyage=&awaited=` | office | Each item that has a standing fact, by voyage and then item, as `{voyage, item, accrual, invoiced, accrued, expenses, awaited}` |
 | `GET /months/:month/corrections`, `/voyages/:voyage/corrections` | office | Each correction, with the fact that caused it |
 | `GET /ships/:ship/fuel` | office | The purchases still aboard, and each burn that went beyond them |
 | `GET /books`, `GET /ships` | office | The first open month, and the ships |
 | `GET /healthz` | anyone | Whether the server is up |
 
-| An event's `type` | Posted by | Fields |
-|-|-|-|
-| `departure`, `estimate` | the voyage's ship | `voyage`, `at`, `expected_finish` |
-| `arrival` | the voyage's ship | `voyage`, `at` |
-| `burn` | the voyage's ship | `voyage`, `at`, `tonnes` since the last report |
-| `freight` | a clerk | `voyage`, `reference`, `amount`, which is negative for a credit |
-| `purchase` | a clerk | `ship`, `reference`, `at` (when it came aboard), `tonnes`, `cost` in all |
-| `accrual` | a clerk | `voyage`, `item`, `at` (when the service was given), `amount`, which is the estimate |
-| `expense` | a clerk | `voyage`, `item`, `reference`, `at`, `amount`, which is negative for a credit, and `final` |
+## Limits
+- **An idempotency key lasts a day.** A fact that still stands is refused as a duplicate whenever it's sent
+  again. But one that was withdrawn or replaced, and is sent again without a key in force, is a new fact.
+- **A delivery note that's posted under two ships counts for both,** which can hide a shortfall. An invoice
+  that's posted under two voyages or two items counts twice too.
+- **Even a token purchase prices a later shortfall.** After a purchase of 0.001 tonnes for 0.01, short fuel
+  costs 10 a tonne. It's still flagged.
+- **A ship, a voyage and the fleet each have quotas,** which NOTES.md lists.
 
-A `reference` is the number of an invoice or a delivery note. It's 1 to 80 characters of printable ASCII,
-from space to `~`, with no space at either end, and it's shown as it was typed. `INV-1` and `inv-1` are
-one reference, so a voyage's second charge, a ship's second purchase or an item's second expense with it
-gets 409 `duplicate`. Nothing else is guessed: `INV-1` and `INV1` are two invoices.
+## Looking after the data
+### Backups
+**After a crash, a data file that's cut short opens without its later writes,** so facts are lost and closed
+months can be open again. After a clean stop, the server refuses such a file. So take a backup only of
+data that was stopped cleanly:
 
-A report's line has the month's `own` amounts, the `corrections` to earlier months, and their `total`.
-`short_tonnes` is the fuel that no purchase covers, and `short_cost` is its estimated part of
-`fuel_cost`. `accrued` is the estimated part of `expenses`, and `profit` is revenue less fuel cost less
-expenses. Money has two decimal places, and tonnes have three.
+1. Stop the server with SIGTERM or Ctrl-C, and wait until it exits with 0. If it had crashed or been killed,
+   start it once and then stop it that way.
+2. Copy the whole `DATA` folder, as in `cp -a data backup`, and start the server again.
+3. Keep the copy on another machine.
 
-An `item` is a name, such as `SUEZ`, for one call or service within a voyage, and needs no registering.
-It may have one accrual, which counts for whatever the item's expenses haven't yet covered. The item is
-*awaited* from then until an expense with `final` set to true stands, which ends the accrual. A voyage
-that has arrived has the flag `invoice_awaited` while any item is awaited. If the last invoice has
-already been posted, post a final expense of 0. **Give each call its own item,** such as `SIN` and then
-`SIN-2`, or the first call's final expense will end the second call's accrual.
+Don't copy the folder while the server runs. To restore a backup, stop the server and put the backup in the
+place of `DATA`. Whatever was saved after it is lost, so revoke again any key that was revoked since.
 
-A voyage with no standing departure or arrival earns nothing, and has the flag `freight_unearned` if its
-standing charges don't add up to zero. The flag changes no amount, and doesn't hold up a close. If the
-voyage did sail, the ship posts its departure. To earn a cancellation fee, the ship posts an arrival at
-the time of the cancellation. The fee is then earned all at once, and the flag gives way to
-`departure_missing`.
+Take a backup before an upgrade too. A new release opens earlier books, and works out their flags as it starts,
+but an earlier release may then refuse the data.
 
-A change of route takes the voyage's revenue, fuel, expenses, corrections and shortfall to the new route's
-line in each open month. A closed month keeps the route that the voyage had at its close, in `GET /routes`
-too, so mend a wrong route before closing the month.
+### When writes get 507
+**A faulty or stolen key can fill the server's memory.** Late facts aren't rationed, one old burn can
+correct each of its ship's later voyages, and corrections are kept in memory for good. With 1,000
+voyages, one ship's key can add about 5 MB a second, so watch the server's memory. Once three quarters of
+`STET_MEMORY` is in use (by default, of the container's or the machine's memory), everyone's posts and
+withdrawals get 507, and a close may be refused too. Nothing that was saved is lost, and reading and
+revoking still work.
 
-### Flags for a profit that may be wrong
-Search for these before a close. They change no amount or status, refuse no fact, and don't hold up a close.
-
-- **`long_voyage`**: the voyage has a standing departure, and its finish is more than 180 days after that.
-  The finish is its standing arrival, or without one the expected finish that counts. Look for a mistyped
-  year, and have the ship replace that report or post a new estimate. A smaller slip in a date gets no
-  flag, and a voyage that really takes over 180 days keeps its flag.
-- **`fuel_missing`**: the voyage has a standing departure, a standing arrival and no standing burn. Have the
-  ship post its burns. A voyage that lacks only some of them gets no flag.
-- **`accrual_ignored`**: one of the voyage's items has a standing final expense, and a standing accrual whose
-  `at` is more than 72 hours after that of each such expense. The accrual is probably for a second call, but
-  it counts for nothing, and the item isn't awaited. The clerk mends this by replacing the accrual with the
-  same for a new item. A second call within 72 hours gets no flag.
-
-Books that an earlier release saved show these flags too. The server works out `accrual_ignored` as it
-starts, and saves it wherever it's missing. Earlier releases refuse such data, so take a backup first.
+1. Find the key. A ship's facts are listed newest first at `GET /ships/:ship/facts`, with `posted_by`.
+2. Revoke it as an admin, with `DELETE /keys/:name`.
+3. Restart the server with more memory, as in `STET_MEMORY=8G`, so that the data takes under half of it.
+   A full disk gives 507 too, and the log says which it was.
+4. Issue a new key, and have its holder withdraw or replace the wrong facts. That mends the figures, but
+   frees no memory, since it adds more corrections.
+5. Post again whatever got 507, since it wasn't saved.
 
 ## What's proved, and what isn't
-The numbers are those of NOTES.md's rules. A fact *stands* until it's replaced or withdrawn. An *entry* is
-an amount in the books for one voyage and month, made by a close or as a correction. If a rule is *checked
-on every write*, a write that would break it is refused.
+What is *proved* holds for every input, and `stet prove` checks that. What is *only tested* has been tried on
+examples or generated inputs, by `stet test --scripts`. If a rule is *checked on every write*, a write that
+would break it is refused. The numbers are those of NOTES.md's rules. An *entry* is an amount in the books
+for one voyage and month, made by a close or as a correction.
 
 These gaps apply throughout:
 - The proofs trust the library's store, and are about calls that don't panic or run out of memory or time.
@@ -170,10 +225,8 @@ These gaps apply throughout:
 - Proved: a voyage has the flag `fuel_shortfall` just when one of its burns is short, and the ship's
   fuel report lists just those burns.
 - Proved: a report's line has `has_shortfall` if its `short_tonnes` are above zero. An entry that adds short
-  tonnes flags its voyage's and its route's line in that month's report. A correction that only reprices
-  a shortfall shows a `short_cost` without the flag.
-- Only tested: that a line isn't flagged without cause, finding voyages by flag, and `overdue` and
-  `departure_missing`.
+  tonnes flags its voyage's and its route's line in that month's report.
+- Only tested: that a line isn't flagged without cause.
 
 **4. Prices and shares**
 - Proved: a ship's standing purchases and burns are priced in order of time. Each purchase is used up
@@ -198,7 +251,7 @@ These gaps apply throughout:
   Each is filed under the ship that it's about.
 - Proved: a new charge, purchase or expense has a reference of printable ASCII, which differs in more than
   case from those of the voyage's standing charges, the ship's standing purchases or the item's standing
-  expenses. One invoice that's posted under two voyages or two items still counts twice.
+  expenses.
 - Checked on every write: a new fact of any type is no duplicate of one that stands.
 - Only tested: that a fact is saved with the event, the reason and the poster of its request, and that
   references which differ in more than case are both accepted.
@@ -230,8 +283,9 @@ These gaps apply throughout:
 - Proved: a voyage that has departed and has no flag earns all of its freight within 180 days. One that has
   arrived has a fuel cost or a flag.
 - Proved: working out `accrual_ignored` for a saved voyage changes nothing else that's stored.
-- Only tested: that a start finds every saved voyage that lacks that flag, the flags' order, finding voyages
-  by them, and that they change no status and hold nothing up.
+- Only tested: that a start finds every saved voyage that lacks that flag, the rules for `overdue` and
+  `departure_missing`, the flags' order, finding voyages by them, and that they change no status and hold
+  nothing up.
 
 **11. Expenses**
 - Proved: a voyage's expenses come from all of its standing accruals and expenses and no others. Each
@@ -259,7 +313,7 @@ These gaps apply throughout:
 **13. A refused close**
 - Only tested: which bodies a close refuses, and that the month then stays open.
 
-The amounts, routes, flags and fuel reports are tested against a slow model of the rules, with times to the
-microsecond and amounts up to the largest allowed. Races, crashes, retries and quotas are only tested,
+The amounts, routes, flags and fuel reports are tested against a slow model in src/model.tests, with times
+to the microsecond and amounts up to the largest allowed. Races, crashes, retries and quotas are only tested,
 and so is reading a month that has a million corrections. slow/full_voyage.stet fills a voyage with
 accruals and expenses on the built server, and is run by hand, as its first lines say.
