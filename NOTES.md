@@ -24,6 +24,8 @@
 13. A close that's refused closes nothing.
 
 ## Other rules
+These are the ones that neither SPEC.md nor README.md gives.
+
 Scope
 - All money is in one currency, each ship has one stock of fuel, and a voyage has one departure and one
   arrival.
@@ -32,12 +34,12 @@ Months
 - Months run by Singapore time (UTC+8). The midnight that ends a month belongs to it.
 - The books are opened once. Whatever was earned or burned before their first month is a correction
   in the first open month.
-- Months close in order, and no close can be undone. Flags don't hold up a close.
 - A close is refused with 403 first, then 400 for its body, then 409. `{}` may have spaces in or around it,
   but a body of spaces alone gets 400. As on every route, a body over 64 KiB gets 413 before any of those.
 - The current month's report has revenue up to now. Later months, and those before the books, are 404,
   though their lists of corrections are just empty.
-- A line's `has_shortfall` is true if any of its entries added short fuel, even if another cleared it.
+- A correction is a fact's net change to a voyage's closed months, so moving an expense from one closed
+  month to another makes none.
 
 Revenue
 - All of a voyage's freight is spread over the whole voyage, whenever it was charged. The running
@@ -45,36 +47,25 @@ Revenue
 - The estimate with the latest `at` counts, and an arrival overrides every estimate.
 - A new estimate or the arrival changes the share of the voyage that lay in closed months. That
   difference is a correction, traced to that fact.
-- A voyage that's past its expected finish has earned all of its freight, and is flagged `overdue`.
-- A voyage with no departure earns nothing until it arrives, and then all of its freight at once.
-  An estimate or a burn doesn't clear its flag `freight_unearned`.
+- A voyage that has departed, and is `overdue`, has earned all of its freight.
 - An arrival has to be after the departure. One ship's voyages may overlap.
 
 Fuel
 - A burn counts wholly in the month of its `at`, which may be before the departure or after the arrival.
 - A purchase at the same instant as a burn is aboard for it. Other ties go by voyage, or by the bytes
   of the reference as it was typed, so `B` comes before `a`.
-- Fuel burned beyond recorded purchases is charged at the price of the ship's latest earlier purchase,
-  or at the ship's fallback price if there is none.
-- A later purchase doesn't cover an earlier shortfall. The flag stays until a clerk posts the missing
-  purchase with its real delivery time, or the burn is corrected.
 - A ship's opening stock is posted as a purchase.
 
 Port and canal expenses
 - An expense counts wholly in the month of its `at`, whether or not the voyage has sailed or the item
   has an accrual. An invoice and a credit that cancel out still count in their own months.
-- An item is awaited while it has a standing accrual and no standing final expense.
 - An awaited item's accrual counts in the month of its own `at`, for its amount less the item's standing
   expenses of any date, and never below zero. So a net credit takes `accrued` above the accrual's amount.
-  Any other accrual counts for nothing.
-- A correction is a fact's net change to a voyage's closed months, so moving an expense from one closed
-  month to another makes none.
 - A voyage that has arrived is `finished` even if an item is awaited. As with a burn, it isn't while it has
   an amount in a month that hasn't begun.
 
 Routes
-- A change of route applies to every open month, even one that has ended. A closed month keeps each
-  voyage under the route that it had at the close, and the change makes no correction.
+- A change of route makes no correction. It applies to an open month even if that month has ended.
 - A correction counts under the route of the month that it's entered in, and not of the month it corrects.
 - `GET /routes` adds up the months' own lines by route, so one voyage may count under one route for a
   closed month and under another for a later one.
@@ -82,15 +73,12 @@ Routes
 - A change of route is refused with 403 first, then 404, then 400.
 
 Facts
-- A duplicate is refused with 409. That's a voyage's second departure or arrival, its second burn or
-  estimate at one instant, its second charge with one reference, or a ship's second purchase with one
-  reference, in any case of A to Z. So is a second accrual, or a second expense with one reference, for
-  one item of one voyage. A fact that was replaced or withdrawn doesn't count.
+- As well as a repeated reference, these get 409 `duplicate`: a voyage's second departure or arrival, its
+  second burn or estimate at one instant, and an item's second accrual.
 - Old books may hold twins such as `INV-1` and `inv-1`, and references that aren't printable ASCII. Each
   counts until it's withdrawn or replaced. A replacement is a new fact, so it can't keep such a
   reference, or one that a standing twin shares.
 - An old reference with a hidden character doesn't block the same one without it, so both count.
-- Late facts and amendments aren't rationed, since a real backlog has to get through.
 - `at` can't be before 2000, or more than five minutes ahead of the server's clock.
 - A charge or an expense is at most 1,000,000,000 either way, and an accrual is 0.01 to 1,000,000,000.
 - A purchase or a burn is 0.001 to 50,000 tonnes, and a price is 10 to 100,000 a tonne, so even one
@@ -103,7 +91,6 @@ Facts
 - A fact that the caller may not see is 404, whether they read, replace or withdraw it.
 - A key that's revoked while its request is arriving gets 401. A new key with the same name is another
   caller, with idempotency keys of its own.
-- An admin only manages keys, and can't read or post figures without one.
 
 Quotas, past which a write gets 409 `over_quota`
 - A ship has at most 10,000 voyages, 50,000 standing purchases and 50,000 standing burns. Those are for

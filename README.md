@@ -17,8 +17,8 @@ Build the server and start it:
     ADMIN_TOKENS=root:change-this-long-random-token tmp/main
 
 It listens on `HOST` and `PORT` (127.0.0.1:8080), and keeps its data in the folder `DATA` (data/).
-`ADMIN_TOKENS` is a list of `name:token` pairs, separated by commas. An admin issues a key to each person
-and each ship, who then sends it as a bearer token.
+`ADMIN_TOKENS` is a list of `name:token` pairs, separated by commas. An admin only manages keys, and issues
+one to each person and each ship, who then sends it as a bearer token.
 
 Run the rest in another shell, while the server has no data. It needs curl 7.82 or later. First, issue
 the keys, open the books, and register a ship and a voyage:
