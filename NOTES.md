@@ -99,4 +99,4 @@ Quotas, past which a write gets 409 `over_quota`
 - At most 10,000 voyages have amounts that are waiting for a close. That's for the whole fleet. While
   it's full, any fact that would add another is refused, and from that a ship can tell whether its voyage
   has freight or expenses that aren't yet booked. A voyage with unearned freight keeps its place through
-  every close, but an awaited item alone takes none.
+  every close, but an awaited item or any other flag takes none by itself.

@@ -91,7 +91,7 @@ its flags.
 
 ### The eight flags
 A flag says that a voyage's profit may be wrong. It changes no amount or status, refuses no fact, and
-doesn't hold up a close. A voyage shows its flags in this order, and they go by its standing facts alone.
+doesn't hold up a close. A voyage shows its flags in this order, and only its standing facts count for them.
 
 | Flag | When it shows | What to do |
 |-|-|-|

@@ -117,7 +117,7 @@ test "each role is refused by the routes that aren't for it" with scenarios {
   access_test.run(with_open_books, set_up_people, [:shared("/*"), :untested("POST /books")])
 }
 
-// This sends generated requests, and fails if one breaks a rule in state.stet, causes a panic or
+// This sends generated requests, and fails if one breaks a rule in rules/, causes a panic or
 // gets a 500.
 test "no sequence of requests breaks a rule" (seed: request_search.Seed) with scenarios {
   set_time_limit(5m)
