@@ -191,7 +191,12 @@ test "a repeated request gets its first reply, and doesn't undo a later change" 
 }
 
 test "changes that race each other, a charge and a close leave each month on one route" {
-  with_freight_earned(line => {
+  scene.with_line(line => {
+    // A longer set-up would leave the simulation time for fewer orders.
+    _ = post(line.merlion, departure("V1", "2026-01-22", "2026-02-11"))
+    _ = post(line.clerk, freight("V1", "F1", 1_000_000))
+    _ = post(line.orchid, arrival("V3", "2026-01-12"))
+    _ = post(line.clerk, freight("V3", "F1", 200_000))
     replies = simulate(only: [], () => tasks.map_index(4, i => match i {
       0 => change_route(line.clerk, "V1", "CAPE")
       1 => change_route(line.clerk, "V1", "PANAMA")
